@@ -1,0 +1,50 @@
+// Points, planes, lines and flat convex polygons. As seen from the front, x runs to the right, y
+// runs up and z comes toward the viewer. A unit is about one pixel.
+import vectors { Vec2, Vec3 }
+
+pub type Vec = Vec3<F64>
+
+// A place on the paper, where y runs down as it does in SVG.
+pub type Spot = Vec2<F64>
+
+// The normal points to the plane's outer side.
+pub data Plane { normal: Vec, offset: F64 }
+pub data Line { from: Vec, to: Vec }
+
+// How far a point is above the plane. It's negative on the inner side.
+pub fn Plane.height(self, point: Vec) -> F64 { @normal.dot(point) - @offset }
+
+pub fn Line.at(self, fraction: F64) -> Vec { @from + (@to - @from) * fraction }
+
+pub fn Line.length(self) -> F64 { (@to - @from).length() }
+
+pub fn middle(points: [Vec]) -> Vec {
+  require not points.is_empty()
+
+  var total = Vec.zero()
+  for point in points { total += point }
+  total / F64(points.size)
+}
+
+// The side of a polygon that starts at the corner with this index.
+pub fn side(polygon: [Vec], index: Int) -> Line {
+  Line { from: polygon[index], to: polygon[(index + 1) % polygon.size] }
+}
+
+// Where a line passes through a plane. A point on the plane counts as below it.
+fn crossing(line: Line, plane: Plane) -> Vec? {
+  (start, end) = (plane.height(line.from), plane.height(line.to))
+  if (start > 0.0) == (end > 0.0) { return none }
+  line.at(start / (start - end))
+}
+
+// The part of a polygon that's on the inner side of a plane.
+pub fn part_below(polygon: [Vec], plane: Plane) -> List<Vec> {
+  var kept = List<Vec>()
+  for index, corner in polygon {
+    if plane.height(corner) <= 0.0 { kept.push(corner) }
+    if crossing(side(polygon, index), plane) is some(point) { kept.push(point) }
+  }
+
+  kept
+}

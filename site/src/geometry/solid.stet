@@ -1,0 +1,78 @@
+// A convex solid, carved out of space by planes.
+import extra/space { Quat }
+import ./shapes { Line, Plane, Vec }
+import ./surface { Edge, Surface }
+
+// Solids are carved at about the size of a unit ball, and scaled afterward.
+const sheet_size = 200.0
+const same_corner = 1e-8
+
+// Face number n lies in plane number n.
+pub type Solid {
+  pub readonly planes: List<Plane>,
+  pub readonly corners: List<Vec>,
+  pub readonly surface: Frozen<Surface>,
+}
+  claim @corners.size == @surface.corner_count and @planes.size == @surface.faces.size
+  claim @corners.size - @surface.edges.size + @planes.size == 2
+
+// Returns what's below all the planes, or none if that's open or one of the planes misses it.
+pub fn carve(planes: [Plane]) -> Solid? {
+  claim if result is some(solid) { identical(solid.planes[..], planes) }
+
+  var corners = List<Vec>(), faces = List<List<Int>>()
+  for index in 0..planes.size {
+    face = weld(try trimmed_face(planes, index), edit corners)
+    if face.size < 3 { return none }
+    faces.push(face)
+  }
+
+  joined = try surface.join(corners.size, faces)
+  Solid { planes, corners, surface: Frozen.of(joined) }
+}
+
+// Lays a large square in one of the planes, and cuts it down with each of the others.
+fn trimmed_face(planes: [Plane], index: Int) -> List<Vec>? {
+  plane = planes[index]
+  across = (try plane.normal.unit_perpendicular()) * sheet_size
+  (center, up) = (plane.normal * plane.offset, plane.normal.cross(across))
+  var polygon: List<Vec> = [center + across, center + up, center - across, center - up]
+  for at, other in planes {
+    if at != index { polygon = shapes.part_below(polygon, other) }
+  }
+
+  polygon
+}
+
+// Numbers a polygon's corners, so that faces which meet at a corner agree on its number.
+fn weld(polygon: [Vec], edit corners: List<Vec>) -> List<Int> {
+  var face = List<Int>()
+  for point in polygon {
+    known = corners.find_where(corner => (corner - point).length() < same_corner)
+    number = known else corners.size
+    if known is none { corners.push(point) }
+    if not face.has(number) { face.push(number) }
+  }
+
+  face
+}
+
+// Scales the solid about the origin, turns it, and then shifts it.
+pub fn Solid.placed(self, scale: F64, turn: Quat<F64>, shift: Vec) -> Solid {
+  Solid {
+    planes: @planes.map(plane => {
+      normal = turn.rotate(plane.normal)
+      Plane { normal, offset: plane.offset * scale + normal.dot(shift) }
+    }),
+    corners: @corners.map(corner => turn.rotate(corner * scale) + shift),
+    surface: @surface,
+  }
+}
+
+pub fn Solid.face(self, index: Int) -> List<Vec> {
+  @surface.faces[index].map(corner => @corners[corner])
+}
+
+pub fn Solid.line(self, edge: Edge) -> Line {
+  Line { from: @corners[edge.from], to: @corners[edge.to] }
+}
