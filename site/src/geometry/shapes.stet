@@ -18,6 +18,10 @@ pub fn Line.at(self, fraction: F64) -> Vec { @from + (@to - @from) * fraction }
 
 pub fn Line.length(self) -> F64 { (@to - @from).length() }
 
+pub fn is_within(point: Vec, limit: F64) -> Bool {
+  point.x.abs() <= limit and point.y.abs() <= limit and point.z.abs() <= limit
+}
+
 pub fn middle(points: [Vec]) -> Vec {
   require not points.is_empty()
 

@@ -76,3 +76,8 @@ pub fn Solid.face(self, index: Int) -> List<Vec> {
 pub fn Solid.line(self, edge: Edge) -> Line {
   Line { from: @corners[edge.from], to: @corners[edge.to] }
 }
+
+// The angle between two faces in degrees. As in mineralogy, that's the one between their normals.
+pub fn Solid.angle(self, first: Int, second: Int) -> F64 {
+  space.angle_between(@planes[first].normal, @planes[second].normal).to_degrees()
+}

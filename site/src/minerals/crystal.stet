@@ -1,0 +1,62 @@
+// One crystal: a habit that has a size and a place.
+import json { Json }
+import vectors { vec3 }
+import extra/space { Quat }
+import ../geometry/shapes { Vec }
+import ../geometry/solid { Solid }
+import ./habit { Habit }
+
+pub const shortest = 16.0
+pub const longest = 1200.0
+
+// How far from the middle of the paper a crystal may be rooted, along each axis.
+pub const farthest = 4000.0
+
+pub type Length = F64 where shortest <= it <= longest
+pub type Degrees = F64 where -360.0 <= it <= 360.0
+
+// It grows from `root`. As seen from the front, `bearing` is counterclockwise from the right, and
+// `lean` is toward the viewer. `twist` is about the crystal's own axis.
+pub data Crystal is Json {
+  habit: Habit,
+  length: Length,
+  root: Vec,
+  bearing: Degrees,
+  lean: Degrees = 0.0,
+  twist: Degrees = 0.0,
+} where shapes.is_within(root, farthest)
+
+fn Crystal.turn(self) -> Quat<F64> {
+  about_z(@bearing).times(about_y(90.0 - @lean)).times(about_z(@twist))
+}
+
+fn about_y(degrees: F64) -> Quat<F64> {
+  Quat.from_rotation_vector(vec3(0.0, degrees.to_radians(), 0.0))
+}
+
+fn about_z(degrees: F64) -> Quat<F64> {
+  Quat.from_rotation_vector(vec3(0.0, 0.0, degrees.to_radians()))
+}
+
+pub fn Crystal.axis(self) -> Vec { @turn().rotate(vec3(0.0, 0.0, 1.0)) }
+pub fn Crystal.tip(self) -> Vec { @root + @axis() * @length }
+pub fn Crystal.center(self) -> Vec { @root + @axis() * (@length / 2.0) }
+
+pub fn Crystal.solid(self) -> Solid { @habit.shape().placed(@length, @turn(), @root) }
+
+// At any other size a crystal has the same faces, with the same angle between each two of them.
+pub proof fn size_keeps_angles(crystal: Crystal, length: Length) {
+  claim if crystal.solid() returns before {
+    if (Crystal { ..crystal, length }).solid() returns after {
+      after.surface == before.surface and has_same_angles(before, after)
+    }
+  }
+}
+
+spec fn has_same_angles(one: Solid, other: Solid) -> Bool {
+  one.planes.size == other.planes.size and every first in 0..one.planes.size {
+    every second in 0..one.planes.size {
+      identical(one.angle(first, second), other.angle(first, second))
+    }
+  }
+}
