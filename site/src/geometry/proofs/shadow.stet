@@ -1,0 +1,133 @@
+// The lemmas behind shadow.stet's claims. Each short one follows the rounding in one formula.
+part of shadow
+
+// A wall has the whole solid below it, and doesn't face away. So whatever is behind the solid is
+// below it too.
+spec fn is_wall(wall: Plane, planes: [Plane], toward: Vec) -> Bool {
+  is_bounded(wall) and wall.normal.dot(toward) >= -1e-12 and every point: Vec {
+    if is_inside(planes, point) { wall.height(point) <= -5e-5 }
+  }
+}
+
+spec fn is_bounded(wall: Plane) -> Bool { is_within(wall.normal, 7.0) and wall.offset.abs() <= 4e5 }
+
+proof fn sweep_is_wall(planes: [Plane], front: Int, back: Int, toward: Vec) {
+  require 0 <= front < planes.size, 0 <= back < planes.size, is_within(toward, 1.0)
+  require is_modest(planes[front]), is_modest(planes[back])
+  claim if sweep(planes[front], planes[back], toward) is some(wall) {
+    is_wall(wall, planes, toward)
+  }
+
+  (facing, averted) = (planes[front].normal.dot(toward), planes[back].normal.dot(toward))
+  prove facing.abs() <= 7.0 and averted.abs() <= 7.0
+  if facing <= 0.0 or averted > -edge_on { return }
+  share = facing / (facing - averted)
+  share_balances(facing, averted)
+  blend_is_edge_on(planes[front], planes[back], share, toward)
+  prove every point: Vec {
+    if is_inside(planes, point) {
+      blend(planes[front], planes[back], share).height(point) <= -5e-5
+    }
+  } by {
+    blend_is_above(planes[front], planes[back], share, point)
+  }
+}
+
+proof fn share_balances(facing: F64, averted: F64) {
+  require 0.0 < facing <= 7.0, -7.0 <= averted <= -edge_on
+
+  spec share = facing / (facing - averted)
+  claim 0.0 <= share <= 1.0 + 1e-14 and (facing + (averted - facing) * share).abs() <= 1e-13
+}
+
+proof fn blend_is_edge_on(one: Plane, other: Plane, share: F64, toward: Vec) {
+  require is_modest(one), is_modest(other), 0.0 <= share <= 1.0 + 1e-14, is_within(toward, 1.0)
+  require (
+    one.normal.dot(toward) + (other.normal.dot(toward) - one.normal.dot(toward)) * share
+  ).abs() <= 1e-13
+  claim is_bounded(blend(one, other, share))
+  claim blend(one, other, share).normal.dot(toward) >= -1e-12
+}
+
+proof fn blend_is_above(one: Plane, other: Plane, share: F64, point: Vec) {
+  require is_modest(one), is_modest(other), 0.0 <= share <= 1.0 + 1e-14, is_within(point, limit)
+  require one.height(point) <= -margin, other.height(point) <= -margin
+  claim blend(one, other, share).height(point) <= -5e-5
+
+  (first, second) = (one.height(point), other.height(point))
+  prove first >= -1e6 and second >= -1e6
+  mix_is_below(first, second, share)
+  prove (blend(one, other, share).height(point) - (first + (second - first) * share)).abs() <= 1e-6
+}
+
+proof fn mix_is_below(first: F64, second: F64, share: F64) {
+  require -1e6 <= first <= -margin, -1e6 <= second <= -margin, 0.0 <= share <= 1.0 + 1e-14
+  claim first + (second - first) * share <= -9e-5
+}
+
+proof fn below_is_right(shadow: Shadow, wall: Plane, line: Line) {
+  require is_wall(wall, shadow.solid.planes, shadow.toward)
+  require is_within(line.from, limit), is_within(line.to, limit)
+
+  spec span = below(wall.height(line.from), wall.height(line.to))
+  claim every at: Along {
+    if shadow.hides(line.at(at)) { span.has(at) }
+  }
+
+  claim every at: Along {
+    if wall.height(line.at(at)) >= margin { not span.has(at) }
+  }
+
+  prove every at: Along {
+    is_within(line.at(at), 4e5)
+      and (if wall.height(line.at(at)) <= -1e-5 { span.has(at) })
+      and (if wall.height(line.at(at)) >= margin { not span.has(at) })
+  } by {
+    below_follows_height(wall, line, at)
+  }
+
+  prove every at: Along {
+    every distance: F64 {
+      if 0.0 <= distance <= limit
+          and is_inside(shadow.solid.planes, line.at(at) + shadow.toward * distance) {
+        wall.height(line.at(at)) <= -1e-5
+      }
+    }
+  } by {
+    behind_is_below(wall, line.at(at), shadow.toward, distance)
+  }
+}
+
+proof fn behind_is_below(wall: Plane, point: Vec, toward: Vec, distance: F64) {
+  require is_bounded(wall), is_within(point, 4e5), is_within(toward, 1.0), 0.0 <= distance <= limit
+  require wall.normal.dot(toward) >= -1e-12, wall.height(point + toward * distance) <= -5e-5
+  claim wall.height(point) <= -1e-5
+}
+
+proof fn below_follows_height(wall: Plane, line: Line, at: Along) {
+  require is_bounded(wall), is_within(line.from, limit), is_within(line.to, limit)
+
+  spec span = below(wall.height(line.from), wall.height(line.to))
+  claim is_within(line.at(at), 4e5)
+  claim if wall.height(line.at(at)) <= -1e-5 { span.has(at) }
+  claim if wall.height(line.at(at)) >= margin { not span.has(at) }
+
+  (start, end) = (wall.height(line.from), wall.height(line.to))
+  prove start.abs() <= 1e7 and end.abs() <= 1e7
+  height_is_linear(wall, line, at)
+  below_follows_ends(start, end, at)
+}
+
+proof fn height_is_linear(wall: Plane, line: Line, at: F64) {
+  require is_bounded(wall), is_within(line.from, limit), is_within(line.to, limit), 0.0 <= at <= 1.0
+
+  spec start = wall.height(line.from)
+  spec end = wall.height(line.to)
+  claim (wall.height(line.at(at)) - (start + (end - start) * at)).abs() <= 1e-6
+}
+
+proof fn below_follows_ends(start: F64, end: F64, at: Along) {
+  require start.abs() <= 1e7, end.abs() <= 1e7
+  claim if start + (end - start) * at <= -1e-6 { below(start, end).has(at) }
+  claim if start + (end - start) * at >= 1e-6 { not below(start, end).has(at) }
+}

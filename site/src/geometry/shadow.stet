@@ -1,0 +1,148 @@
+// Which parts of a line a solid hides. Everything that's inside or behind a convex solid makes up
+// one convex region, its shadow, so it hides at most one stretch of any line. The same code serves
+// for what the viewer can't see and for what the light can't reach.
+import ./shapes { Line, Plane, Vec, is_within }
+import ./solid { Solid }
+import ./spans { Along, Span }
+
+part proofs/shadow
+
+// The proofs follow rounding errors, so they need a limit on coordinates and a margin, which is a
+// ten-thousandth of a pixel.
+const limit = 1e5
+const margin = 1e-4
+
+// A face that's turned away by less than this is edge on.
+const edge_on = 1e-13
+
+// The shadow is what's below all the walls. `toward` points at the viewer, or at the light.
+pub type Shadow { pub readonly solid: Solid, toward: Vec, walls: List<Plane> }
+  claim is_within(@toward, 1.0)
+  claim every wall in @walls { is_wall(wall, @solid.planes, @toward) }
+
+// Whether a point is inside the solid, or behind it. If it's behind, then going some distance
+// toward the viewer leads inside.
+spec fn Shadow.hides(self, point: Vec) -> Bool {
+  any distance: F64 {
+    0.0 <= distance <= limit and is_inside(@solid.planes, point + @toward * distance)
+  }
+}
+
+spec fn is_inside(planes: [Plane], point: Vec) -> Bool {
+  is_within(point, limit) and every plane in planes { plane.height(point) <= -margin }
+}
+
+spec fn Shadow.misses(self, point: Vec) -> Bool {
+  any wall in @walls { wall.height(point) >= margin }
+}
+
+fn is_modest(plane: Plane) -> Bool { is_within(plane.normal, 2.0) and plane.offset.abs() <= limit }
+
+// The walls are the faces in front, and a plane that sweeps back from each edge of the outline.
+pub fn cast(take solid: Solid, toward: Vec) -> Shadow {
+  require is_within(toward, 1.0), solid.planes.all(is_modest)
+  claim identical(result.solid, old solid) and identical(result.toward, toward)
+
+  var walls = List<Plane>()
+  for plane in solid.planes {
+    invariant every wall in walls { is_wall(wall, solid.planes, toward) }
+
+    if plane.normal.dot(toward) > -edge_on { walls.push(plane) }
+  }
+
+  for edge in solid.surface.edges {
+    invariant every wall in walls { is_wall(wall, solid.planes, toward) }
+
+    (left, right) = (solid.planes[edge.left], solid.planes[edge.right])
+    proof sweep_is_wall(solid.planes, edge.left, edge.right, toward)
+    proof sweep_is_wall(solid.planes, edge.right, edge.left, toward)
+    if sweep(left, right, toward) is some(wall) { walls.push(wall) }
+    if sweep(right, left, toward) is some(wall) { walls.push(wall) }
+  }
+
+  Shadow { solid, toward, walls }
+}
+
+// The plane through the edge between two faces that's seen edge on, if the first face is in front
+// and the second is behind.
+fn sweep(front: Plane, back: Plane, toward: Vec) -> Plane? {
+  (facing, averted) = (front.normal.dot(toward), back.normal.dot(toward))
+  if facing <= 0.0 or averted > -edge_on { return none }
+  blend(front, back, facing / (facing - averted))
+}
+
+fn blend(one: Plane, other: Plane, share: F64) -> Plane {
+  Plane {
+    normal: one.normal + (other.normal - one.normal) * share,
+    offset: one.offset + (other.offset - one.offset) * share,
+  }
+}
+
+// The stretch of a line that's below a plane, given the heights of its ends.
+fn below(start: F64, end: F64) -> Span {
+  if start >= 0.0 and end >= 0.0 { return spans.nothing }
+  if start <= 1e-7 and end <= 1e-7 { return spans.whole }
+  crossing = (start / (start - end)).clamp(0.0, 1.0)
+  if start < end { Span { from: 0.0, to: crossing } } else { Span { from: crossing, to: 1.0 } }
+}
+
+// The stretch of a line that's in this shadow.
+pub fn Shadow.span(self, line: Line) -> Span {
+  proved require is_within(line.from, limit) and is_within(line.to, limit)
+  claim every at: Along {
+    if @hides(line.at(at)) { result.has(at) }
+  }
+
+  claim every at: Along {
+    if @misses(line.at(at)) { not result.has(at) }
+  }
+
+  var inside = spans.whole
+  for index, wall in @walls {
+    invariant every at: Along {
+      if @hides(line.at(at)) { inside.has(at) }
+    }
+
+    invariant every at: Along {
+      every passed in 0..index {
+        if @walls[passed].height(line.at(at)) >= margin { not inside.has(at) }
+      }
+    }
+
+    proof below_is_right(self, wall, line)
+    inside = inside.overlap(below(wall.height(line.from), wall.height(line.to)))
+    if inside.is_empty() { return spans.nothing }
+  }
+
+  inside
+}
+
+// The stretches of a line that are neither inside nor behind any of these solids.
+pub fn uncovered(line: Line, shadows: [Frozen<Shadow>]) -> List<Span> {
+  require is_within(line.from, limit), is_within(line.to, limit)
+  claim every at: Along {
+    if (any shadow in shadows { shadow.hides(line.at(at)) }) { not spans.cover(result, at) }
+  }
+
+  claim every at: Along {
+    if (every shadow in shadows { shadow.misses(line.at(at)) }) { spans.cover(result, at) }
+  }
+
+  var left: List<Span> = [spans.whole]
+  for index, shadow in shadows {
+    invariant every at: Along {
+      if (any passed in shadows[..index] { passed.hides(line.at(at)) }) {
+        not spans.cover(left, at)
+      }
+    }
+
+    invariant every at: Along {
+      if (every other in shadows { other.misses(line.at(at)) }) { spans.cover(left, at) }
+    }
+
+    gap = shadow.span(line)
+    if not gap.is_empty() { left = spans.without(left, gap) }
+  }
+
+  left
+}
