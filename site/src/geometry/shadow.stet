@@ -146,3 +146,8 @@ pub fn uncovered(line: Line, shadows: [Frozen<Shadow>]) -> List<Span> {
 
   left
 }
+
+// A quick test that's false only if the shadow misses these points, and everything between them.
+pub fn Shadow.may_reach(self, points: [Vec]) -> Bool {
+  not @walls.any(wall => points.all(point => wall.height(point) > 0.0))
+}

@@ -52,3 +52,30 @@ pub fn part_below(polygon: [Vec], plane: Plane) -> List<Vec> {
 
   kept
 }
+
+// The line along which a plane cuts a polygon, if it does.
+pub fn slice(polygon: [Vec], plane: Plane) -> Line? {
+  var entry: Vec? = none
+  for index in 0..polygon.size {
+    point = crossing(side(polygon, index), plane) else continue
+    if entry is some(from) { return Line { from, to: point } }
+    entry = point
+  }
+
+  none
+}
+
+// The part of the line that's below all the planes, if any is.
+pub fn Line.part_below(self, planes: [Plane]) -> Line? {
+  var part = self
+  for plane in planes {
+    starts_above = plane.height(part.from) > 0.0
+    if crossing(part, plane) is some(point) {
+      if starts_above { part.from = point } else { part.to = point }
+    } else if starts_above {
+      return none
+    }
+  }
+
+  part
+}

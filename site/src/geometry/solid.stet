@@ -81,3 +81,8 @@ pub fn Solid.line(self, edge: Edge) -> Line {
 pub fn Solid.angle(self, first: Int, second: Int) -> F64 {
   space.angle_between(@planes[first].normal, @planes[second].normal).to_degrees()
 }
+
+// Given a line in a face's plane, returns the part that's in the face itself.
+pub fn Solid.part_in_face(self, index: Int, line: Line) -> Line? {
+  (try line.part_below(@planes[..index])).part_below(@planes[index + 1..])
+}

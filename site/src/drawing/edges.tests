@@ -1,0 +1,93 @@
+import vectors { vec2, vec3 }
+import extra/space { Quat }
+import ../geometry/blocks { block }
+import ../geometry/shapes { Spot, Vec }
+import ../geometry/solid { Solid }
+import ../minerals/crystal { Crystal }
+import ../minerals/habit
+import ./ray_casting { face_at, is_in_view, scatter, tangle }
+
+fn all_seams(seen: Scene, index: Int) -> List<Line> {
+  seen.front_faces(index).flat_map(face => seams(seen, index, face))
+}
+
+fn all_lines(seen: Scene) -> List<Line> {
+  var lines = List<Line>()
+  for index in 0..seen.bodies.size {
+    lines += outline(seen, index) + creases(seen, index) + all_seams(seen, index)
+  }
+
+  lines
+}
+
+fn crosses(line: Line, from: Spot, to: Spot) -> Bool {
+  (start, end) = (line.from.xy(), line.to.xy())
+  (end - start).cross(from - start) * (end - start).cross(to - start) <= 0.0
+    and (to - from).cross(start - from) * (to - from).cross(end - from) <= 0.0
+}
+
+test "every line that's drawn is in view, and has different faces on its two sides" {
+  seen = tangle(each(0..30))
+  for line in all_lines(seen) {
+    run = line.to.xy() - line.from.xy()
+    if run.length() < 0.1 { continue }
+    aside = run.perpendicular() * (1e-6 / run.length())
+    for fraction in [0.02, 0.5, 0.98] {
+      point = line.at(fraction)
+      expect is_in_view(seen, point)
+      expect face_at(seen, point.xy() + aside) != face_at(seen, point.xy() - aside)
+    }
+  }
+}
+
+test "there's a line wherever one face gives way to another" {
+  seed = each(0..30)
+  seen = tangle(seed)
+  lines = all_lines(seen)
+  step = vec2(2.0, 1.3)
+  changes = scatter(seed, 600).filter(spot => face_at(seen, spot) != face_at(seen, spot + step))
+  expect changes.size > 15
+  for spot in changes { expect lines.any(line => crosses(line, spot, spot + step)) }
+}
+
+fn from_the_front(solids: [Solid]) -> Scene {
+  crystal = Crystal {
+    habit: habit.nearest(:pyrite, 100),
+    length: 20.0,
+    root: Vec.zero(),
+    bearing: 0.0,
+  }
+
+  Scene(solids.map(cube => scene.Grown { crystal, solid: Frozen.of(cube) }), Quat.identity())
+}
+
+fn total(lines: [Line]) -> F64 { lines.sum(line => line.length()).round_to(2) }
+
+test "a small cube that's sunk in a large one's face has a square seam" {
+  seen = from_the_front([
+    block(Vec.zero(), 10.0),
+    block(vec3(2.0, 3.0, 10.0), 4.0)
+      .placed(1.0, Quat.from_rotation_vector(vec3(1e-4, 1e-4, 0.0)), Vec.zero()),
+  ])
+
+  // The small cube is tipped just enough to show two of its sides, and so two sides of the seam.
+  expect total(all_seams(seen, 1)) == 16.0
+  expect all_seams(seen, 0).is_empty()
+}
+
+test "cubes that only overlap on paper have no seam" {
+  seen = from_the_front([block(Vec.zero(), 10.0), block(vec3(10.0, 10.0, 40.0), 4.0)])
+  expect all_seams(seen, 1).is_empty()
+  expect (total(outline(seen, 0)), total(outline(seen, 1))) == (72.0, 32.0)
+}
+
+test "a cube that's wholly inside another isn't drawn" {
+  seen = from_the_front([block(Vec.zero(), 10.0), block(vec3(1.0, 2.0, 3.0), 4.0)])
+  expect total(all_lines(seen)) == 80.0
+}
+
+test "two crystals in exactly the same place are drawn once" {
+  twin = scene.grow(tangle(each(0..5)).bodies[0].crystal)
+  expect total(all_lines(Scene([twin, twin], Quat.identity())))
+    .is_near(total(all_lines(Scene([twin], Quat.identity()))), 0.02)
+}

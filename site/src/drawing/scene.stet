@@ -1,0 +1,80 @@
+// A cluster as the viewer sees it: turned, and split into the faces that look toward them.
+import vectors { vec3 }
+import extra/space { Quat }
+import ../geometry/shadow { Shadow }
+import ../geometry/shapes { Line, Vec }
+import ../geometry/solid { Solid }
+import ../geometry/spans { Span }
+import ../minerals/crystal { Crystal }
+
+pub const viewer = vec3(0.0, 0.0, 1.0)
+
+// A crystal with its solid, which is slow enough to carve that it's worth keeping.
+pub data Grown { crystal: Crystal, solid: Frozen<Solid> }
+
+pub fn grow(crystal: Crystal) -> Grown { Grown { crystal, solid: Frozen.of(crystal.solid()) } }
+
+// `hidden` is all that the crystal keeps from the viewer.
+pub data Body { crystal: Crystal, axis: Vec, hidden: Frozen<Shadow> }
+
+pub fn Body.solid(self) -> read Solid { @hidden.solid }
+pub fn Body.shows(self, face: Int) -> Bool { @solid().planes[face].normal.z > 1e-9 }
+
+// `covered_by` has the numbers of the other bodies that may hide some of the face.
+pub data Face { number: Int, normal: Vec, polygon: List<Vec>, covered_by: List<Int> }
+
+pub data Scene { bodies: List<Body> }
+
+pub fn Scene.new(cluster: [Grown], turn: Quat<F64>) -> Scene {
+  var bodies = List<Body>()
+  for index, grown in cluster {
+    // Each crystal swells by a millionth more than the last, so that where two faces lie in the
+    // same plane, one is in front and they aren't both shaded.
+    swell = F64(index) * 1e-6
+    seen = grown.solid.placed(1.0 + swell, turn, turn.rotate(grown.crystal.center()) * -swell)
+    bodies.push(Body {
+      crystal: grown.crystal,
+      axis: turn.rotate(grown.crystal.axis()),
+      hidden: Frozen.of(shadow.cast(seen, viewer)),
+    })
+  }
+
+  Scene { bodies }
+}
+
+// The numbers of the other bodies that may hide some of this one.
+pub fn Scene.neighbors(self, index: Int) -> List<Int> {
+  corners = @bodies[index].solid().corners
+  var found = List<Int>()
+  for other, body in @bodies {
+    if other != index and body.hidden.may_reach(corners) { found.push(other) }
+  }
+
+  found
+}
+
+pub fn Scene.shadows(self, numbers: [Int]) -> List<Frozen<Shadow>> {
+  numbers.map(number => @bodies[number].hidden)
+}
+
+pub fn Scene.front_faces(self, index: Int) -> List<Face> {
+  (body, neighbors) = (@bodies[index], @neighbors(index))
+  var faces = List<Face>()
+  for number, plane in body.solid().planes {
+    if not body.shows(number) { continue }
+    polygon = body.solid().face(number)
+    covered_by = neighbors.filter(other => @bodies[other].hidden.may_reach(polygon))
+    faces.push(Face { number, normal: plane.normal, polygon, covered_by })
+  }
+
+  faces
+}
+
+// The pieces of a line that show. Every line of a drawing is one of these, or a part of one.
+pub fn visible(line: Line, shadows: [Frozen<Shadow>]) -> List<Line> {
+  shadow.uncovered(line, shadows).map(span => piece(line, span))
+}
+
+pub fn piece(line: Line, span: Span) -> Line {
+  Line { from: line.at(span.from), to: line.at(span.to) }
+}
