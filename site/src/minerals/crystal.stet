@@ -26,6 +26,21 @@ pub data Crystal is Json {
   twist: Degrees = 0.0,
 } where shapes.is_within(root, farthest)
 
+// The crystal that grows from a root toward a tip, and stops short if that's too far. It's none if
+// they're too close together, or the root is off the paper.
+pub fn spanning(habit: Habit, root: Vec, tip: Vec, twist: Degrees) -> Crystal? {
+  growth = tip - root
+  if not shapes.is_within(root, farthest) { return none }
+  Crystal {
+    habit,
+    length: try Length.of(min(growth.length(), longest)),
+    root,
+    bearing: growth.y.atan2(growth.x).to_degrees(),
+    lean: growth.z.atan2(growth.xy().length()).to_degrees(),
+    twist,
+  }
+}
+
 fn Crystal.turn(self) -> Quat<F64> {
   about_z(@bearing).times(about_y(90.0 - @lean)).times(about_z(@twist))
 }

@@ -41,3 +41,12 @@ test "the solid reaches from the root to the tip" (mineral: Mineral) {
   expect (heights.min() else 0.0).is_near(20.0, 1e-9)
   expect (heights.max() else 0.0).is_near(220.0, 1e-9)
 }
+
+test "a crystal spans two points, within the limits on its length" {
+  (shape, root) = (habit.nearest(:beryl, 30), vec3(5.0, 6.0, 7.0))
+  tip = vec3(-80.0, -40.0, 60.0)
+  expect spanning(shape, root, tip, 10.0) is some(grown) and (grown.tip() - tip).length() < 1e-9
+  expect spanning(shape, root, tip * 100.0, 0.0)?.length == 1200.0
+  expect spanning(shape, root, root + vec3(15.0, 0.0, 0.0), 0.0) is none
+  expect spanning(shape, root * 1000.0, tip, 0.0) is none
+}

@@ -1,0 +1,32 @@
+// Writes the `d` attribute of an SVG path.
+import vectors { vec2 }
+import ../geometry/shapes { Line, Spot, Vec }
+
+// A piece that's shorter than this on paper would only be a blot.
+const shortest = 0.02
+
+pub fn on_paper(point: Vec) -> Spot { vec2(point.x, -point.y) }
+
+// Adding zero turns a negative zero into a plain one.
+fn hundredths(number: F64) -> F64 { (number * 100.0).round() / 100.0 + 0.0 }
+
+fn pair(spot: Spot) -> Text { "{hundredths(spot.x)} {hundredths(spot.y)}" }
+
+pub fn of_lines(lines: [Line]) -> Text {
+  var data = ""
+  for line in lines {
+    (from, to) = (on_paper(line.from), on_paper(line.to))
+    if (to - from).length() >= shortest { data.add("M{pair(from)}L{pair(to)}") }
+  }
+
+  data
+}
+
+test "lines are flipped to the paper's y, rounded, and dropped if they're seen end on" {
+  from = vectors.vec3(1.234, 0.0, 9.0)
+  lines = [
+    Line { from, to: vectors.vec3(-3.0, 4.5, 0.0) },
+    Line { from, to: Vec { ..from, z: 0.0 } },
+  ]
+  expect of_lines(lines) == "M1.23 0L-3 -4.5"
+}
