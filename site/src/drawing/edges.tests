@@ -2,10 +2,7 @@ import vectors { vec2, vec3 }
 import extra/space { Quat }
 import ../geometry/blocks { block }
 import ../geometry/shapes { Spot, Vec }
-import ../geometry/solid { Solid }
-import ../minerals/crystal { Crystal }
-import ../minerals/habit
-import ./ray_casting { face_at, is_in_view, scatter, tangle }
+import ./ray_casting { face_at, from_the_front, is_in_view, scatter, tangle }
 
 fn all_seams(seen: Scene, index: Int) -> List<Line> {
   seen.front_faces(index).flat_map(face => seams(seen, index, face))
@@ -48,17 +45,6 @@ test "there's a line wherever one face gives way to another" {
   changes = scatter(seed, 600).filter(spot => face_at(seen, spot) != face_at(seen, spot + step))
   expect changes.size > 15
   for spot in changes { expect lines.any(line => crosses(line, spot, spot + step)) }
-}
-
-fn from_the_front(solids: [Solid]) -> Scene {
-  crystal = Crystal {
-    habit: habit.nearest(:pyrite, 100),
-    length: 20.0,
-    root: Vec.zero(),
-    bearing: 0.0,
-  }
-
-  Scene(solids.map(cube => scene.Grown { crystal, solid: Frozen.of(cube) }), Quat.identity())
 }
 
 fn total(lines: [Line]) -> F64 { lines.sum(line => line.length()).round_to(2) }

@@ -1,10 +1,13 @@
 // The finished drawing: for each crystal, the paths that the page shows and a saved file holds.
 import ./edges
+import ./hatching { Style }
 import ./path_data { of_lines }
 import ./scene { Scene }
 
 // The pens, in the order that they're used.
 pub table Nib | width: F64 {
+  hatching    | 0.55
+  stipple     | 1.15
   creases     | 1.0
   seams       | 1.3
   outline     | 1.9
@@ -13,15 +16,21 @@ pub table Nib | width: F64 {
 pub data Ink { key nib: Nib, data: Text }
 pub data Figure { inks: List<Ink> }
 
-pub fn draw(seen: Scene) -> List<Figure> {
-  List.filled_by(seen.bodies.size, index => draw_body(seen, index))
+pub fn draw(seen: Scene, style: Style) -> List<Figure> {
+  List.filled_by(seen.bodies.size, index => draw_body(seen, index, style))
 }
 
-fn draw_body(seen: Scene, index: Int) -> Figure {
-  faces = seen.front_faces(index)
+fn draw_body(seen: Scene, index: Int, chosen: Style) -> Figure {
+  // Dots make rock look rough beside the crystals.
+  is_rough = seen.bodies[index].crystal.habit.mineral == :rock and chosen != :bare
+  style: Style = if is_rough { :stippled } else { chosen }
+  patches = hatching.patches(seen, index)
+  shading = patches.flat_map(patch => patch.tone(style) + patch.shade(style))
+  seams = patches.flat_map(patch => edges.seams(seen, index, patch.face))
   inks = [
+    Ink { nib: if style == :stippled { :stipple } else { :hatching }, data: of_lines(shading) },
     Ink { nib: :creases, data: of_lines(edges.creases(seen, index)) },
-    Ink { nib: :seams, data: of_lines(faces.flat_map(face => edges.seams(seen, index, face))) },
+    Ink { nib: :seams, data: of_lines(seams) },
     Ink { nib: :outline, data: of_lines(edges.outline(seen, index)) },
   ]
   Figure { inks: inks.filter(ink => not ink.data.is_empty()) }

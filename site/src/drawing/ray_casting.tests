@@ -7,6 +7,8 @@ import ../geometry/shapes { Spot, Vec }
 import ../minerals/catalog { Mineral }
 import ../minerals/crystal { Crystal }
 import ../minerals/habit
+import ../geometry/solid { Solid }
+import ./light { Light }
 import ./scene { Scene }
 
 pub data Hit { body: Int, face: Int, depth: F64 }
@@ -71,4 +73,16 @@ pub fn tangle(seed: Int) -> Scene {
 pub fn scatter(seed: Int, count: Size) -> List<Spot> {
   var chance = random.new(seed)
   List.filled_by(count, _ => vec2(chance.normal(), chance.normal()) * 45.0)
+}
+
+// A scene of plain solids, whose axes run to the right.
+pub fn from_the_front(solids: [Solid], light: Light = Light {}) -> Scene {
+  crystal = Crystal {
+    habit: habit.nearest(:pyrite, 100),
+    length: 20.0,
+    root: Vec.zero(),
+    bearing: 0.0,
+  }
+
+  Scene(solids.map(cube => scene.Grown { crystal, solid: Frozen.of(cube) }), Quat.identity(), light)
 }

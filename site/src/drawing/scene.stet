@@ -6,16 +6,18 @@ import ../geometry/shapes { Line, Vec }
 import ../geometry/solid { Solid }
 import ../geometry/spans { Span }
 import ../minerals/crystal { Crystal }
+import ./light { Light }
 
-pub const viewer = vec3(0.0, 0.0, 1.0)
+const viewer = vec3(0.0, 0.0, 1.0)
 
 // A crystal with its solid, which is slow enough to carve that it's worth keeping.
 pub data Grown { crystal: Crystal, solid: Frozen<Solid> }
 
 pub fn grow(crystal: Crystal) -> Grown { Grown { crystal, solid: Frozen.of(crystal.solid()) } }
 
-// `hidden` is all that the crystal keeps from the viewer.
-pub data Body { crystal: Crystal, axis: Vec, hidden: Frozen<Shadow> }
+// `hidden` is all that the crystal keeps from the viewer, and `unlit` all that it keeps from the
+// light.
+pub data Body { crystal: Crystal, axis: Vec, hidden: Frozen<Shadow>, unlit: Frozen<Shadow> }
 
 pub fn Body.solid(self) -> read Solid { @hidden.solid }
 pub fn Body.shows(self, face: Int) -> Bool { @solid().planes[face].normal.z > 1e-9 }
@@ -23,9 +25,9 @@ pub fn Body.shows(self, face: Int) -> Bool { @solid().planes[face].normal.z > 1e
 // `covered_by` has the numbers of the other bodies that may hide some of the face.
 pub data Face { number: Int, normal: Vec, polygon: List<Vec>, covered_by: List<Int> }
 
-pub data Scene { bodies: List<Body> }
+pub data Scene { bodies: List<Body>, light: Vec }
 
-pub fn Scene.new(cluster: [Grown], turn: Quat<F64>) -> Scene {
+pub fn Scene.new(cluster: [Grown], turn: Quat<F64>, light: Light = Light {}) -> Scene {
   var bodies = List<Body>()
   for index, grown in cluster {
     // Each crystal swells by a millionth more than the last, so that where two faces lie in the
@@ -36,10 +38,11 @@ pub fn Scene.new(cluster: [Grown], turn: Quat<F64>) -> Scene {
       crystal: grown.crystal,
       axis: turn.rotate(grown.crystal.axis()),
       hidden: Frozen.of(shadow.cast(seen, viewer)),
+      unlit: Frozen.of(shadow.cast(seen, light.toward())),
     })
   }
 
-  Scene { bodies }
+  Scene { bodies, light: light.toward() }
 }
 
 // The numbers of the other bodies that may hide some of this one.
@@ -57,6 +60,17 @@ pub fn Scene.shadows(self, numbers: [Int]) -> List<Frozen<Shadow>> {
   numbers.map(number => @bodies[number].hidden)
 }
 
+// The shadows that other bodies may throw on this one.
+pub fn Scene.shadows_on(self, index: Int) -> List<Frozen<Shadow>> {
+  corners = @bodies[index].solid().corners
+  var found = List<Frozen<Shadow>>()
+  for other, body in @bodies {
+    if other != index and body.unlit.may_reach(corners) { found.push(body.unlit) }
+  }
+
+  found
+}
+
 pub fn Scene.front_faces(self, index: Int) -> List<Face> {
   (body, neighbors) = (@bodies[index], @neighbors(index))
   var faces = List<Face>()
@@ -70,7 +84,7 @@ pub fn Scene.front_faces(self, index: Int) -> List<Face> {
   faces
 }
 
-// The pieces of a line that show. Every line of a drawing is one of these, or a part of one.
+// The pieces of a line that show.
 pub fn visible(line: Line, shadows: [Frozen<Shadow>]) -> List<Line> {
   shadow.uncovered(line, shadows).map(span => piece(line, span))
 }

@@ -1,0 +1,157 @@
+// Shades a face with pen lines. The further it's turned from the light, the more ink it gets, and
+// where no light reaches it, a second set of lines crosses the first.
+import json { Json }
+import vectors { vec3 }
+import ../geometry/shadow { Shadow }
+import ../geometry/shapes { Line, Plane, Vec }
+import ../geometry/spans { Span }
+import ./scene { Face, Scene }
+
+pub table Style | title: Str {
+  feathered     | "Feathered"
+  ruled         | "Ruled"
+  stippled      | "Stippled"
+  bare          | "Bare"
+}
+
+pub Style is Json
+
+// A face that's paler than this is a highlight, and is left blank.
+const highlight = 0.06
+const crossing_gap = 3.4
+const dot_length = 0.1
+
+// All that decides how one face is shaded. `hidden` are the shadows that may keep it from the
+// viewer, and `unlit` are those that may keep it from the light.
+pub data Patch {
+  face: Face,
+  axis: Vec,
+  light: Vec,
+  hidden: List<Frozen<Shadow>>,
+  unlit: List<Frozen<Shadow>>,
+}
+
+pub fn patches(seen: Scene, index: Int) -> List<Patch> {
+  thrown = seen.shadows_on(index)
+  seen.front_faces(index).map(face => Patch {
+    face,
+    axis: seen.bodies[index].axis,
+    light: seen.light,
+    hidden: seen.shadows(face.covered_by),
+    unlit: thrown.filter(each => each.may_reach(face.polygon)),
+  })
+}
+
+// From 0 for a face that looks at the light, to 1 for one that's turned well away.
+pub fn darkness(normal: Vec, light: Vec) -> F64 {
+  ((0.92 - normal.dot(light)) / 1.2).clamp(0.0, 1.0)
+}
+
+// The lines that give a face its tone.
+pub fn Patch.tone(self, style: Style) -> List<Line> {
+  dark = darkness(@face.normal, @light)
+  if dark < highlight { return [] }
+  gap = match style {
+    :feathered => 3.6 - 1.4 * dark
+    :ruled => 2.4 / (dark + 0.15)
+    :stippled => 2.0
+    :bare => return []
+  }
+
+  rule(@face.polygon, @grain(), gap).flat_map(row => @ink(row.line, match style {
+    :feathered => feathers(row, dark)
+    :stippled => dots(row, 3.2 / dark)
+    :ruled | :bare => [spans.whole]
+  }))
+}
+
+// The lines that cross those where the face is turned from the light, or another crystal is in the
+// way.
+pub fn Patch.shade(self, style: Style) -> List<Line> {
+  is_averted = @face.normal.dot(@light) <= 0.0
+  if style == :bare or (not is_averted and @unlit.is_empty()) { return [] }
+  slant = @grain() + @face.normal.cross(@grain()) * 1.3
+  rule(@face.polygon, slant, if style == :stippled { 2.0 } else { crossing_gap }).flat_map(row => {
+    var marks: List<Span> = if style == :stippled { dots(row, 5.0) } else { [spans.whole] }
+    if not is_averted {
+      for lit in shadow.uncovered(row.line, @unlit) { marks = spans.without(marks, lit) }
+    }
+
+    @ink(row.line, marks)
+  })
+}
+
+// Lines run up the crystal, or on a face that's square to its axis, along one of the sides.
+fn Patch.grain(self) -> Vec {
+  up = @axis - @face.normal * @face.normal.dot(@axis)
+  if up.length() > 0.01 { up } else { @face.polygon[1] - @face.polygon[0] }
+}
+
+// Draws the parts of a line's marks that show.
+fn Patch.ink(self, line: Line, marks: [Span]) -> List<Line> {
+  var lines = List<Line>()
+  if marks.is_empty() { return lines }
+  for shown in shadow.uncovered(line, @hidden) {
+    for mark in marks {
+      both = mark.overlap(shown)
+      if not both.is_empty() { lines.push(scene.piece(line, both)) }
+    }
+  }
+
+  lines
+}
+
+// Rows are numbered from the middle of the face, so that they keep their marks while it turns.
+data Row { number: F64, line: Line }
+
+// Parallel lines across a face, `gap` apart on paper.
+fn rule(polygon: [Vec], along: Vec, gap: F64) -> List<Row> {
+  across = vec3(-along.y, along.x, 0.0).normalize_or_zero()
+  center = shapes.middle(polygon).dot(across)
+  reach = polygon.map(corner => (corner.dot(across) - center).abs()).max() else 0.0
+  last = (reach / gap).floor().to_int_clamped()
+  var rows = List<Row>()
+  for number in -last..=last {
+    line = shapes.slice(polygon, Plane { normal: across, offset: center + F64(number) * gap })
+      else continue
+    is_backward = (line.to - line.from).dot(along) < 0.0
+    rows.push(Row {
+      number: F64(number),
+      line: if is_backward { Line { from: line.to, to: line.from } } else { line },
+    })
+  }
+
+  rows
+}
+
+// A flick of the pen from each end of the row, which leave a ragged, slanting gleam between them.
+fn feathers(row: Row, dark: F64) -> List<Span> {
+  gleam = 0.62 + 0.16 * (row.number * 0.09).sin()
+  inked = 0.12 + 1.05 * dark
+  foot = gleam * inked * (0.55 + 0.9 * noise(row.number))
+  head = (1.0 - gleam) * inked * (0.4 + 0.9 * noise(row.number + 500.0))
+  if foot + head >= 1.0 { return [spans.whole] }
+  [Span { from: 0.0, to: foot }, Span { from: 1.0 - head, to: 1.0 }]
+}
+
+// Dots that are `gap` apart on average. Each is a very short line, so a plotter can draw it too.
+fn dots(row: Row, gap: F64) -> List<Span> {
+  length = (row.line.to - row.line.from).xy().length()
+  var marks = List<Span>()
+  for index in 0..(length / gap).ceil().to_int_clamped() {
+    at = (F64(index) + noise(row.number * 37.3 + F64(index))) * gap
+    if at + dot_length <= length {
+      marks.push(Span { from: at / length, to: (at + dot_length) / length })
+    }
+  }
+
+  marks
+}
+
+// A number from 0 to 1 that looks random, but is the same each time the drawing is made.
+fn noise(seed: F64) -> F64 {
+  stirred = fraction(seed * 0.7548776662 + 0.31)
+  fraction((stirred + 3.0) * stirred * 9871.37)
+}
+
+fn fraction(number: F64) -> F64 { number - number.floor() }
