@@ -15,6 +15,9 @@ view Page() {
       )
       <svg viewBox="-400 -400 800 800" width="640" role="img" aria-label={mineral.title}>
         for index, drawn in figure.draw(seen, Style.all[Int(mineral) % 3]) key index {
+          for tint in drawn.tints {
+            <path d={tint.data} fill="rgb({tint.color.0},{tint.color.1},{tint.color.2})"/>
+          }
           for ink in drawn.inks {
             <path d={ink.data} stroke="black" stroke-linecap="round" stroke-width={ink.nib.width}/>
           }

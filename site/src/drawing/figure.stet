@@ -1,8 +1,9 @@
 // The finished drawing: for each crystal, the paths that the page shows and a saved file holds.
 import ./edges
 import ./hatching { Style }
-import ./path_data { of_lines }
+import ./path_data { of_lines, of_polygons }
 import ./scene { Scene }
+import ./wash
 
 // The pens, in the order that they're used.
 pub table Nib | width: F64 {
@@ -14,15 +15,18 @@ pub table Nib | width: F64 {
 }
 
 pub data Ink { key nib: Nib, data: Text }
-pub data Figure { inks: List<Ink> }
+pub data Tint { key face: Int, color: wash.Color, data: Text }
+pub data Figure { tints: List<Tint>, inks: List<Ink> }
 
 pub fn draw(seen: Scene, style: Style) -> List<Figure> {
   List.filled_by(seen.bodies.size, index => draw_body(seen, index, style))
 }
 
 fn draw_body(seen: Scene, index: Int, chosen: Style) -> Figure {
+  mineral = seen.bodies[index].crystal.habit.mineral
+
   // Dots make rock look rough beside the crystals.
-  is_rough = seen.bodies[index].crystal.habit.mineral == :rock and chosen != :bare
+  is_rough = mineral == :rock and chosen != :bare
   style: Style = if is_rough { :stippled } else { chosen }
   patches = hatching.patches(seen, index)
   shading = patches.flat_map(patch => patch.tone(style) + patch.shade(style))
@@ -33,5 +37,14 @@ fn draw_body(seen: Scene, index: Int, chosen: Style) -> Figure {
     Ink { nib: :seams, data: of_lines(seams) },
     Ink { nib: :outline, data: of_lines(edges.outline(seen, index)) },
   ]
-  Figure { inks: inks.filter(ink => not ink.data.is_empty()) }
+  tints = patches.map(patch => Tint {
+    face: patch.face.number,
+    color: wash.color(mineral, patch),
+    data: of_polygons(wash.pieces(patch)),
+  })
+
+  Figure {
+    tints: tints.filter(tint => not tint.data.is_empty()),
+    inks: inks.filter(ink => not ink.data.is_empty()),
+  }
 }

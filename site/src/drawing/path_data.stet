@@ -22,6 +22,15 @@ pub fn of_lines(lines: [Line]) -> Text {
   data
 }
 
+pub fn of_polygons(polygons: [List<Vec>]) -> Text {
+  var data = ""
+  for polygon in polygons {
+    data.add("M{polygon.map(corner => pair(on_paper(corner))).join("L")}Z")
+  }
+
+  data
+}
+
 test "lines are flipped to the paper's y, rounded, and dropped if they're seen end on" {
   from = vectors.vec3(1.234, 0.0, 9.0)
   lines = [

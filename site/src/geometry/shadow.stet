@@ -151,3 +151,21 @@ pub fn uncovered(line: Line, shadows: [Frozen<Shadow>]) -> List<Span> {
 pub fn Shadow.may_reach(self, points: [Vec]) -> Bool {
   not @walls.any(wall => points.all(point => wall.height(point) > 0.0))
 }
+
+// What's left of a flat convex polygon outside this shadow, in convex pieces.
+pub fn Shadow.cut_from(self, take polygon: List<Vec>) -> List<List<Vec>> {
+  if not @may_reach(polygon) { return [polygon] }
+  var pieces = List<List<Vec>>(), inside = polygon
+  for wall in @walls {
+    if inside.all(corner => wall.height(corner) <= 0.0) { continue }
+    pieces.push(shapes.part_below(inside, Plane {
+      normal: wall.normal * -1.0,
+      offset: -wall.offset,
+    }))
+
+    inside = shapes.part_below(inside, wall)
+    if inside.size < 3 { return [polygon] }
+  }
+
+  pieces
+}

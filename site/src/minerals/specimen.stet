@@ -55,7 +55,9 @@ fn spire(mineral: Mineral, outward: F64, axis: Vec, edit chance: Rng) -> Crystal
 
 // Blocks are heaped up at all angles, round a large one in the middle.
 fn block(mineral: Mineral, outward: F64, toward: Vec, edit chance: Rng) -> Crystal {
-  length = (290.0 - 48.0 * outward) * between(0.9, 1.0, edit chance)
+  // A cube's corners stand well out from its length, so it's made smaller.
+  scale = if mineral == :pyrite { 0.75 } else { 1.1 }
+  length = scale * (290.0 - 48.0 * outward) * between(0.9, 1.0, edit chance)
   center = hub + toward * (if outward == 0.0 { 170.0 } else { 370.0 - 55.0 * outward })
   axis = direction(between(10.0, 70.0, edit chance), between(0.0, 6.28, edit chance))
   sprout(mineral, 100, center - axis * (length / 2.0), axis * length, edit chance)
