@@ -1,11 +1,9 @@
 // Writes the `d` attribute of an SVG path.
-import vectors { vec2 }
-import ../geometry/shapes { Line, Spot, Vec }
+import vectors { vec3 }
+import ../geometry/shapes { Line, Spot, Vec, on_paper }
 
 // A piece that's shorter than this on paper would only be a blot.
 const shortest = 0.02
-
-pub fn on_paper(point: Vec) -> Spot { vec2(point.x, -point.y) }
 
 // Adding zero turns a negative zero into a plain one.
 fn hundredths(number: F64) -> F64 { (number * 100.0).round() / 100.0 + 0.0 }
@@ -32,10 +30,7 @@ pub fn of_polygons(polygons: [List<Vec>]) -> Text {
 }
 
 test "lines are flipped to the paper's y, rounded, and dropped if they're seen end on" {
-  from = vectors.vec3(1.234, 0.0, 9.0)
-  lines = [
-    Line { from, to: vectors.vec3(-3.0, 4.5, 0.0) },
-    Line { from, to: Vec { ..from, z: 0.0 } },
-  ]
+  from = vec3(1.234, 0.0, 9.0)
+  lines = [Line { from, to: vec3(-3.0, 4.5, 0.0) }, Line { from, to: Vec { ..from, z: 0.0 } }]
   expect of_lines(lines) == "M1.23 0L-3 -4.5"
 }

@@ -2,7 +2,7 @@
 import vectors { vec3 }
 import extra/space { Quat }
 import ../geometry/shadow { Shadow }
-import ../geometry/shapes { Line, Vec }
+import ../geometry/shapes { Line, Spot, Vec, under }
 import ../geometry/solid { Solid }
 import ../geometry/spans { Span }
 import ../minerals/crystal { Crystal }
@@ -82,6 +82,27 @@ pub fn Scene.front_faces(self, index: Int) -> List<Face> {
   }
 
   faces
+}
+
+pub fn Scene.corners(self) -> List<Vec> { @bodies.flat_map(body => body.solid().corners) }
+
+pub fn Scene.center(self) -> Vec {
+  if @bodies.is_empty() { Vec.zero() } else { shapes.middle(@corners()) }
+}
+
+// The depths at which a line of sight enters and leaves a body.
+pub data Touch { body: Int, front: F64, back: F64 }
+
+// The nearest body at a spot on the paper.
+pub fn Scene.touch(self, spot: Spot) -> Touch? {
+  sight = Line { from: under(spot, 1e5), to: under(spot, -1e5) }
+  var touches = List<Touch>()
+  for index, body in @bodies {
+    inside = sight.part_below(body.solid().planes) else continue
+    touches.push(Touch { body: index, front: inside.from.z, back: inside.to.z })
+  }
+
+  touches.max_by(touch => touch.front)
 }
 
 // The pieces of a line that show.

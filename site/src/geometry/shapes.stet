@@ -1,11 +1,14 @@
 // Points, planes, lines and flat convex polygons. As seen from the front, x runs to the right, y
 // runs up and z comes toward the viewer. A unit is about one pixel.
-import vectors { Vec2, Vec3 }
+import vectors { Vec2, Vec3, vec2, vec3 }
 
 pub type Vec = Vec3<F64>
 
 // A place on the paper, where y runs down as it does in SVG.
 pub type Spot = Vec2<F64>
+
+pub fn on_paper(point: Vec) -> Spot { vec2(point.x, -point.y) }
+pub fn under(spot: Spot, depth: F64) -> Vec { vec3(spot.x, -spot.y, depth) }
 
 // The normal points to the plane's outer side.
 pub data Plane { normal: Vec, offset: F64 }
