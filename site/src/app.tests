@@ -1,6 +1,82 @@
-import test_tabs { css, open_tab }
+import test_tabs { css, open_tab, wait }
+import ./hands { blank_tab, caption, drag, extent, hold, ink, points_of, sheet }
 
-test "the page draws a specimen of each mineral" with test_tabs {
+with test_tabs
+
+const upright = [(0.0, 150.0), (0.0, -150.0)]
+const level = [(-150.0, 0.0), (150.0, 0.0)]
+
+test "the page opens on a specimen, and a blank sheet says what to do" {
   tab = open_tab("/")
-  expect tab.count(css("svg:has(path)")) == 10
+  expect caption(tab) == "Quartz with pyrite on rock, 17 crystals"
+  expect tab.count(css(".invitation")) == 0
+  tab.click("Blank sheet")
+  expect tab.count(css(".invitation")) == 1 and tab.count(css(".drawing path")) == 0
+}
+
+test "a stroke hardens into a crystal from its start to its end" {
+  tab = blank_tab()
+  drag(tab, [(100.0, 250.0), (100.0, -50.0)])
+  drawn = extent(tab, 1)
+  expect drawn.top.is_near(-50.0, 2.0) and drawn.bottom.is_near(250.0, 2.0)
+  expect (drawn.left + drawn.right).is_near(200.0, 6.0) and 34.0 < drawn.width() < 50.0
+  expect caption(tab) == "Quartz, 1 crystal"
+}
+
+test "a wobble of 60 makes a crystal about that much thicker" {
+  tab = blank_tab()
+  drag(tab, [(0.0, 150.0), (30.0, 50.0), (-30.0, -50.0), (0.0, -150.0)])
+  expect 92.0 < extent(tab, 1).width() < 122.0
+}
+
+test "a ghost shows while the pen is down, and then the crystal grows from its root" {
+  tab = blank_tab()
+  hold(tab, upright)
+  expect tab.count(css(".ghost")) == 1 and caption(tab) == "A blank sheet"
+  tab.pointer_up()
+  expect tab.count(css(".ghost")) == 0 and extent(tab, 1).top > 0.0
+  wait(600ms)
+  expect extent(tab, 1).top.is_near(-150.0, 2.0)
+}
+
+test "crossed strokes grow through each other, and their seam is drawn where they meet" {
+  tab = blank_tab()
+  drag(tab, upright)
+  tab.click("Beryl")
+  drag(tab, level)
+  expect caption(tab) == "Quartz with beryl, 2 crystals"
+  seam = points_of(ink(tab, 2, "seams"))
+  expect seam.size >= 4 and seam.all(((x, y)) => x.abs() < 26.0 and y.abs() < 26.0)
+  drag(tab, [(200.0, 150.0), (200.0, -150.0)])
+  expect ink(tab, 3, "seams") == "" and ink(tab, 3, "outline") != ""
+}
+
+test "a stroke that's too short is explained, and a click draws nothing" {
+  tab = blank_tab()
+  message = "That stroke was too short to harden. Try a longer one."
+  drag(tab, [(0.0, 0.0)])
+  expect not tab.is_visible(message)
+  drag(tab, [(0.0, 0.0), (14.0, 0.0)])
+  expect tab.is_visible(message) and caption(tab) == "A blank sheet"
+}
+
+test "Escape drops a stroke, even if the pen goes on moving" {
+  tab = blank_tab()
+  hold(tab, upright)
+  tab.press("escape")
+  tab.point_at(sheet, 100.0, 100.0)
+  tab.pointer_up()
+  expect caption(tab) == "A blank sheet" and tab.count(css(".trail")) == 0
+}
+
+test "an interrupted touch draws nothing, and the next one draws" {
+  tab = blank_tab()
+  tab.finger_down(sheet, 0.0, 0.0)
+  tab.finger_move(sheet, 0.0, -200.0)
+  tab.cancel_touch()
+  expect caption(tab) == "A blank sheet"
+  tab.finger_down(sheet, 0.0, 0.0)
+  tab.finger_move(sheet, 0.0, -200.0)
+  tab.finger_up()
+  expect caption(tab) == "Quartz, 1 crystal"
 }

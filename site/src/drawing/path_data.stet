@@ -20,13 +20,10 @@ pub fn of_lines(lines: [Line]) -> Text {
   data
 }
 
-pub fn of_polygons(polygons: [List<Vec>]) -> Text {
-  var data = ""
-  for polygon in polygons {
-    data.add("M{polygon.map(corner => pair(on_paper(corner))).join("L")}Z")
-  }
+pub fn through(spots: [Spot]) -> Text { "M{spots.map(pair).join("L")}" }
 
-  data
+pub fn of_polygons(polygons: [List<Vec>]) -> Text {
+  polygons.map(polygon => "{through(polygon.map(on_paper))}Z").join("")
 }
 
 test "lines are flipped to the paper's y, rounded, and dropped if they're seen end on" {

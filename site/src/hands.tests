@@ -1,0 +1,50 @@
+// What the page tests do to the sheet, and how they read it back.
+import test_tabs { BrowserTab, css, open_tab, wait }
+
+pub const sheet = css("svg.paper")
+
+pub fn blank_tab() -> BrowserTab {
+  tab = open_tab("/")
+  tab.set_frame_rate(10)
+  tab.click("Blank sheet")
+  tab
+}
+
+// Presses at the first point and drags through the rest, without letting go.
+pub fn hold(tab: BrowserTab, points: [(F64, F64)]) {
+  for index, (x, y) in points {
+    tab.point_at(sheet, x, y)
+    if index == 0 { tab.pointer_down() }
+  }
+}
+
+pub fn drag(tab: BrowserTab, points: [(F64, F64)]) {
+  hold(tab, points)
+  tab.pointer_up()
+  wait(600ms)
+}
+
+pub fn caption(tab: BrowserTab) -> Text { tab.texts(css("figcaption strong")).join("") }
+
+// One of a crystal's paths, or nothing if it has none of that kind. Crystals count from 1.
+pub fn ink(tab: BrowserTab, crystal: Int, nib: Str) -> Text {
+  path = css(".drawing .inks g:nth-child({crystal}) .{nib}")
+  if tab.count(path) == 0 { "" } else { tab.attribute(path, "d") else "" }
+}
+
+pub fn points_of(data: Str) -> List<(F64, F64)> {
+  numbers =
+    data.replace("M", " ").replace("L", " ").words().list().filter_map(word => word.to_float())
+  List.filled_by(numbers.size / 2, index => (numbers[2 * index], numbers[2 * index + 1]))
+}
+
+pub data Extent { left: F64, top: F64, right: F64, bottom: F64 }
+
+pub fn Extent.width(self) -> F64 { @right - @left }
+pub fn Extent.height(self) -> F64 { @bottom - @top }
+
+pub fn extent(tab: BrowserTab, crystal: Int, nib: Str = "outline") -> Extent {
+  points = points_of(ink(tab, crystal, nib))
+  (xs, ys) = (points.map(point => point.0).sorted(), points.map(point => point.1).sorted())
+  Extent { left: xs[0], top: ys[0], right: xs[xs.size - 1], bottom: ys[ys.size - 1] }
+}

@@ -1,0 +1,26 @@
+// Puts a drawing's paths on the page.
+import ../drawing/figure { Figure }
+
+// `weight` scales the width of every line.
+pub view Figures(figures: [Figure], is_tinted: Bool = true, weight: F64 = 1.0) {
+  // All the tints go down first, so that none covers half of a neighbor's line.
+  if is_tinted {
+    <g class="tints">
+      for index, drawn in figures key index {
+        for tint in drawn.tints {
+          (red, green, blue) = tint.color
+          <path d={tint.data} fill="rgb({red},{green},{blue})"/>
+        }
+      }
+    </g>
+  }
+  <g class="inks">
+    for index, drawn in figures key index {
+      <g>
+        for ink in drawn.inks {
+          <path class={ink.nib.name} d={ink.data} stroke-width={ink.nib.width * weight}/>
+        }
+      </g>
+    }
+  </g>
+}
