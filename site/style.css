@@ -20,11 +20,12 @@ body { background: var(--desk) }
   gap: 0.75rem 1.25rem;
   height: 100dvh;
   padding: 0.75rem 1.25rem 1.25rem;
+  background: var(--desk);
   color: var(--ink);
 }
 
 .studio > header { grid-area: bar; display: flex; flex-wrap: wrap; align-items: center; gap: 0.5rem }
-.studio h1 { margin: 0 auto 0 0; font-size: 1.6rem; font-weight: 500 }
+.studio h1 { margin: 0 auto 0 0; font-size: 1.6rem; font-weight: 500; letter-spacing: 0 }
 
 .studio :is(h2, legend) {
   margin: 0;

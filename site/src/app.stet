@@ -1,19 +1,23 @@
 // The Crystal Cluster Pen: each rough stroke hardens into a faceted crystal.
-import icons { Icon }
+import widgets/shortcuts
 import widgets/toasts
-import ./state/cluster
-import ./state/pen
+import widgets/tooltips
+import ./state/commands
+import ./views/bar { Bar }
 import ./views/palette { Palette, StrokeKey }
 import ./views/sheet { Sheet }
 
 view Page() {
-  <main class="studio light" on.keydown.escape={pen.abandon()}>
-    <header>
-      <h1>"The Crystal Cluster Pen"</h1>
-      <button on.click={cluster.clear()}><Icon name={icons.file}/>"Blank sheet"</button>
-    </header>
+  var keys = shortcuts.Listener()
+
+  <main
+    class="studio light"
+    on.keydown={if @keys.press(event, commands.keyed) is some(command) { commands.run(command) }}
+  >
+    <Bar/>
     <div class="side minerals"><Palette/><StrokeKey/></div>
     <Sheet/>
     <toasts.ToastList/>
+    <tooltips.Tooltips/>
   </main>
 }

@@ -32,9 +32,9 @@ test "a wobble of 60 makes a crystal about that much thicker" {
 test "a ghost shows while the pen is down, and then the crystal grows from its root" {
   tab = blank_tab()
   hold(tab, upright)
-  expect tab.count(css(".ghost")) == 1 and caption(tab) == "A blank sheet"
+  expect tab.count(css(".preview")) == 1 and caption(tab) == "A blank sheet"
   tab.pointer_up()
-  expect tab.count(css(".ghost")) == 0 and extent(tab, 1).top > 0.0
+  expect tab.count(css(".preview")) == 0 and extent(tab, 1).top > 0.0
   wait(600ms)
   expect extent(tab, 1).top.is_near(-150.0, 2.0)
 }

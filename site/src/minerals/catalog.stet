@@ -95,7 +95,7 @@ pub fn Mineral.structure(self) -> Structure {
     :pyrite => Structure {
       cell: cubic,
       symmetries: [:mirror(x), :turn(x + y + z, 3)],
-      forms: [form("a", (1, 0, 0), 1.0), form("o", (1, 1, 1), 1.55)],
+      forms: [form("a", (1, 0, 0), 1.0), form("o", (1, 1, 1), 1.58)],
       unevenness: 0.05,
     }
     :garnet => Structure {

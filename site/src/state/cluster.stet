@@ -1,4 +1,7 @@
-// The crystals on the sheet.
+// The crystals on the sheet, which the browser keeps from one visit to the next.
+import json { Json }
+import storage
+import extra/undo
 import widgets/toasts
 import ../drawing/scene { Grown }
 import ../minerals/crystal { Crystal }
@@ -8,7 +11,19 @@ import ../minerals/specimen
 const most_crystals = 80
 const growing_time = 380.0
 
-pub var crystals = specimen.grow(:quartz, 1)
+data Saved is Json { crystals: List<Crystal> } where crystals.size <= most_crystals
+
+live saved = storage.slot(
+  "cluster",
+  Saved { crystals: specimen.grow(:quartz, 1) },
+  on.outside_change: follow_other_tab(),
+)
+
+var history = undo.History<List<Crystal>>.new(200)
+
+pub live crystals = @saved.value.crystals
+pub live can_undo = @history.can_undo()
+pub live can_redo = @history.can_redo()
 
 // How far the newest crystal has grown, from 0 to 1.
 var growth = 1.0
@@ -28,11 +43,11 @@ fn with_newest_at(take all: List<Grown>, fraction: F64) -> List<Grown> {
 
 pub fn add(newest: Crystal) {
   if @crystals.size >= most_crystals {
-    toasts.show("A sheet holds {most_crystals} crystals. Remove one to draw another.")
+    toasts.show("A sheet holds {most_crystals} crystals and rocks. Remove one to draw another.")
     return
   }
 
-  @crystals.push(newest)
+  change_to(@crystals + [newest])
   if not Window.matches_media("(prefers-reduced-motion: reduce)") { grow_newest() }
 }
 
@@ -48,4 +63,34 @@ action grow_newest() {
   }
 }
 
-pub fn clear() { @crystals.clear() }
+// Makes one step that can be undone.
+pub fn change_to(take changed: List<Crystal>) {
+  if changed != @crystals { @history.record(@crystals) }
+  keep(changed)
+}
+
+pub fn step_back() {
+  var earlier = @crystals
+  if @history.undo(edit earlier) { keep(earlier) }
+}
+
+pub fn step_forward() {
+  var later = @crystals
+  if @history.redo(edit later) { keep(later) }
+}
+
+fn keep(take changed: List<Crystal>) {
+  settle()
+  @saved.set(Saved { crystals: changed })
+}
+
+// The history goes, or Undo would erase what the other tab has drawn.
+fn follow_other_tab() {
+  @history.clear()
+  settle()
+}
+
+fn settle() {
+  grow_newest.stop()
+  @growth = 1.0
+}

@@ -13,7 +13,7 @@
 
 .tray button:hover { background: var(--paper) }
 .tray button[aria-pressed="true"] { border-color: var(--primary); background: var(--paper); box-shadow: 0 0 0 1px var(--primary); font-weight: 600 }
-.tray svg { width: clamp(2.4rem, 7.5dvh, 5rem); height: auto }
+.tray svg { width: clamp(2.4rem, 7.5dvh, 5rem); height: auto; overflow: visible }
 
 .key { display: grid; gap: 0.5rem }
 .key p { margin: 0; color: var(--muted-foreground); font-size: 0.8rem }

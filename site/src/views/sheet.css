@@ -32,6 +32,6 @@ figcaption strong {
   white-space: nowrap;
 }
 
-.ghost { --ink: var(--pencil); opacity: 0.6 }
+.preview { --ink: var(--pencil); opacity: 0.6 }
 .trail { fill: none; stroke: var(--pencil); stroke-width: 2.5; stroke-linecap: round; stroke-linejoin: round; vector-effect: non-scaling-stroke }
 .trail.spent { opacity: 0; transition: opacity 0.5s }

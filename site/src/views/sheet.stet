@@ -37,7 +37,7 @@ pub view Sheet() {
 // The stroke that's being made, and the ghost of its crystal.
 view Pencil() {
   if pen.preview is some(ghost) {
-    <g class="ghost">
+    <g class="preview">
       <Figures figures={figure.draw(Scene([scene.grow(ghost)], Quat.identity()), :bare)}/>
     </g>
   }

@@ -1,0 +1,78 @@
+import test_tabs { open_blank_tab, open_tab }
+import ../hands { blank_tab, caption, drag, extent, hold, ink }
+
+with test_tabs
+
+const first = [(0.0, 150.0), (0.0, -150.0)]
+const second = [(200.0, 150.0), (200.0, 0.0)]
+
+test "each stroke is one step to undo and redo" {
+  tab = blank_tab()
+  drag(tab, first)
+  drag(tab, second)
+  drawn = ink(tab, 2, "outline")
+  tab.press("ctrl+z")
+  expect caption(tab) == "Quartz, 1 crystal"
+  tab.click("Redo")
+  expect ink(tab, 2, "outline") == drawn and tab.is_disabled("Redo")
+}
+
+test "undoing a crystal while it grows leaves the one before at its full size" {
+  tab = blank_tab()
+  drag(tab, first)
+  hold(tab, second)
+  tab.pointer_up()
+  tab.press("ctrl+z")
+  expect extent(tab, 1).height().is_near(300.0, 3.0)
+}
+
+test "clearing twice is one step, and a surprise can be undone" {
+  tab = blank_tab()
+  tab.click("Blank sheet")
+  tab.click("Garnet")
+  tab.click("Surprise me")
+  expect caption(tab) == "Garnet with quartz on rock, 17 crystals"
+  tab.click("Undo")
+  tab.click("Undo")
+  expect caption(tab) == "Quartz with pyrite on rock, 17 crystals" and tab.is_disabled("Undo")
+}
+
+test "the drawing is the same after a reload" {
+  tab = blank_tab()
+  drag(tab, first)
+  drawn = ink(tab, 1, "hatching")
+  tab.reload()
+  expect ink(tab, 1, "hatching") == drawn and drawn != ""
+}
+
+test "Undo can't erase what another tab has drawn" {
+  tab = blank_tab()
+  other = open_tab("/")
+  other.click("Pyrite")
+  other.click("Surprise me")
+  expect caption(tab) == "Pyrite with quartz on rock, 17 crystals" and tab.is_disabled("Undo")
+}
+
+fn saved_text(count: Size, thickness: Int) -> Text {
+  one = json.fill(
+    `{"habit":{"mineral":"topaz","thickness":?},"length":20,"root":{"x":0,"y":0,"z":0},"bearing":0}`,
+    thickness,
+  )
+  "\{\"crystals\":[{List.filled(count, one).join(",")}]}"
+}
+
+test "a saved cluster that breaks the limits gives way to the first specimen" {
+  tab = open_blank_tab()
+  tab.store(:local, "cluster", each(saved_text(1, 5), saved_text(81, 30), "nonsense"))
+  tab.visit("/")
+  expect caption(tab) == "Quartz with pyrite on rock, 17 crystals"
+}
+
+test "a full sheet says so" {
+  tab = blank_tab()
+  tab.store(:local, "cluster", saved_text(79, 30))
+  drag(tab, first)
+  drag(tab, second)
+  expect caption(tab) == "Topaz with quartz, 80 crystals"
+  expect tab.is_visible("A sheet holds 80 crystals and rocks. Remove one to draw another.")
+}

@@ -1,0 +1,37 @@
+// The title, and the buttons that act on the whole sheet.
+import icons { Icon }
+import ../state/choices
+import ../state/cluster
+import ../state/commands { run }
+
+pub view Bar() {
+  <header>
+    <h1>"The Crystal Cluster Pen"</h1>
+    <button
+      class="ghost icon"
+      aria-label="Undo"
+      data-tip="Undo"
+      disabled={not cluster.can_undo}
+      on.click={run(:undo)}
+    >
+      <Icon name={icons.undo_2}/>
+    </button>
+    <button
+      class="ghost icon"
+      aria-label="Redo"
+      data-tip="Redo"
+      disabled={not cluster.can_redo}
+      on.click={run(:redo)}
+    >
+      <Icon name={icons.redo_2}/>
+    </button>
+    <button class="ghost" on.click={run(:clear)}><Icon name={icons.file}/>"Blank sheet"</button>
+    <button
+      class="ghost"
+      data-tip="Start over with a random cluster of {choices.mineral.name}"
+      on.click={run(:grow)}
+    >
+      <Icon name={icons.sparkles}/>"Surprise me"
+    </button>
+  </header>
+}
