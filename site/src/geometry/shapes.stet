@@ -33,6 +33,19 @@ pub fn middle(points: [Vec]) -> Vec {
   total / F64(points.size)
 }
 
+// A rectangle on the paper, by its top left corner.
+pub data Frame { corner: Spot, size: Spot }
+
+// The smallest frame round some points, if there are any.
+pub fn frame(points: [Vec]) -> Frame? {
+  var low = on_paper(try points.first()), high = low
+  for point in points {
+    (low, high) = (low.min(on_paper(point)), high.max(on_paper(point)))
+  }
+
+  Frame { corner: low, size: high - low }
+}
+
 // The side of a polygon that starts at the corner with this index.
 pub fn side(polygon: [Vec], index: Int) -> Line {
   Line { from: polygon[index], to: polygon[(index + 1) % polygon.size] }

@@ -1,13 +1,39 @@
 // What the buttons and the keys can ask for.
+import vectors { vec2 }
 import widgets/shortcuts { Keys }
+import ../minerals/crystal { Crystal }
 import ../minerals/specimen
 import ./choices
 import ./cluster
-import ./pen
+import ./pen { Tool }
+import ./picture
+import ./viewpoint
 
-pub type Command = undo | redo | clear | grow | let_go
+pub type Command =
+  | undo
+  | redo
+  | clear
+  | grow
+  | let_go
+  | take_up(Tool)
+  | turn(yaw: F64, pitch: F64)
+  | zoom(factor: F64)
+  | spin
+  | fit
+  | reset_view
 
 pub const keyed: List<shortcuts.Command<Command>> = [
+  shortcut(:take_up(:draw), "Draw", "d"),
+  shortcut(:take_up(:turn), "Turn", "t"),
+  shortcut(:turn(-10.0, 0.0), "Turn left", "left"),
+  shortcut(:turn(10.0, 0.0), "Turn right", "right"),
+  shortcut(:turn(0.0, -10.0), "Tip back", "up"),
+  shortcut(:turn(0.0, 10.0), "Tip forward", "down"),
+  shortcut(:spin, "Spin", "s"),
+  shortcut(:zoom(1.25), "Zoom in", "plus"),
+  shortcut(:zoom(0.8), "Zoom out", "-"),
+  shortcut(:fit, "Fit to the sheet", "f"),
+  shortcut(:reset_view, "Reset the view", "0"),
   shortcut(:let_go, "Let go", "escape"),
   shortcut(:undo, "Undo", "mod+z"),
   shortcut(:redo, "Redo", "mod+shift+z"),
@@ -23,8 +49,19 @@ pub fn run(command: Command) {
   match command {
     :undo => cluster.step_back()
     :redo => cluster.step_forward()
-    :clear => cluster.change_to([])
-    :grow => cluster.change_to(specimen.grow(choices.mineral, Random.below(1_000_000)))
-    :let_go => {}
+    :clear => start_over([])
+    :grow => start_over(specimen.grow(choices.mineral, Random.below(1_000_000)))
+    :let_go => viewpoint.set_spinning(false)
+    :take_up(tool) => pen.take_up(tool)
+    :turn(yaw, pitch) => viewpoint.turn_by(yaw, pitch)
+    :zoom(factor) => viewpoint.zoom_by(factor, vec2(0.0, 0.0))
+    :spin => viewpoint.set_spinning(not viewpoint.is_spinning)
+    :fit => viewpoint.fit(picture.seen.corners())
+    :reset_view => viewpoint.reset()
   }
+}
+
+fn start_over(take crystals: List<Crystal>) {
+  cluster.change_to(crystals)
+  viewpoint.reset()
 }

@@ -1,7 +1,6 @@
 // What the pointer does on the sheet.
 import vectors { vec2 }
 import extra/gestures
-import extra/space { Quat }
 import widgets/toasts
 import ../geometry/shapes { Spot }
 import ../minerals/crystal { Crystal }
@@ -11,12 +10,19 @@ import ../sketching/stroke
 import ./choices
 import ./cluster
 import ./picture
+import ./viewpoint
+import ../sketching/camera { sheet_size }
 
-// A square of this many units fits the middle of the sheet, whatever its shape.
-pub const sheet_size = 800.0
+const degrees_a_pixel = 0.4
 
-type Gesture = idle | drawing(Luck)
+pub table Tool | title: Str | hint: Str {
+  draw         | "Draw"     | "Drag from a crystal's root to its tip, and wobble to make it thicker."
+  turn         | "Turn"     | "Drag to turn the cluster. Scroll or pinch to zoom."
+}
 
+type Gesture = idle | drawing(Luck) | turning | panning
+
+pub var tool = Tool.draw
 var pointers = gestures.Pointers.new()
 var gesture = Gesture.idle
 
@@ -29,13 +35,22 @@ pub live is_drawing = @gesture is :drawing(_)
 pub live preview = if @gesture is :drawing(luck) { hardened(luck) } else { none }
 
 fn hardened(luck: Luck) -> Crystal? {
-  hardening.harden(try stroke.read(@trail), choices.mineral, luck, picture.seen, Quat.identity())
+  hardening.harden(try stroke.read(@trail), choices.mineral, luck, picture.seen, viewpoint.turn)
 }
 
-fn on_sheet(event: PointerEvent) -> Spot {
-  from_middle = vec2(event.x - event.width / 2.0, event.y - event.height / 2.0)
-  from_middle * (sheet_size / max(min(event.width, event.height), 1.0))
+fn units_a_pixel(event: PointerEvent) -> F64 {
+  sheet_size / max(min(event.width, event.height), 1.0)
 }
+
+fn on_sheet(x: F64, y: F64, event: PointerEvent) -> Spot {
+  vec2(x - event.width / 2.0, y - event.height / 2.0) * units_a_pixel(event)
+}
+
+fn in_drawing(event: PointerEvent) -> Spot {
+  viewpoint.current.to_drawing(on_sheet(event.x, event.y, event))
+}
+
+pub fn take_up(chosen: Tool) { @tool = chosen }
 
 fn try_luck() -> Luck {
   Luck {
@@ -48,15 +63,40 @@ fn try_luck() -> Luck {
 pub fn press(event: PointerEvent) {
   @pointers.press(event)
   abandon()
-  if @pointers.count() == 1 and event.button == 0 {
-    @gesture = :drawing(try_luck())
-    @trail = [on_sheet(event)]
+  viewpoint.set_spinning(false)
+  @gesture = begin(event)
+}
+
+fn begin(event: PointerEvent) -> Gesture {
+  if @pointers.count() > 1 or event.button == 1 { return :panning }
+  if event.shift or event.button != 0 { return :turning }
+  match @tool {
+    :draw => {
+      @trail = [in_drawing(event)]
+      :drawing(try_luck())
+    }
+    :turn => :turning
   }
 }
 
 pub fn move(event: PointerEvent) {
-  if @pointers.move(event) is none { return }
-  if @is_drawing { @trail.push(on_sheet(event)) }
+  motion = @pointers.move(event) else return
+  match @gesture {
+    :idle => {}
+    :drawing(_) => @trail.push(in_drawing(event))
+    :turning => viewpoint.turn_by(motion.dx * degrees_a_pixel, motion.dy * degrees_a_pixel)
+    :panning => pan_and_zoom(motion, event)
+  }
+}
+
+pub fn scroll(event: PointerEvent) {
+  event.prevent_default()
+  pan_and_zoom(gestures.wheel(event, always_zooms: true), event)
+}
+
+fn pan_and_zoom(motion: gestures.Motion, event: PointerEvent) {
+  viewpoint.pan_by(vec2(motion.dx, motion.dy) * units_a_pixel(event))
+  viewpoint.zoom_by(motion.scale, on_sheet(motion.x, motion.y, event))
 }
 
 pub fn lift(event: PointerEvent) {

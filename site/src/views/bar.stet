@@ -3,28 +3,17 @@ import icons { Icon }
 import ../state/choices
 import ../state/cluster
 import ../state/commands { run }
+import ./tools { IconButton }
 
 pub view Bar() {
   <header>
     <h1>"The Crystal Cluster Pen"</h1>
-    <button
-      class="ghost icon"
-      aria-label="Undo"
-      data-tip="Undo"
-      disabled={not cluster.can_undo}
-      on.click={run(:undo)}
-    >
+    <IconButton label="Undo" disabled={not cluster.can_undo} on.click={run(:undo)}>
       <Icon name={icons.undo_2}/>
-    </button>
-    <button
-      class="ghost icon"
-      aria-label="Redo"
-      data-tip="Redo"
-      disabled={not cluster.can_redo}
-      on.click={run(:redo)}
-    >
+    </IconButton>
+    <IconButton label="Redo" disabled={not cluster.can_redo} on.click={run(:redo)}>
       <Icon name={icons.redo_2}/>
-    </button>
+    </IconButton>
     <button class="ghost" on.click={run(:clear)}><Icon name={icons.file}/>"Blank sheet"</button>
     <button
       class="ghost"

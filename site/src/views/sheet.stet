@@ -1,15 +1,19 @@
 // The paper that's drawn on.
-import extra/space { Quat }
 import ../drawing/caption
 import ../drawing/figure
 import ../drawing/path_data
 import ../drawing/scene { Scene }
 import ../state/cluster
-import ../state/pen { sheet_size }
+import ../state/pen
+import ../state/viewpoint
+import ../sketching/camera { sheet_size }
+import ./tools { Tools }
 import ../state/picture
 import ./figures { Figures }
 
 pub view Sheet() {
+  live shift = viewpoint.current.shift
+
   <figure class="sheet">
     <svg
       class="paper"
@@ -20,16 +24,21 @@ pub view Sheet() {
       on.pointermove={pen.move(event)}
       on.pointerup={pen.lift(event)}
       on.pointercancel={pen.cancel(event)}
+      on.wheel={pen.scroll(event)}
+      on.contextmenu={event.prevent_default()}
     >
-      <g class="drawing"><Figures figures={picture.figures}/></g>
-      <Pencil/>
+      <g class="lens" transform="translate({@shift.x} {@shift.y}) scale({viewpoint.current.zoom})">
+        <g class="drawing"><Figures figures={picture.figures}/></g>
+        <Pencil/>
+      </g>
     </svg>
+    <Tools/>
     if cluster.crystals.is_empty() and not pen.is_drawing {
       <p class="invitation">"Make a quick stroke," <br/> "and it hardens into a crystal."</p>
     }
     <figcaption>
       <strong>{caption.of(cluster.crystals)}</strong>
-      <small>"Drag from a crystal's root to its tip."</small>
+      <small>{pen.tool.hint}</small>
     </figcaption>
   </figure>
 }
@@ -38,7 +47,7 @@ pub view Sheet() {
 view Pencil() {
   if pen.preview is some(ghost) {
     <g class="preview">
-      <Figures figures={figure.draw(Scene([scene.grow(ghost)], Quat.identity()), :bare)}/>
+      <Figures figures={figure.draw(Scene([scene.grow(ghost)], viewpoint.turn), :bare)}/>
     </g>
   }
   if pen.trail.size > 1 {
