@@ -1,4 +1,5 @@
 // The Crystal Cluster Pen: each rough stroke hardens into a faceted crystal.
+import site
 import widgets/shortcuts
 import widgets/toasts
 import widgets/tooltips
@@ -6,6 +7,8 @@ import ./state/commands
 import ./views/bar { Bar }
 import ./views/palette { Palette, StrokeKey }
 import ./views/sheet { Sheet }
+
+const config = site.Config { wasm: ["site/src/drawing/figure"] }
 
 view Page() {
   var keys = shortcuts.Listener()

@@ -73,7 +73,7 @@ test "a cube that's wholly inside another isn't drawn" {
 }
 
 test "two crystals in exactly the same place are drawn once" {
-  twin = scene.grow(tangle(each(0..5)).bodies[0].crystal)
+  twin = tangle(each(0..5)).bodies[0].crystal
   expect total(all_lines(Scene([twin, twin], Quat.identity())))
     .is_near(total(all_lines(Scene([twin], Quat.identity()))), 0.02)
 }

@@ -1,7 +1,10 @@
 // The finished drawing: for each crystal, the paths that the page shows and a saved file holds.
+import extra/space { Quat }
+import ../minerals/crystal { Crystal }
+import ./light { Light }
 import ./edges
 import ./hatching { Style }
-import ./path_data { of_lines, of_polygons }
+import ./path_data { of_dots, of_lines, of_polygons }
 import ./scene { Scene }
 import ./wash
 
@@ -18,7 +21,9 @@ pub data Ink { key nib: Nib, data: Text }
 pub data Tint { key face: Int, color: wash.Color, data: Text }
 pub data Figure { tints: List<Tint>, inks: List<Ink> }
 
-pub fn draw(seen: Scene, style: Style) -> List<Figure> {
+// This is most of the page's work, so it's exported to run as Wasm.
+export fn draw(crystals: [Crystal], turn: Quat<F64>, light: Light, style: Style) -> List<Figure> {
+  seen = Scene(crystals, turn, light)
   List.filled_by(seen.bodies.size, index => draw_body(seen, index, style))
 }
 
@@ -32,7 +37,11 @@ fn draw_body(seen: Scene, index: Int, chosen: Style) -> Figure {
   shading = patches.flat_map(patch => patch.tone(style) + patch.shade(style))
   seams = patches.flat_map(patch => edges.seams(seen, index, patch.face))
   inks = [
-    Ink { nib: if style == :stippled { :stipple } else { :hatching }, data: of_lines(shading) },
+    if style == :stippled {
+      Ink { nib: :stipple, data: of_dots(shading) }
+    } else {
+      Ink { nib: :hatching, data: of_lines(shading) }
+    },
     Ink { nib: :creases, data: of_lines(edges.creases(seen, index)) },
     Ink { nib: :seams, data: of_lines(seams) },
     Ink { nib: :outline, data: of_lines(edges.outline(seen, index)) },

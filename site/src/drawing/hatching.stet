@@ -26,20 +26,29 @@ const dot_length = 0.1
 pub data Patch {
   face: Face,
   axis: Vec,
+  dot_gap: F64,
   light: Vec,
   hidden: List<Frozen<Shadow>>,
   unlit: List<Frozen<Shadow>>,
 }
 
+// A patch for each of a body's front faces, unless one other body hides all of it.
 pub fn patches(seen: Scene, index: Int) -> List<Patch> {
+  body = seen.bodies[index]
+
+  // A huge crystal's dots are further apart, or there would be too many to draw while it turns.
+  breadth = body.crystal.length * (F64(body.crystal.habit.thickness) / 100.0).sqrt()
+  dot_gap = 2.5 * max(breadth / 300.0, 1.0)
   thrown = seen.shadows_on(index)
-  seen.front_faces(index).map(face => Patch {
-    face,
-    axis: seen.bodies[index].axis,
-    light: seen.light,
-    hidden: seen.shadows(face.covered_by),
-    unlit: thrown.filter(each => each.may_reach(face.polygon)),
-  })
+  var found = List<Patch>()
+  for face in take seen.front_faces(index) {
+    hidden = seen.shadows(face.covered_by).filter_map(each => each.narrowed_to(face.polygon))
+    if hidden.any(each => each.is_total()) { continue }
+    unlit = thrown.filter_map(each => each.narrowed_to(face.polygon))
+    found.push(Patch { face, axis: body.axis, dot_gap, light: seen.light, hidden, unlit })
+  }
+
+  found
 }
 
 // From 0 for a face that looks at the light, to 1 for one that's turned well away.
@@ -54,13 +63,13 @@ pub fn Patch.tone(self, style: Style) -> List<Line> {
   gap = match style {
     :feathered => 3.6 - 1.4 * dark
     :ruled => 2.4 / (dark + 0.15)
-    :stippled => 2.0
+    :stippled => @dot_gap
     :bare => return []
   }
 
   rule(@face.polygon, @grain(), gap).flat_map(row => @ink(row.line, match style {
     :feathered => feathers(row, dark)
-    :stippled => dots(row, 3.2 / dark)
+    :stippled => dots(row, 1.3 * @dot_gap / dark)
     :ruled | :bare => [spans.whole]
   }))
 }
@@ -71,14 +80,20 @@ pub fn Patch.shade(self, style: Style) -> List<Line> {
   is_averted = @face.normal.dot(@light) <= 0.0
   if style == :bare or (not is_averted and @unlit.is_empty()) { return [] }
   slant = @grain() + @face.normal.cross(@grain()) * 1.3
-  rule(@face.polygon, slant, if style == :stippled { 2.0 } else { crossing_gap }).flat_map(row => {
-    var marks: List<Span> = if style == :stippled { dots(row, 5.0) } else { [spans.whole] }
-    if not is_averted {
-      for lit in shadow.uncovered(row.line, @unlit) { marks = spans.without(marks, lit) }
-    }
+  rule(@face.polygon, slant, if style == :stippled { @dot_gap } else { crossing_gap })
+    .flat_map(row => {
+      var marks: List<Span> = if style == :stippled {
+        dots(row, 2.4 * @dot_gap)
+      } else {
+        [spans.whole]
+      }
 
-    @ink(row.line, marks)
-  })
+      if not is_averted {
+        for lit in shadow.uncovered(row.line, @unlit) { marks = spans.without(marks, lit) }
+      }
+
+      @ink(row.line, marks)
+    })
 }
 
 // Lines run up the crystal, or on a face that's square to its axis, along one of the sides.
@@ -134,7 +149,7 @@ fn feathers(row: Row, dark: F64) -> List<Span> {
   [Span { from: 0.0, to: foot }, Span { from: 1.0 - head, to: 1.0 }]
 }
 
-// Dots that are `gap` apart on average. Each is a very short line, so a plotter can draw it too.
+// Dots that are `gap` apart on average. Each is a very short line, and is hidden as any other is.
 fn dots(row: Row, gap: F64) -> List<Span> {
   length = (row.line.to - row.line.from).xy().length()
   var marks = List<Span>()

@@ -20,6 +20,13 @@ pub fn of_lines(lines: [Line]) -> Text {
   data
 }
 
+// Each dot is a tiny dash, which a round pen draws as a dot, and so does a plotter.
+pub fn of_dots(marks: [Line]) -> Text {
+  var data = ""
+  for mark in marks { data.add("M{pair(on_paper(mark.at(0.5)))}h.01") }
+  data
+}
+
 pub fn through(spots: [Spot]) -> Text { "M{spots.map(pair).join("L")}" }
 
 pub fn of_polygons(polygons: [List<Vec>]) -> Text {
@@ -30,4 +37,5 @@ test "lines are flipped to the paper's y, rounded, and dropped if they're seen e
   from = vec3(1.234, 0.0, 9.0)
   lines = [Line { from, to: vec3(-3.0, 4.5, 0.0) }, Line { from, to: Vec { ..from, z: 0.0 } }]
   expect of_lines(lines) == "M1.23 0L-3 -4.5"
+  expect of_dots(lines) == "M-0.88 -2.25h.01M1.23 0h.01"
 }

@@ -63,7 +63,7 @@ pub fn tangle(seed: Int) -> Scene {
     }
 
     center = vec3(chance.normal(), chance.normal(), chance.normal()) * 25.0
-    scene.grow(Crystal { ..crystal, root: center - crystal.center() })
+    Crystal { ..crystal, root: center - crystal.center() }
   })
 
   Scene(cluster, Quat.from_rotation_vector(vec3(chance.normal(), chance.normal(), 0.0)))
@@ -84,5 +84,9 @@ pub fn from_the_front(solids: [Solid], light: Light = Light {}) -> Scene {
     bearing: 0.0,
   }
 
-  Scene(solids.map(cube => scene.Grown { crystal, solid: Frozen.of(cube) }), Quat.identity(), light)
+  bodies = List.filled_by(
+    solids.size,
+    index => scene.Body(index, crystal, solids[index], Quat.identity(), light),
+  )
+  Scene { bodies, light: light.toward() }
 }

@@ -10,14 +10,22 @@ import ./light { Light }
 
 const viewer = vec3(0.0, 0.0, 1.0)
 
-// A crystal with its solid, which is slow enough to carve that it's worth keeping.
-pub data Grown { crystal: Crystal, solid: Frozen<Solid> }
-
-pub fn grow(crystal: Crystal) -> Grown { Grown { crystal, solid: Frozen.of(crystal.solid()) } }
-
 // `hidden` is all that the crystal keeps from the viewer, and `unlit` all that it keeps from the
 // light.
 pub data Body { crystal: Crystal, axis: Vec, hidden: Frozen<Shadow>, unlit: Frozen<Shadow> }
+
+// Each body swells by a millionth more than the one before, so that where two faces lie in the same
+// plane, one is in front and they aren't both shaded.
+pub fn Body.new(index: Int, crystal: Crystal, solid: Solid, turn: Quat<F64>, light: Light) -> Body {
+  swell = F64(index) * 1e-6
+  seen = Frozen.of(solid.placed(1.0 + swell, turn, turn.rotate(crystal.center()) * -swell))
+  Body {
+    crystal,
+    axis: turn.rotate(crystal.axis()),
+    hidden: Frozen.of(shadow.cast(seen, viewer)),
+    unlit: Frozen.of(shadow.cast(seen, light.toward())),
+  }
+}
 
 pub fn Body.solid(self) -> read Solid { @hidden.solid }
 pub fn Body.shows(self, face: Int) -> Bool { @solid().planes[face].normal.z > 1e-9 }
@@ -27,21 +35,9 @@ pub data Face { number: Int, normal: Vec, polygon: List<Vec>, covered_by: List<I
 
 pub data Scene { bodies: List<Body>, light: Vec }
 
-pub fn Scene.new(cluster: [Grown], turn: Quat<F64>, light: Light = Light {}) -> Scene {
+pub fn Scene.new(cluster: [Crystal], turn: Quat<F64>, light: Light = Light {}) -> Scene {
   var bodies = List<Body>()
-  for index, grown in cluster {
-    // Each crystal swells by a millionth more than the last, so that where two faces lie in the
-    // same plane, one is in front and they aren't both shaded.
-    swell = F64(index) * 1e-6
-    seen = grown.solid.placed(1.0 + swell, turn, turn.rotate(grown.crystal.center()) * -swell)
-    bodies.push(Body {
-      crystal: grown.crystal,
-      axis: turn.rotate(grown.crystal.axis()),
-      hidden: Frozen.of(shadow.cast(seen, viewer)),
-      unlit: Frozen.of(shadow.cast(seen, light.toward())),
-    })
-  }
-
+  for index, each in cluster { bodies.push(Body(index, each, each.solid(), turn, light)) }
   Scene { bodies, light: light.toward() }
 }
 

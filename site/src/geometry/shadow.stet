@@ -16,7 +16,7 @@ const margin = 1e-4
 const edge_on = 1e-13
 
 // The shadow is what's below all the walls. `toward` points at the viewer, or at the light.
-pub type Shadow { pub readonly solid: Solid, toward: Vec, walls: List<Plane> }
+pub type Shadow { pub readonly solid: Frozen<Solid>, toward: Vec, walls: List<Plane> }
   claim is_within(@toward, 1.0)
   claim every wall in @walls { is_wall(wall, @solid.planes, @toward) }
 
@@ -39,9 +39,9 @@ spec fn Shadow.misses(self, point: Vec) -> Bool {
 fn is_modest(plane: Plane) -> Bool { is_within(plane.normal, 2.0) and plane.offset.abs() <= limit }
 
 // The walls are the faces in front, and a plane that sweeps back from each edge of the outline.
-pub fn cast(take solid: Solid, toward: Vec) -> Shadow {
+pub fn cast(solid: Frozen<Solid>, toward: Vec) -> Shadow {
   require is_within(toward, 1.0), solid.planes.all(is_modest)
-  claim identical(result.solid, old solid) and identical(result.toward, toward)
+  claim identical(result.solid, solid) and identical(result.toward, toward)
 
   var walls = List<Plane>()
   for plane in solid.planes {
@@ -151,6 +151,25 @@ pub fn uncovered(line: Line, shadows: [Frozen<Shadow>]) -> List<Span> {
 pub fn Shadow.may_reach(self, points: [Vec]) -> Bool {
   not @walls.any(wall => points.all(point => wall.height(point) > 0.0))
 }
+
+// The same shadow as far as one flat convex polygon can tell, with only the walls that cut it. It's
+// none if the shadow misses the polygon. This saves testing each hatch line against every wall.
+pub fn Shadow.narrowed_to(self, polygon: [Vec]) -> Frozen<Shadow>? {
+  if not @may_reach(polygon) { return none }
+  var walls = List<Plane>(), inside: List<Vec> = polygon
+  for wall in @walls {
+    invariant every kept in walls { is_wall(kept, @solid.planes, @toward) }
+
+    if inside.all(corner => wall.height(corner) <= 0.0) { continue }
+    inside = shapes.part_below(inside, wall)
+    if inside.size < 3 { return none }
+    walls.push(wall)
+  }
+
+  Frozen.of(Shadow { solid: @solid, toward: @toward, walls })
+}
+
+pub fn Shadow.is_total(self) -> Bool { @walls.is_empty() }
 
 // What's left of a flat convex polygon outside this shadow, in convex pieces.
 pub fn Shadow.cut_from(self, take polygon: List<Vec>) -> List<List<Vec>> {

@@ -5,7 +5,7 @@ const viewer = vec3(0.0, 0.0, 1.0)
 
 // What shows of a line behind some cubes that are 20 wide, in percentages of its length.
 fn shown(from: Vec, to: Vec, centers: [Vec], toward: Vec = viewer) -> List<(F64, F64)> {
-  shadows = centers.map(center => Frozen.of(cast(block(center, 10.0), toward)))
+  shadows = centers.map(center => Frozen.of(cast(Frozen.of(block(center, 10.0)), toward)))
   uncovered(Line { from, to }, shadows).map(span => (percent(span.from), percent(span.to)))
 }
 

@@ -3,7 +3,6 @@ import json { Json }
 import storage
 import extra/undo
 import widgets/toasts
-import ../drawing/scene { Grown }
 import ../minerals/crystal { Crystal }
 import ../minerals/specimen
 
@@ -28,14 +27,12 @@ pub live can_redo = @history.can_redo()
 // How far the newest crystal has grown, from 0 to 1.
 var growth = 1.0
 
-// These are carved again only when the cluster changes, and not for each frame of an animation.
-live settled = @crystals.map(scene.grow)
-pub live grown = with_newest_at(@settled, @growth)
+// The crystals as they are just now, with whatever is still under way.
+pub live shown = under_way(@crystals)
 
-fn with_newest_at(take all: List<Grown>, fraction: F64) -> List<Grown> {
-  if fraction < 1.0 and all.pop() is some(newest) {
-    length = max(newest.crystal.length * fraction, crystal.shortest)
-    all.push(scene.grow(Crystal { ..newest.crystal, length }))
+fn under_way(take all: List<Crystal>) -> List<Crystal> {
+  if @growth < 1.0 and all.pop() is some(newest) {
+    all.push(Crystal { ..newest, length: max(newest.length * @growth, crystal.shortest) })
   }
 
   all

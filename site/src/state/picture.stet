@@ -1,8 +1,11 @@
 // The drawing, which follows the rest of the state.
 import ../drawing/figure
 import ../drawing/scene { Scene }
+import ../drawing/light { Light }
 import ./cluster
 import ./viewpoint
 
-pub live seen = Scene(cluster.grown, viewpoint.turn)
-pub live figures = figure.draw(@seen, :feathered)
+// What the pointer can touch.
+pub live seen = Scene(cluster.crystals, viewpoint.turn)
+
+pub live figures = figure.draw(cluster.shown, viewpoint.turn, Light {}, :feathered)

@@ -2,7 +2,7 @@
 import vectors { vec3 }
 import extra/space { Quat }
 import ../drawing/figure { Figure }
-import ../drawing/scene { Scene }
+import ../drawing/light { Light }
 import ../minerals/catalog { Mineral }
 import ../minerals/crystal { Crystal }
 import ../minerals/habit
@@ -42,7 +42,7 @@ fn sample(mineral: Mineral) -> List<Figure> {
   }
 
   centered = Crystal { ..posed, root: posed.center() * -1.0 }
-  figure.draw(Scene([scene.grow(centered)], Quat.identity()), :bare)
+  figure.draw([centered], Quat.identity(), Light {}, :bare)
 }
 
 pub view StrokeKey() {

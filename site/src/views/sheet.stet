@@ -2,7 +2,7 @@
 import ../drawing/caption
 import ../drawing/figure
 import ../drawing/path_data
-import ../drawing/scene { Scene }
+import ../drawing/light { Light }
 import ../state/cluster
 import ../state/pen
 import ../state/viewpoint
@@ -47,7 +47,7 @@ pub view Sheet() {
 view Pencil() {
   if pen.preview is some(ghost) {
     <g class="preview">
-      <Figures figures={figure.draw(Scene([scene.grow(ghost)], viewpoint.turn), :bare)}/>
+      <Figures figures={figure.draw([ghost], viewpoint.turn, Light {}, :bare)}/>
     </g>
   }
   if pen.trail.size > 1 {
