@@ -6,6 +6,7 @@ import widgets/tooltips
 import ./state/commands
 import ./views/bar { Bar }
 import ./views/palette { Palette, StrokeKey }
+import ./views/shading { Shading }
 import ./views/sheet { Sheet }
 
 const config = site.Config { wasm: ["site/src/drawing/figure"] }
@@ -20,6 +21,7 @@ view Page() {
     <Bar/>
     <div class="side minerals"><Palette/><StrokeKey/></div>
     <Sheet/>
+    <div class="side settings"><Shading/></div>
     <toasts.ToastList/>
     <tooltips.Tooltips/>
   </main>

@@ -1,6 +1,25 @@
-// How the illustrator has set up the pen.
+// How the illustrator has set up the pen and the lamp, which the browser keeps.
+import json { Json }
+import storage
+import ../drawing/hatching { Style }
+import ../drawing/light { Light }
 import ../minerals/catalog { Mineral }
 
-pub var mineral = Mineral.quartz
+data Choices is Json {
+  mineral: Mineral = :quartz,
+  style: Style = :feathered,
+  is_tinted: Bool = true,
+  lamp: Light = Light {},
+}
 
-pub fn choose_mineral(chosen: Mineral) { @mineral = chosen }
+live saved = storage.slot("choices", Choices {})
+
+pub live mineral = @saved.value.mineral
+pub live style = @saved.value.style
+pub live is_tinted = @saved.value.is_tinted
+pub live lamp = @saved.value.lamp
+
+pub fn choose_mineral(chosen: Mineral) { @saved.change(it => it.mineral = chosen) }
+pub fn choose_style(chosen: Style) { @saved.change(it => it.style = chosen) }
+pub fn set_tinted(is_on: Bool) { @saved.change(it => it.is_tinted = is_on) }
+pub fn move_lamp(moved: Light) { @saved.change(it => it.lamp = moved) }

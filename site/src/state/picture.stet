@@ -1,11 +1,11 @@
 // The drawing, which follows the rest of the state.
 import ../drawing/figure
 import ../drawing/scene { Scene }
-import ../drawing/light { Light }
+import ./choices
 import ./cluster
 import ./viewpoint
 
 // What the pointer can touch.
 pub live seen = Scene(cluster.crystals, viewpoint.turn)
 
-pub live figures = figure.draw(cluster.shown, viewpoint.turn, Light {}, :feathered)
+pub live figures = figure.draw(cluster.shown, viewpoint.turn, choices.lamp, choices.style)

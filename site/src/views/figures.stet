@@ -1,8 +1,7 @@
 // Puts a drawing's paths on the page.
 import ../drawing/figure { Figure }
 
-// `weight` scales the width of every line.
-pub view Figures(figures: [Figure], is_tinted: Bool = true, weight: F64 = 1.0) {
+pub view Figures(figures: [Figure], is_tinted: Bool = true) {
   // All the tints go down first, so that none covers half of a neighbor's line.
   if is_tinted {
     <g class="tints">
@@ -18,7 +17,7 @@ pub view Figures(figures: [Figure], is_tinted: Bool = true, weight: F64 = 1.0) {
     for index, drawn in figures key index {
       <g>
         for ink in drawn.inks {
-          <path class={ink.nib.name} d={ink.data} stroke-width={ink.nib.width * weight}/>
+          <path class={ink.nib.name} d={ink.data} stroke-width={ink.nib.width}/>
         }
       </g>
     }

@@ -2,7 +2,7 @@
 import ../drawing/caption
 import ../drawing/figure
 import ../drawing/path_data
-import ../drawing/light { Light }
+import ../state/choices
 import ../state/cluster
 import ../state/pen
 import ../state/viewpoint
@@ -28,7 +28,7 @@ pub view Sheet() {
       on.contextmenu={event.prevent_default()}
     >
       <g class="lens" transform="translate({@shift.x} {@shift.y}) scale({viewpoint.current.zoom})">
-        <g class="drawing"><Figures figures={picture.figures}/></g>
+        <g class="drawing"><Figures figures={picture.figures} is_tinted={choices.is_tinted}/></g>
         <Pencil/>
       </g>
     </svg>
@@ -47,7 +47,10 @@ pub view Sheet() {
 view Pencil() {
   if pen.preview is some(ghost) {
     <g class="preview">
-      <Figures figures={figure.draw([ghost], viewpoint.turn, Light {}, :bare)}/>
+      <Figures
+        figures={figure.draw([ghost], viewpoint.turn, choices.lamp, :bare)}
+        is_tinted={choices.is_tinted}
+      />
     </g>
   }
   if pen.trail.size > 1 {

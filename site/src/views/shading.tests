@@ -1,0 +1,61 @@
+import test_tabs { BrowserTab, css }
+import ../hands { blank_tab, drag, ink, points_of }
+
+with test_tabs
+
+fn tab_with_crystal() -> BrowserTab {
+  tab = blank_tab()
+  drag(tab, [(0.0, 200.0), (50.0, 50.0), (-50.0, -50.0), (0.0, -200.0)])
+  tab
+}
+
+// The x of the hatching's center of mass.
+fn dark_side(tab: BrowserTab) -> F64 {
+  var moment = 0.0, mass = 0.0
+  for ends in points_of(ink(tab, 1, "hatching")).chunks(2) {
+    length = (ends[1].0 - ends[0].0).hypot(ends[1].1 - ends[0].1)
+    moment += length * (ends[0].0 + ends[1].0) / 2.0
+    mass += length
+  }
+
+  moment / mass
+}
+
+test "the hatching gathers on the side that's away from the light" {
+  tab = tab_with_crystal()
+  tab.type("Direction", "270")
+  expect dark_side(tab) > 15.0
+  tab.point_at(css(".ball"), 0.0, 0.0)
+  tab.pointer_down()
+  tab.point_at(css(".ball"), 300.0, 0.0)
+  tab.pointer_up()
+  tab.point_at(css(".ball"), -20.0, 0.0)
+  expect tab.texts(css(".lamp output")) == ["90°", "0°"] and dark_side(tab) < -10.0
+}
+
+test "each style shades differently, and none changes the outline" {
+  tab = tab_with_crystal()
+  (outline, feathered) = (ink(tab, 1, "outline"), ink(tab, 1, "hatching"))
+  tab.click("Ruled")
+  expect not ["", feathered].has(ink(tab, 1, "hatching"))
+  tab.click("Stippled")
+  expect ink(tab, 1, "hatching") == "" and ink(tab, 1, "stipple") != ""
+  tab.click("Bare")
+  expect ink(tab, 1, "hatching") + ink(tab, 1, "stipple") == ""
+    and ink(tab, 1, "outline") == outline
+}
+
+test "the tint can be turned off, and stays off after a reload" {
+  tab = tab_with_crystal()
+  expect tab.count(css(".drawing .tints")) == 1
+  tab.click("Tint")
+  tab.reload()
+  expect tab.count(css(".drawing .tints")) == 0
+}
+
+test "an arrow key on a slider moves it, and doesn't turn the cluster" {
+  tab = tab_with_crystal()
+  outline = ink(tab, 1, "outline")
+  tab.press_in("Height", "right")
+  expect tab.value("Height") == "39" and ink(tab, 1, "outline") == outline
+}
