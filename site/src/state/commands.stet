@@ -21,6 +21,7 @@ pub type Command =
   | spin
   | fit
   | reset_view
+  | save(is_tinted: Bool)
 
 pub const keyed: List<shortcuts.Command<Command>> = [
   shortcut(:take_up(:draw), "Draw", "d"),
@@ -37,6 +38,7 @@ pub const keyed: List<shortcuts.Command<Command>> = [
   shortcut(:let_go, "Let go", "escape"),
   shortcut(:undo, "Undo", "mod+z"),
   shortcut(:redo, "Redo", "mod+shift+z"),
+  shortcut(:save(false), "Save as line art", "mod+s"),
 ]
 
 fn shortcut(id: Command, label: Str, keys: Keys) -> shortcuts.Command<Command> {
@@ -58,6 +60,7 @@ pub fn run(command: Command) {
     :spin => viewpoint.set_spinning(not viewpoint.is_spinning)
     :fit => viewpoint.fit(picture.seen.corners())
     :reset_view => viewpoint.reset()
+    :save(is_tinted) => picture.save(is_tinted)
   }
 }
 

@@ -1,6 +1,10 @@
 // The drawing, which follows the rest of the state.
+import widgets/toasts
+import ../drawing/caption
 import ../drawing/figure
 import ../drawing/scene { Scene }
+import ../drawing/svg_file
+import ../geometry/shapes
 import ./choices
 import ./cluster
 import ./viewpoint
@@ -9,3 +13,12 @@ import ./viewpoint
 pub live seen = Scene(cluster.crystals, viewpoint.turn)
 
 pub live figures = figure.draw(cluster.shown, viewpoint.turn, choices.lamp, choices.style)
+
+// A crystal that's still growing is saved at its full size.
+pub fn save(is_tinted: Bool) {
+  frame = shapes.frame(@seen.corners()) else return toasts.show("There's nothing to save yet.")
+  finished = figure.draw(cluster.crystals, viewpoint.turn, choices.lamp, choices.style)
+  text = svg_file.write(caption.of(cluster.crystals), finished, frame, is_tinted)
+  name = if is_tinted { "crystal-cluster-tinted.svg" } else { "crystal-cluster.svg" }
+  Files.download(Files.from_bytes(name, "image/svg+xml", text))
+}

@@ -1,5 +1,6 @@
 // The title, and the buttons that act on the whole sheet.
 import icons { Icon }
+import widgets/menus
 import ../state/choices
 import ../state/cluster
 import ../state/commands { run }
@@ -22,5 +23,10 @@ pub view Bar() {
     >
       <Icon name={icons.sparkles}/>"Surprise me"
     </button>
+    <menus.Menu class="primary" disabled={cluster.crystals.is_empty()}>
+      view label() { <Icon name={icons.download}/>"Save" }
+      <menus.MenuItem on.click={run(:save(is_tinted: false))}>"Line art (SVG)"</menus.MenuItem>
+      <menus.MenuItem on.click={run(:save(is_tinted: true))}>"Tinted plate (SVG)"</menus.MenuItem>
+    </menus.Menu>
   </header>
 }
