@@ -5,6 +5,7 @@ import widgets/toasts
 import widgets/tooltips
 import ./state/commands
 import ./views/bar { Bar }
+import ./views/card { Card }
 import ./views/palette { Palette, StrokeKey }
 import ./views/shading { Shading }
 import ./views/sheet { Sheet }
@@ -16,12 +17,16 @@ view Page() {
 
   <main
     class="studio light"
-    on.keydown={if @keys.press(event, commands.keyed) is some(command) { commands.run(command) }}
+    on.keydown={
+      if @keys.press(event, commands.keyed + commands.aliases) is some(command) {
+        commands.run(command)
+      }
+    }
   >
     <Bar/>
     <div class="side minerals"><Palette/><StrokeKey/></div>
     <Sheet/>
-    <div class="side settings"><Shading/></div>
+    <div class="side settings"><Shading/><Card/></div>
     <toasts.ToastList/>
     <tooltips.Tooltips/>
   </main>

@@ -87,7 +87,7 @@ pub fn Scene.center(self) -> Vec {
 }
 
 // The depths at which a line of sight enters and leaves a body.
-pub data Touch { body: Int, front: F64, back: F64 }
+pub data Touch { body: Size, front: F64, back: F64 }
 
 // The nearest body at a spot on the paper.
 pub fn Scene.touch(self, spot: Spot) -> Touch? {

@@ -57,6 +57,11 @@ pub fn Crystal.axis(self) -> Vec { @turn().rotate(vec3(0.0, 0.0, 1.0)) }
 pub fn Crystal.tip(self) -> Vec { @root + @axis() * @length }
 pub fn Crystal.center(self) -> Vec { @root + @axis() * (@length / 2.0) }
 
+// It stays where it is if its root would leave the paper.
+pub fn Crystal.move_by(edit self, distance: Vec) {
+  if shapes.is_within(@root + distance, farthest) { @root += distance }
+}
+
 pub fn Crystal.solid(self) -> Solid { @habit.shape().placed(@length, @turn(), @root) }
 
 // At any other size a crystal has the same faces, with the same angle between each two of them.

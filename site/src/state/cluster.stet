@@ -24,6 +24,13 @@ pub live crystals = @saved.value.crystals
 pub live can_undo = @history.can_undo()
 pub live can_redo = @history.can_redo()
 
+pub var selection: Size? = none
+
+// The selected crystal partway through a drag, which is saved as one step when the drag ends.
+var draft: Crystal? = none
+
+pub live selected: Crystal? = if @selection is some(index) { @shown.get(index) } else { none }
+
 // How far the newest crystal has grown, from 0 to 1.
 var growth = 1.0
 
@@ -31,6 +38,7 @@ var growth = 1.0
 pub live shown = under_way(@crystals)
 
 fn under_way(take all: List<Crystal>) -> List<Crystal> {
+  if @selection is some(index) and @draft is some(adjusted) { all[index] = adjusted }
   if @growth < 1.0 and all.pop() is some(newest) {
     all.push(Crystal { ..newest, length: max(newest.length * @growth, crystal.shortest) })
   }
@@ -60,6 +68,35 @@ action grow_newest() {
   }
 }
 
+pub fn select(index: Size?) {
+  settle()
+  @selection = index
+}
+
+pub fn select_next() {
+  if not @crystals.is_empty() {
+    select((@selection.map(index => index + 1) else 0) % @crystals.size)
+  }
+}
+
+pub fn adjust(make_change: fn(edit Crystal)) {
+  var adjusted = @selected else return
+  make_change(edit adjusted)
+  @draft = adjusted
+}
+
+pub fn keep_adjustment() {
+  if @draft is not none { change_to(@shown) }
+}
+
+pub fn drop_adjustment() { @draft = none }
+
+pub fn remove_selected() {
+  var others = @crystals
+  _ = others.remove(@selection else return)
+  change_to(others)
+}
+
 // Makes one step that can be undone.
 pub fn change_to(take changed: List<Crystal>) {
   if changed != @crystals { @history.record(@crystals) }
@@ -77,17 +114,18 @@ pub fn step_forward() {
 }
 
 fn keep(take changed: List<Crystal>) {
-  settle()
+  select(if changed.size == @crystals.size { @selection } else { none })
   @saved.set(Saved { crystals: changed })
 }
 
 // The history goes, or Undo would erase what the other tab has drawn.
 fn follow_other_tab() {
   @history.clear()
-  settle()
+  select(none)
 }
 
 fn settle() {
   grow_newest.stop()
   @growth = 1.0
+  @draft = none
 }

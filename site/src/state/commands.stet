@@ -15,6 +15,8 @@ pub type Command =
   | clear
   | grow
   | let_go
+  | select_next
+  | remove
   | take_up(Tool)
   | turn(yaw: F64, pitch: F64)
   | zoom(factor: F64)
@@ -26,6 +28,7 @@ pub type Command =
 pub const keyed: List<shortcuts.Command<Command>> = [
   shortcut(:take_up(:draw), "Draw", "d"),
   shortcut(:take_up(:turn), "Turn", "t"),
+  shortcut(:take_up(:move), "Move", "m"),
   shortcut(:turn(-10.0, 0.0), "Turn left", "left"),
   shortcut(:turn(10.0, 0.0), "Turn right", "right"),
   shortcut(:turn(0.0, -10.0), "Tip back", "up"),
@@ -35,10 +38,19 @@ pub const keyed: List<shortcuts.Command<Command>> = [
   shortcut(:zoom(0.8), "Zoom out", "-"),
   shortcut(:fit, "Fit to the sheet", "f"),
   shortcut(:reset_view, "Reset the view", "0"),
+  shortcut(:select_next, "Select the next crystal", "n"),
+  shortcut(:remove, "Remove it", "backspace"),
   shortcut(:let_go, "Let go", "escape"),
   shortcut(:undo, "Undo", "mod+z"),
   shortcut(:redo, "Redo", "mod+shift+z"),
   shortcut(:save(false), "Save as line art", "mod+s"),
+]
+
+// Other keys that people try for the same things.
+pub const aliases: List<shortcuts.Command<Command>> = [
+  shortcut(:remove, "Remove it", "delete"),
+  shortcut(:redo, "Redo", "mod+y"),
+  shortcut(:zoom(1.25), "Zoom in", "="),
 ]
 
 fn shortcut(id: Command, label: Str, keys: Keys) -> shortcuts.Command<Command> {
@@ -53,7 +65,12 @@ pub fn run(command: Command) {
     :redo => cluster.step_forward()
     :clear => start_over([])
     :grow => start_over(specimen.grow(choices.mineral, Random.below(1_000_000)))
-    :let_go => viewpoint.set_spinning(false)
+    :let_go => {
+      cluster.select(none)
+      viewpoint.set_spinning(false)
+    }
+    :select_next => cluster.select_next()
+    :remove => cluster.remove_selected()
     :take_up(tool) => pen.take_up(tool)
     :turn(yaw, pitch) => viewpoint.turn_by(yaw, pitch)
     :zoom(factor) => viewpoint.zoom_by(factor, vec2(0.0, 0.0))
@@ -65,6 +82,7 @@ pub fn run(command: Command) {
 }
 
 fn start_over(take crystals: List<Crystal>) {
+  cluster.select(none)
   cluster.change_to(crystals)
   viewpoint.reset()
 }

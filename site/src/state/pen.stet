@@ -18,9 +18,10 @@ const degrees_a_pixel = 0.4
 pub table Tool | title: Str | hint: Str {
   draw         | "Draw"     | "Drag from a crystal's root to its tip, and wobble to make it thicker."
   turn         | "Turn"     | "Drag to turn the cluster. Scroll or pinch to zoom."
+  move         | "Move"     | "Drag a crystal through its neighbors, or drag the paper to slide it."
 }
 
-type Gesture = idle | drawing(Luck) | turning | panning
+type Gesture = idle | drawing(Luck) | turning | moving | panning
 
 pub var tool = Tool.draw
 var pointers = gestures.Pointers.new()
@@ -76,8 +77,14 @@ fn begin(event: PointerEvent) -> Gesture {
       :drawing(try_luck())
     }
     :turn => :turning
+    :move => {
+      select_under(event)
+      if cluster.selection is none { :panning } else { :moving }
+    }
   }
 }
+
+fn select_under(event: PointerEvent) { cluster.select(picture.seen.touch(in_drawing(event))?.body) }
 
 pub fn move(event: PointerEvent) {
   motion = @pointers.move(event) else return
@@ -85,8 +92,15 @@ pub fn move(event: PointerEvent) {
     :idle => {}
     :drawing(_) => @trail.push(in_drawing(event))
     :turning => viewpoint.turn_by(motion.dx * degrees_a_pixel, motion.dy * degrees_a_pixel)
+    :moving => carry(vec2(motion.dx, motion.dy) * units_a_pixel(event))
     :panning => pan_and_zoom(motion, event)
   }
+}
+
+// Moves the selected crystal across the sheet, at the depth that it's at.
+fn carry(distance: Spot) {
+  in_space = viewpoint.turn.inverse().rotate(shapes.under(distance / viewpoint.current.zoom, 0.0))
+  cluster.adjust(held => held.move_by(in_space))
 }
 
 pub fn scroll(event: PointerEvent) {
@@ -100,8 +114,13 @@ fn pan_and_zoom(motion: gestures.Motion, event: PointerEvent) {
 }
 
 pub fn lift(event: PointerEvent) {
-  if @pointers.lift(event) { return abandon() }
+  if @pointers.lift(event) {
+    abandon()
+    return select_under(event)
+  }
+
   if @is_drawing { finish_stroke() }
+  if @gesture == :moving { cluster.keep_adjustment() }
   @gesture = :idle
 }
 
@@ -124,4 +143,5 @@ pub fn cancel(event: PointerEvent) {
 pub fn abandon() {
   @gesture = :idle
   @trail = []
+  cluster.drop_adjustment()
 }

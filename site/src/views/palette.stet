@@ -7,6 +7,7 @@ import ../minerals/catalog { Mineral }
 import ../minerals/crystal { Crystal }
 import ../minerals/habit
 import ../state/choices
+import ../state/cluster
 import ./figures { Figures }
 
 pub view Palette() {
@@ -17,7 +18,10 @@ pub view Palette() {
         <button
           class="plain"
           aria-pressed={choices.mineral == mineral}
-          on.click={choices.choose_mineral(mineral)}
+          on.click={
+            choices.choose_mineral(mineral)
+            cluster.select(none)
+          }
         >
           <svg viewBox="-50 -50 100 100" aria-hidden="true">
             <Figures figures={sample(mineral)}/>

@@ -10,7 +10,10 @@
   user-select: none;
 }
 
-.paper { grid-area: 1 / 1; width: 100%; height: 100%; touch-action: none; cursor: crosshair }
+.paper { grid-area: 1 / 1; width: 100%; height: 100%; touch-action: none }
+.tool-draw { cursor: crosshair }
+.tool-turn { cursor: grab }
+.tool-move { cursor: move }
 
 .invitation {
   grid-area: 1 / 1;
@@ -31,6 +34,9 @@ figcaption strong {
   text-overflow: ellipsis;
   white-space: nowrap;
 }
+
+.glaze { fill: var(--pencil); opacity: 0.16 }
+.edge { fill: none; stroke: var(--pencil); stroke-width: 2.6; stroke-linecap: round }
 
 .preview { --ink: var(--pencil); opacity: 0.6 }
 .trail { fill: none; stroke: var(--pencil); stroke-width: 2.5; stroke-linecap: round; stroke-linejoin: round; vector-effect: non-scaling-stroke }

@@ -16,7 +16,7 @@ pub view Sheet() {
 
   <figure class="sheet">
     <svg
-      class="paper"
+      class="paper tool-{pen.tool.name}"
       viewBox="{-sheet_size / 2.0} {-sheet_size / 2.0} {sheet_size} {sheet_size}"
       role="img"
       aria-label="The sheet"
@@ -29,6 +29,7 @@ pub view Sheet() {
     >
       <g class="lens" transform="translate({@shift.x} {@shift.y}) scale({viewpoint.current.zoom})">
         <g class="drawing"><Figures figures={picture.figures} is_tinted={choices.is_tinted}/></g>
+        <Highlight/>
         <Pencil/>
       </g>
     </svg>
@@ -41,6 +42,18 @@ pub view Sheet() {
       <small>{pen.tool.hint}</small>
     </figcaption>
   </figure>
+}
+
+view Highlight() {
+  index = cluster.selection else return
+  chosen = picture.figures.get(index) else return
+
+  <g class="highlight">
+    for tint in chosen.tints { <path class="glaze" d={tint.data}/> }
+    for ink in chosen.inks {
+      if ink.nib is :outline | :creases { <path class="edge" d={ink.data}/> }
+    }
+  </g>
 }
 
 // The stroke that's being made, and the ghost of its crystal.

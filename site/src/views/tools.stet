@@ -9,6 +9,7 @@ pub view Tools() {
     <div class="segmented" role="group" aria-label="Tool">
       <ToolButton tool={:draw}><Icon name={icons.pen_tool}/></ToolButton>
       <ToolButton tool={:turn}><Icon name={icons.rotate_3d}/></ToolButton>
+      <ToolButton tool={:move}><Icon name={icons.hand}/></ToolButton>
     </div>
     <div class="view-buttons" role="group" aria-label="View">
       <IconButton label="Spin" aria-pressed={viewpoint.is_spinning} on.click={run(:spin)}>

@@ -1,0 +1,94 @@
+import test_tabs { BrowserTab, css }
+import ../hands { blank_tab, caption, drag, extent, hold, ink, sheet }
+
+with test_tabs
+
+// An upright quartz on the left, and a level beryl on the right.
+fn tab_with_pair() -> BrowserTab {
+  tab = blank_tab()
+  drag(tab, [(-200.0, 150.0), (-200.0, -150.0)])
+  tab.click("Beryl")
+  drag(tab, [(0.0, 0.0), (300.0, 0.0)])
+  tab
+}
+
+fn click_quartz(tab: BrowserTab) { drag(tab, [(-200.0, 100.0)]) }
+
+test "a click selects the crystal under it, and only a selected one is removed" {
+  tab = tab_with_pair()
+  click_quartz(tab)
+  expect tab.attribute(css(".highlight .edge:last-child"), "d") == ink(tab, 1, "outline")
+  drag(tab, [(0.0, 300.0)])
+  tab.press("delete")
+  expect caption(tab) == "Quartz with beryl, 2 crystals"
+  click_quartz(tab)
+  tab.click("Remove")
+  tab.press("delete")
+  expect caption(tab) == "Beryl, 1 crystal" and tab.count(css(".highlight")) == 0
+}
+
+test "the keyboard reaches each crystal in turn" {
+  tab = tab_with_pair()
+  for _ in 0..4 { tab.press("n") }
+  tab.press("backspace")
+  expect caption(tab) == "Quartz, 1 crystal"
+}
+
+test "a crystal is resized from its root, in one step" {
+  tab = tab_with_pair()
+  click_quartz(tab)
+  (before, size) = (extent(tab, 1), tab.value("Size").to_int() else 0)
+  tab.type("Size", "{2 * size}")
+  after = extent(tab, 1)
+  expect after.bottom.is_near(150.0, 3.0) and after.top.is_near(-450.0, 4.0)
+  expect after.width().is_near(2.0 * before.width(), 0.5)
+  tab.click("Undo")
+  expect extent(tab, 1) == before and tab.value("Size") == "{size}"
+}
+
+test "thickness and twist change just the selected crystal, and are kept" {
+  tab = tab_with_pair()
+  beryl = ink(tab, 2, "outline")
+  click_quartz(tab)
+  before = extent(tab, 1)
+  tab.type("Thickness", "36")
+  expect extent(tab, 1).width().is_near(3.0 * before.width(), 3.0)
+  thick = ink(tab, 1, "creases")
+  tab.type("Twist", "7")
+  twisted = ink(tab, 1, "creases")
+  tab.reload()
+  expect twisted != thick and ink(tab, 1, "creases") == twisted and ink(tab, 2, "outline") == beryl
+}
+
+test "a crystal that's moved into another gets a seam, and the move is one step" {
+  tab = tab_with_pair()
+  before = extent(tab, 1)
+  tab.click("Move")
+  drag(tab, [(-200.0, 100.0), (0.0, 0.0), (20.0, 240.0)])
+  expect extent(tab, 1).left.is_near(before.left + 220.0, 2.0)
+  expect extent(tab, 1).top.is_near(before.top + 140.0, 2.0)
+  tab.click("Undo")
+  expect extent(tab, 1) == before and ink(tab, 2, "seams") == ""
+  drag(tab, [(-200.0, 100.0), (10.0, 100.0)])
+  expect ink(tab, 2, "seams") != ""
+}
+
+test "a move is dropped at Escape" {
+  tab = tab_with_pair()
+  before = extent(tab, 1)
+  tab.press("m")
+  hold(tab, [(-200.0, 100.0), (0.0, 0.0)])
+  tab.press("escape")
+  tab.pointer_up()
+  expect extent(tab, 1) == before
+}
+
+test "a move ends quietly if another tab clears the sheet" {
+  tab = tab_with_pair()
+  tab.press("m")
+  hold(tab, [(150.0, 0.0), (0.0, 100.0)])
+  tab.store(:local, "cluster", `{"crystals":[]}`)
+  tab.point_at(sheet, 50.0, 50.0)
+  tab.pointer_up()
+  expect caption(tab) == "A blank sheet" and tab.is_disabled("Undo")
+}
