@@ -8,16 +8,16 @@ pub type Thickness = Int where 5 <= it <= 100
 
 pub table Mineral | title: Str | formula: Str | system: Str | slimmest: Thickness
     | stoutest: Thickness {
-  quartz     | "Quartz"     | "SiO₂"                             | "trigonal"     | 12 | 54
-  beryl      | "Beryl"      | "Be₃Al₂Si₆O₁₈"                     | "hexagonal"    | 12 | 90
-  tourmaline | "Tourmaline" | "Borosilicate"                     | "trigonal"     | 6  | 76
-  topaz      | "Topaz"      | "Al₂SiO₄F₂"                        | "orthorhombic" | 16 | 74
-  zircon     | "Zircon"     | "ZrSiO₄"                           | "tetragonal"   | 12 | 64
-  calcite    | "Calcite"    | "CaCO₃"                            | "trigonal"     | 18 | 38
-  gypsum     | "Gypsum"     | "CaSO₄·2H₂O"                       | "monoclinic"   | 10 | 39
-  pyrite     | "Pyrite"     | "FeS₂"                             | "cubic"        | 70 | 100
-  garnet     | "Garnet"     | "Fe₃Al₂Si₃O₁₂"                     | "cubic"        | 70 | 100
-  rock       | "Rock"       | "A lump for crystals to grow from" | "no lattice"   | 36 | 80
+  quartz     | "Quartz"     | "SiO₂"         | "trigonal"      | 12 | 54
+  beryl      | "Beryl"      | "Be₃Al₂Si₆O₁₈" | "hexagonal"     | 12 | 90
+  tourmaline | "Tourmaline" | "Borosilicate" | "trigonal"      | 6  | 76
+  topaz      | "Topaz"      | "Al₂SiO₄F₂"    | "orthorhombic"  | 16 | 74
+  zircon     | "Zircon"     | "ZrSiO₄"       | "tetragonal"    | 12 | 64
+  calcite    | "Calcite"    | "CaCO₃"        | "trigonal"      | 18 | 38
+  gypsum     | "Gypsum"     | "CaSO₄·2H₂O"   | "monoclinic"    | 10 | 39
+  pyrite     | "Pyrite"     | "FeS₂"         | "cubic"         | 70 | 100
+  garnet     | "Garnet"     | "Fe₃Al₂Si₃O₁₂" | "cubic"         | 70 | 100
+  rock       | "Rock"       | "A base"       | "not a crystal" | 36 | 80
 }
 
 pub Mineral is Json
@@ -37,6 +37,11 @@ const cubic = Cell { a: 1.0, b: 1.0, c: 1.0 }
 fn hexagonal(a: F64, c: F64) -> Cell { Cell { a, b: a, c, gamma: 120.0 } }
 
 fn form(letter: Str, indices: MillerIndices, reach: F64) -> Form { Form { letter, indices, reach } }
+
+// The letters of the forms that have one.
+pub fn Mineral.letters(self) -> List<Text> {
+  @structure().forms.map(each => each.letter).filter(letter => letter != "")
+}
 
 pub fn Mineral.structure(self) -> Structure {
   match self {
@@ -60,7 +65,7 @@ pub fn Mineral.structure(self) -> Structure {
       symmetries: [:turn(z, 3), :mirror(x)],
       forms: [
         form("a", (1, 1, 0), 1.05), form("m", (0, 1, 0), 0.85), form("r", (1, 0, 1), 1.2),
-        form("o", (0, 2, 1), 1.2), form("e", (0, 1, -2), 1.25),
+        form("o", (0, 2, 1), 1.2), form("", (0, 1, -2), 1.25),  // Its foot differs from its tip.
       ],
       unevenness: 0.03,
     }

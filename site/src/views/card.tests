@@ -92,3 +92,37 @@ test "a move ends quietly if another tab clears the sheet" {
   tab.pointer_up()
   expect caption(tab) == "A blank sheet" and tab.is_disabled("Undo")
 }
+
+test "the card counts a crystal's parts, and its angles are the same at any size" {
+  tab = tab_with_pair()
+  click_quartz(tab)
+  for size in ["16", "333", "1200"] {
+    tab.type("Size", size)
+    expect tab.texts(css(".angles td"))
+      == ["m to m", "60° 00′", "m to r", "38° 13′", "r to z", "46° 16′"]
+
+    // Three of its 18 faces meet at each corner, which makes 2 × 18 − 4 corners.
+    expect tab.texts(css(".euler")) == ["32 corners − 48 edges + 18 faces = 2"]
+  }
+}
+
+test "the sliders follow the selection from one mineral to another" {
+  tab = tab_with_pair()
+  tab.click("Pyrite")
+  drag(tab, [(0.0, 200.0), (100.0, 200.0)])
+  for thickness in ["12", "12", "70", "12"] {
+    tab.press("n")
+    expect tab.value("Thickness") == thickness
+  }
+}
+
+test "choosing a mineral shows its card" {
+  tab = test_tabs.open_tab("/")
+  tab.press("n")
+  expect tab.texts(css(".label-card h2")) == ["Rock"] and tab.count(css(".angles")) == 0
+  tab.click("Pyrite")
+
+  // It's a cube with its eight corners cut off.
+  expect tab.texts(css(".euler")) == ["24 corners − 36 edges + 14 faces = 2"]
+  expect tab.texts(css(".angles td")) == ["a to a", "90° 00′", "a to o", "54° 44′"]
+}
