@@ -41,6 +41,9 @@ body { background: var(--desk) }
 .side.minerals { grid-area: minerals }
 .side.settings { grid-area: settings }
 
+.studio .segmented { background: #e4dccb }
+.keys dl { margin-top: 0.5rem }
+
 .inks { fill: none; stroke: var(--ink); stroke-linecap: round }
 
 @media (max-width: 62rem) {

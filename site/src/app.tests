@@ -80,3 +80,25 @@ test "an interrupted touch draws nothing, and the next one draws" {
   tab.finger_up()
   expect caption(tab) == "Quartz, 1 crystal"
 }
+
+test "the keys are listed" {
+  tab = open_tab("/")
+  tab.click("Keys")
+  expect tab.is_visible("Select the next crystal")
+}
+
+test "the page fits a phone, where a stroke still lands under the finger" {
+  tab = blank_tab()
+  tab.resize(360, 740)
+  expect not tab.overflows_horizontally(css("html"))
+  drag(tab, level)
+  expect extent(tab, 1).left.is_near(-150.0, 4.0) and extent(tab, 1).right.is_near(150.0, 4.0)
+}
+
+test "no run of clicks breaks the page" {
+  set_time_limit(120s)
+  tab = open_tab("/")
+  tab.set_frame_rate(2)
+  tab.press("n")
+  tab.run_random_steps(60)
+}

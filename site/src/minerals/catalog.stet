@@ -94,7 +94,7 @@ pub fn Mineral.structure(self) -> Structure {
     :gypsum => Structure {
       cell: Cell { a: 0.6899, b: 1.0, c: 0.4124, beta: 99.3 },
       symmetries: [:turn(y, 2), :inversion],
-      forms: [form("b", (0, 1, 0), 0.55), form("m", (1, 1, 0), 1.2), form("l", (1, 1, 1), 1.1)],
+      forms: [form("m", (1, 1, 0), 1.2), form("b", (0, 1, 0), 0.55), form("l", (1, 1, 1), 1.1)],
       unevenness: 0.04,
     }
     :pyrite => Structure {

@@ -7,7 +7,7 @@ import ./crystal { Crystal }
 import ./habit
 
 // The crystals fan out from this point, inside the rock.
-const hub = vec3(0.0, -225.0, 0.0)
+const hub = vec3(0.0, -205.0, 0.0)
 
 // Turning by this many radians each time spreads things evenly round a circle.
 const golden_angle = 2.39996
@@ -43,7 +43,7 @@ pub fn grow(mineral: Mineral, seed: Int) -> List<Crystal> {
 fn boulder(rank: F64, edit chance: Rng) -> Crystal {
   axis = direction(between(88.0, 100.0, edit chance), rank * 1.05 + between(-0.2, 0.2, edit chance))
   length = 300.0 + 70.0 * axis.x.abs()
-  sprout(:rock, chance.between(38, 46), hub - axis * 100.0, axis * length, edit chance)
+  sprout(:rock, chance.between(36, 40), hub - axis * 100.0, axis * length, edit chance)
 }
 
 // The further out a spire leans, the shorter it is.
@@ -64,10 +64,10 @@ fn block(mineral: Mineral, outward: F64, toward: Vec, edit chance: Rng) -> Cryst
 }
 
 fn pebble(mineral: Mineral, rank: F64, edit chance: Rng) -> Crystal {
-  around = 0.5 + rank * 0.5 + between(-0.2, 0.2, edit chance)
-  root = hub + direction(86.0, around) * 150.0
+  around = 0.25 + rank * 0.66 + between(-0.2, 0.2, edit chance)
+  root = hub + direction(82.0, around) * 165.0
   axis = direction(between(30.0, 65.0, edit chance), around)
-  length = between(55.0, 90.0, edit chance) * 100.0 / F64(mineral.stoutest)
+  length = between(52.0, 74.0, edit chance) * 100.0 / F64(mineral.stoutest)
   sprout(mineral, 100, root, axis * length, edit chance)
 }
 

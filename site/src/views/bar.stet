@@ -1,6 +1,7 @@
 // The title, and the buttons that act on the whole sheet.
 import icons { Icon }
 import widgets/menus
+import widgets/shortcuts
 import ../state/choices
 import ../state/cluster
 import ../state/commands { run }
@@ -9,6 +10,7 @@ import ./tools { IconButton }
 pub view Bar() {
   <header>
     <h1>"The Crystal Cluster Pen"</h1>
+    <KeysHelp/>
     <IconButton label="Undo" disabled={not cluster.can_undo} on.click={run(:undo)}>
       <Icon name={icons.undo_2}/>
     </IconButton>
@@ -29,4 +31,12 @@ pub view Bar() {
       <menus.MenuItem on.click={run(:save(is_tinted: true))}>"Tinted plate (SVG)"</menus.MenuItem>
     </menus.Menu>
   </header>
+}
+
+view KeysHelp() {
+  <menus.Popover class="ghost icon wide-only" aria-label="Keys" data-tip="Keys" popup_label="Keys and gestures" popup_class="keys">
+    view label() { <Icon name={icons.keyboard}/> }
+    <p>"With any tool, hold Shift or the right button and drag to turn the cluster."</p>
+    <shortcuts.Sheet commands={commands.keyed}/>
+  </menus.Popover>
 }

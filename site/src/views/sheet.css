@@ -25,7 +25,7 @@
 }
 
 /* The caption's height is fixed, so that the paper doesn't shift under the pen as its words change. */
-figcaption { display: grid; align-content: center; height: 4rem; padding: 0 1rem; text-align: center }
+figcaption { display: grid; align-content: center; height: 4.6rem; padding: 0 1rem; text-align: center }
 figcaption small { color: var(--muted-foreground); line-height: 1.25 }
 
 figcaption strong {
