@@ -2,6 +2,9 @@ import vectors { vec2, vec3 }
 import extra/space { Quat }
 import ../geometry/blocks { block }
 import ../geometry/shapes { Spot, Vec }
+import ./figure
+import ./light { Light }
+import ./path_data
 import ./ray_casting { face_at, from_the_front, is_in_view, scatter, tangle }
 
 fn all_seams(seen: Scene, index: Int) -> List<Line> {
@@ -76,4 +79,14 @@ test "two crystals in exactly the same place are drawn once" {
   twin = tangle(each(0..5)).bodies[0].crystal
   expect total(all_lines(Scene([twin, twin], Quat.identity())))
     .is_near(total(all_lines(Scene([twin], Quat.identity()))), 0.02)
+}
+
+test "the finished drawing has just these edges and seams" {
+  crystals = tangle(each(0..10)).bodies.map(body => body.crystal)
+  turn = Quat.from_rotation_vector(vec3(0.4, 1.0, 0.0))
+  seen = Scene(crystals, turn)
+  for index, drawn in figure.draw(crystals, turn, Light {}, :bare) {
+    expected = creases(seen, index) + all_seams(seen, index) + outline(seen, index)
+    expect drawn.inks.map(ink => ink.data).join("") == path_data.of_lines(expected)
+  }
 }

@@ -76,3 +76,11 @@ test "a full sheet says so" {
   expect caption(tab) == "Topaz with quartz, 80 crystals"
   expect tab.is_visible("A sheet holds 80 crystals and rocks. Remove one to draw another.")
 }
+
+test "drawing goes on when the browser has no room to keep it" {
+  tab = blank_tab()
+  tab.set_storage_full(true)
+  drag(tab, first)
+  drag(tab, second)
+  expect caption(tab) == "Quartz, 2 crystals"
+}

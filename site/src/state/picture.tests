@@ -56,3 +56,12 @@ test "a blank sheet isn't saved" {
   expect tab.is_disabled("Save") and tab.is_visible("There's nothing to save yet.")
   expect tab.downloads().is_empty()
 }
+
+test "choosing from the menu by the arrow keys doesn't turn what's saved" {
+  tab = open_tab("/")
+  outline = ink(tab, 7, "outline")
+  tab.press_in("Save", "down")
+  tab.press("down")
+  tab.press("enter")
+  expect tab.downloads().size == 1 and tab.downloads()[0].text().contains(outline) and outline != ""
+}

@@ -34,7 +34,13 @@ pub view Bar() {
 }
 
 view KeysHelp() {
-  <menus.Popover class="ghost icon wide-only" aria-label="Keys" data-tip="Keys" popup_label="Keys and gestures" popup_class="keys">
+  <menus.Popover
+    class="ghost icon wide-only"
+    aria-label="Keys"
+    data-tip="Keys"
+    popup_label="Keys and gestures"
+    popup_class="keys"
+  >
     view label() { <Icon name={icons.keyboard}/> }
     <p>"With any tool, hold Shift or the right button and drag to turn the cluster."</p>
     <shortcuts.Sheet commands={commands.keyed}/>

@@ -126,3 +126,27 @@ test "choosing a mineral shows its card" {
   expect tab.texts(css(".euler")) == ["24 corners − 36 edges + 14 faces = 2"]
   expect tab.texts(css(".angles td")) == ["a to a", "90° 00′", "a to o", "54° 44′"]
 }
+
+test "a crystal follows the pointer on a sheet that's turned and zoomed" {
+  tab = blank_tab()
+  for key in ["left", "left", "left", "down", "-"] { tab.press(key) }
+  drag(tab, [(0.0, 150.0), (0.0, -150.0)])
+  before = extent(tab, 1)
+  tab.click("Move")
+  drag(tab, [(0.0, 0.0), (160.0, -80.0)])
+  expect extent(tab, 1).left.is_near(before.left + 200.0, 2.0)
+  expect extent(tab, 1).top.is_near(before.top - 100.0, 2.0)
+}
+
+test "dragging a slider resizes the crystal as it goes, and is undone at once" {
+  tab = tab_with_pair()
+  click_quartz(tab)
+  before = extent(tab, 1)
+  tab.point_at("Size", 70.0, 8.0)
+  tab.pointer_down()
+  for x in [80.0, 100.0, 120.0] { tab.point_at("Size", x, 8.0) }
+  expect extent(tab, 1).height() > 2.0 * before.height()
+  tab.pointer_up()
+  tab.click("Undo")
+  expect extent(tab, 1) == before and caption(tab) == "Quartz with beryl, 2 crystals"
+}
