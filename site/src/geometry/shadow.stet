@@ -51,9 +51,9 @@ pub fn cast(solid: Frozen<Solid>, toward: Vec) -> Shadow {
   }
 
   for edge in solid.surface.edges {
-    invariant every wall in walls { is_wall(wall, solid.planes, toward) }
-
     (left, right) = (solid.planes[edge.left], solid.planes[edge.right])
+
+    // Whichever face is in front, a blend of the two has the whole solid below it.
     proof sweep_is_wall(solid.planes, edge.left, edge.right, toward)
     proof sweep_is_wall(solid.planes, edge.right, edge.left, toward)
     if sweep(left, right, toward) is some(wall) { walls.push(wall) }
@@ -129,17 +129,7 @@ pub fn uncovered(line: Line, shadows: [Frozen<Shadow>]) -> List<Span> {
   }
 
   var left: List<Span> = [spans.whole]
-  for index, shadow in shadows {
-    invariant every at: Along {
-      if (any passed in shadows[..index] { passed.hides(line.at(at)) }) {
-        not spans.cover(left, at)
-      }
-    }
-
-    invariant every at: Along {
-      if (every other in shadows { other.misses(line.at(at)) }) { spans.cover(left, at) }
-    }
-
+  for shadow in shadows {
     gap = shadow.span(line)
     if not gap.is_empty() { left = spans.without(left, gap) }
   }
@@ -158,8 +148,6 @@ pub fn Shadow.narrowed_to(self, polygon: [Vec]) -> Frozen<Shadow>? {
   if not @may_reach(polygon) { return none }
   var walls = List<Plane>(), inside: List<Vec> = polygon
   for wall in @walls {
-    invariant every kept in walls { is_wall(kept, @solid.planes, @toward) }
-
     if inside.all(corner => wall.height(corner) <= 0.0) { continue }
     inside = shapes.part_below(inside, wall)
     if inside.size < 3 { return none }

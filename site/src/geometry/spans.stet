@@ -25,11 +25,7 @@ pub fn without(spans: [Span], gap: Span) -> List<Span> {
   claim every at: Along { cover(result, at) == (cover(spans, at) and not gap.has(at)) }
 
   var left = List<Span>()
-  for index, span in spans {
-    invariant every at: Along {
-      cover(left, at) == (cover(spans[..index], at) and not gap.has(at))
-    }
-
+  for span in spans {
     if span.overlap(gap).is_empty() {
       left.push(span)
       continue

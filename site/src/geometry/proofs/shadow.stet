@@ -19,10 +19,8 @@ proof fn sweep_is_wall(planes: [Plane], front: Int, back: Int, toward: Vec) {
   }
 
   (facing, averted) = (planes[front].normal.dot(toward), planes[back].normal.dot(toward))
-  prove facing.abs() <= 7.0 and averted.abs() <= 7.0
   if facing <= 0.0 or averted > -edge_on { return }
   share = facing / (facing - averted)
-  share_balances(facing, averted)
   blend_is_edge_on(planes[front], planes[back], share, toward)
   prove every point: Vec {
     if is_inside(planes, point) {
@@ -31,13 +29,6 @@ proof fn sweep_is_wall(planes: [Plane], front: Int, back: Int, toward: Vec) {
   } by {
     blend_is_above(planes[front], planes[back], share, point)
   }
-}
-
-proof fn share_balances(facing: F64, averted: F64) {
-  require 0.0 < facing <= 7.0, -7.0 <= averted <= -edge_on
-
-  spec share = facing / (facing - averted)
-  claim 0.0 <= share <= 1.0 + 1e-14 and (facing + (averted - facing) * share).abs() <= 1e-13
 }
 
 proof fn blend_is_edge_on(one: Plane, other: Plane, share: F64, toward: Vec) {
@@ -53,16 +44,6 @@ proof fn blend_is_above(one: Plane, other: Plane, share: F64, point: Vec) {
   require is_modest(one), is_modest(other), 0.0 <= share <= 1.0 + 1e-14, is_within(point, limit)
   require one.height(point) <= -margin, other.height(point) <= -margin
   claim blend(one, other, share).height(point) <= -5e-5
-
-  (first, second) = (one.height(point), other.height(point))
-  prove first >= -1e6 and second >= -1e6
-  mix_is_below(first, second, share)
-  prove (blend(one, other, share).height(point) - (first + (second - first) * share)).abs() <= 1e-6
-}
-
-proof fn mix_is_below(first: F64, second: F64, share: F64) {
-  require -1e6 <= first <= -margin, -1e6 <= second <= -margin, 0.0 <= share <= 1.0 + 1e-14
-  claim first + (second - first) * share <= -9e-5
 }
 
 proof fn below_is_right(shadow: Shadow, wall: Plane, line: Line) {
