@@ -49,7 +49,7 @@ fn draw_body(seen: Scene, index: Int, chosen: Style) -> Figure {
   tints = patches.map(patch => Tint {
     face: patch.face.number,
     color: wash.color(mineral, patch),
-    data: of_polygons(wash.pieces(patch)),
+    data: of_polygons(patch.shown),
   })
 
   Figure {

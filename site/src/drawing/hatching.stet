@@ -25,6 +25,7 @@ const dot_length = 0.1
 // viewer, and `unlit` are those that may keep it from the light.
 pub data Patch {
   face: Face,
+  shown: List<List<Vec>>,  // The convex pieces of the face that are in view.
   axis: Vec,
   dot_gap: F64,
   light: Vec,
@@ -32,7 +33,7 @@ pub data Patch {
   unlit: List<Frozen<Shadow>>,
 }
 
-// A patch for each of a body's front faces, unless one other body hides all of it.
+// A patch for each of a body's faces that's at least partly in view.
 pub fn patches(seen: Scene, index: Int) -> List<Patch> {
   body = seen.bodies[index]
 
@@ -43,9 +44,11 @@ pub fn patches(seen: Scene, index: Int) -> List<Patch> {
   var found = List<Patch>()
   for face in take seen.front_faces(index) {
     hidden = seen.shadows(face.covered_by).filter_map(each => each.narrowed_to(face.polygon))
-    if hidden.any(each => each.is_total()) { continue }
+    var shown: List<List<Vec>> = [face.polygon]
+    for each in hidden { shown = shown.flat_map(piece => each.cut_from(piece)) }
+    if shown.is_empty() { continue }
     unlit = thrown.filter_map(each => each.narrowed_to(face.polygon))
-    found.push(Patch { face, axis: body.axis, dot_gap, light: seen.light, hidden, unlit })
+    found.push(Patch { face, shown, axis: body.axis, dot_gap, light: seen.light, hidden, unlit })
   }
 
   found

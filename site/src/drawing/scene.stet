@@ -12,7 +12,13 @@ const viewer = vec3(0.0, 0.0, 1.0)
 
 // `hidden` is all that the crystal keeps from the viewer, and `unlit` all that it keeps from the
 // light.
-pub data Body { crystal: Crystal, axis: Vec, hidden: Frozen<Shadow>, unlit: Frozen<Shadow> }
+pub data Body {
+  crystal: Crystal,
+  axis: Vec,
+  depth: F64,
+  hidden: Frozen<Shadow>,
+  unlit: Frozen<Shadow>,
+}
 
 // Each body swells by a millionth more than the one before, so that where two faces lie in the same
 // plane, one is in front and they aren't both shaded.
@@ -22,6 +28,7 @@ pub fn Body.new(index: Int, crystal: Crystal, solid: Solid, turn: Quat<F64>, lig
   Body {
     crystal,
     axis: turn.rotate(crystal.axis()),
+    depth: turn.rotate(crystal.center()).z,
     hidden: Frozen.of(shadow.cast(seen, viewer)),
     unlit: Frozen.of(shadow.cast(seen, light.toward())),
   }
@@ -49,6 +56,8 @@ pub fn Scene.neighbors(self, index: Int) -> List<Int> {
     if other != index and body.hidden.may_reach(corners) { found.push(other) }
   }
 
+  // The nearest hide the most, and once something is wholly hidden the rest can be skipped.
+  found.sort_by(other => -@bodies[other].depth)
   found
 }
 

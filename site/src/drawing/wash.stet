@@ -1,6 +1,5 @@
 // A tint under the lines, as on a hand-colored plate. Crystals that cut through one another can't
-// be painted from back to front, so each face is cut down to just the part that shows.
-import ../geometry/shapes { Vec }
+// be painted from back to front, so only the pieces of a face that show are tinted.
 import ../minerals/catalog { Mineral }
 import ./hatching { Patch }
 
@@ -29,10 +28,4 @@ pub fn color(mineral: Mineral, patch: Patch) -> Color {
 
 fn thinned(channel: Int, strength: F64) -> Int {
   (255.0 - F64(255 - channel) * strength).round().to_int_clamped(0, 255)
-}
-
-pub fn pieces(patch: Patch) -> List<List<Vec>> {
-  var shown: List<List<Vec>> = [patch.face.polygon]
-  for shadow in patch.hidden { shown = shown.flat_map(piece => shadow.cut_from(piece)) }
-  shown
 }

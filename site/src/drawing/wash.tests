@@ -1,5 +1,5 @@
 import ../geometry/blocks { block }
-import ../geometry/shapes { Spot }
+import ../geometry/shapes { Spot, Vec }
 import ./light { Light }
 import ./ray_casting { face_at, from_the_front, scatter, tangle }
 
@@ -18,7 +18,7 @@ test "each spot is tinted once, for the face that shows there, and bare paper is
   var tinted = List<((Int, Int), List<Vec>)>()
   for index in 0..seen.bodies.size {
     for patch in hatching.patches(seen, index) {
-      for piece in pieces(patch) { tinted.push(((index, patch.face.number), piece)) }
+      for piece in patch.shown { tinted.push(((index, patch.face.number), piece)) }
     }
   }
 

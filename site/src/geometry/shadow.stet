@@ -132,6 +132,7 @@ pub fn uncovered(line: Line, shadows: [Frozen<Shadow>]) -> List<Span> {
   for shadow in shadows {
     gap = shadow.span(line)
     if not gap.is_empty() { left = spans.without(left, gap) }
+    if left.is_empty() { break }
   }
 
   left
@@ -156,8 +157,6 @@ pub fn Shadow.narrowed_to(self, polygon: [Vec]) -> Frozen<Shadow>? {
 
   Frozen.of(Shadow { solid: @solid, toward: @toward, walls })
 }
-
-pub fn Shadow.is_total(self) -> Bool { @walls.is_empty() }
 
 // What's left of a flat convex polygon outside this shadow, in convex pieces.
 pub fn Shadow.cut_from(self, take polygon: List<Vec>) -> List<List<Vec>> {
