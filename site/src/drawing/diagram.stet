@@ -52,3 +52,8 @@ test "each of a mineral's letters is in its diagram" {
     expect of(mineral).letters.map(each => each.text) == mineral.letters()
   }
 }
+
+test "beryl's letters go from its side, over its bevel, to its end" {
+  rightward = of(:beryl).letters.sorted_by(each => each.at.x).map(each => each.text)
+  expect rightward.first() == "m" and rightward.last() == "c"
+}

@@ -1,5 +1,5 @@
 import test_tabs { BrowserTab, css, wait }
-import ../hands { blank_tab, caption, drag, extent, ink, sheet }
+import ../hands { blank_tab, caption, drag, extent, hold, ink, sheet }
 
 with test_tabs
 
@@ -44,8 +44,20 @@ test "the arrow keys turn it, the turn outlasts a reload, and it can be reset" {
 test "a crystal lands under its stroke on a sheet that's turned and zoomed" {
   tab = blank_tab()
   for key in ["left", "left", "left", "down", "-"] { tab.press(key) }
-  drag(tab, level)
+  hold(tab, level)
+  promised = tab.attribute(css(".preview .outline"), "d")
+  tab.pointer_up()
+  wait(600ms)
+  expect promised == ink(tab, 1, "outline")
   expect extent(tab, 1).left.is_near(-125.0, 3.0) and extent(tab, 1).right.is_near(375.0, 3.0)
+}
+
+test "a blank sheet starts with the first view" {
+  tab = tab_with_crystal()
+  tab.press("-")
+  tab.click("Blank sheet")
+  drag(tab, level)
+  expect extent(tab, 1).width().is_near(400.0, 3.0)
 }
 
 test "the cluster spins until the pen touches the sheet" {

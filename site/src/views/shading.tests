@@ -59,3 +59,17 @@ test "an arrow key on a slider moves it, and doesn't turn the cluster" {
   tab.press_in("Height", "right")
   expect tab.value("Height") == "39" and ink(tab, 1, "outline") == outline
 }
+
+test "rock is stippled while crystals are hatched" {
+  tab = test_tabs.open_tab("/")
+  expect ink(tab, 2, "stipple") != "" and ink(tab, 2, "hatching") == ""
+  expect ink(tab, 7, "stipple") == "" and ink(tab, 7, "hatching") != ""
+}
+
+test "quartz is tinted violet" {
+  tab = tab_with_crystal()
+  fill = tab.attribute(css(".drawing .tints path:first-child"), "fill") else ""
+  [red, green, blue] = fill[4..fill.size - 1].split(',').list().filter_map(part => part.to_int())
+    else panic("it isn't rgb(…)")
+  expect green < red < blue
+}
