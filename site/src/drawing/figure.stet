@@ -17,6 +17,9 @@ pub table Nib | width: F64 {
   outline     | 1.9
 }
 
+// A tint is outlined this thickly in its own color, or hairlines would show between its pieces.
+pub const tint_bleed = 0.6
+
 pub data Ink { key nib: Nib, data: Text }
 pub data Tint { key face: Int, color: wash.Color, data: Text }
 pub data Figure { tints: List<Tint>, inks: List<Ink> }

@@ -27,10 +27,11 @@ fn tint_layer(figures: [Figure]) -> Html {
   var paths = List<Html>()
   for tint in figures.flat_map(drawn => drawn.tints) {
     (red, green, blue) = tint.color
-    paths.push("<path fill=\"rgb({red},{green},{blue})\" d=\"{tint.data}\"/>\n")
+    color = "rgb({red},{green},{blue})"
+    paths.push("<path fill=\"{color}\" stroke=\"{color}\" d=\"{tint.data}\"/>\n")
   }
 
-  "<g id=\"tints\" stroke=\"none\">\n{paths}</g>\n"
+  "<g id=\"tints\" stroke-width=\"{figure.tint_bleed}\" stroke-linejoin=\"round\">\n{paths}</g>\n"
 }
 
 fn ink_layer(figures: [Figure], nib: Nib) -> Html? {

@@ -46,7 +46,7 @@ test "the file is cropped to the full-grown drawing, wherever the sheet is zoome
 test "the tinted plate has every tint too" {
   tab = open_tab("/")
   file = saved_as(tab, "Tinted plate (SVG)")
-  expect file.split_text("rgb(").list().size - 1 == tab.count(css(".drawing .tints path"))
+  expect file.split_text("fill=\"rgb(").list().size - 1 == tab.count(css(".drawing .tints path"))
   expect tab.downloads().map(each => each.name) == ["crystal-cluster-tinted.svg"]
 }
 

@@ -4,11 +4,11 @@ import ../drawing/figure { Figure }
 pub view Figures(figures: [Figure], is_tinted: Bool = true) {
   // All the tints go down first, so that none covers half of a neighbor's line.
   if is_tinted {
-    <g class="tints">
+    <g class="tints" stroke-width={figure.tint_bleed} stroke-linejoin="round">
       for index, drawn in figures key index {
         for tint in drawn.tints {
           (red, green, blue) = tint.color
-          <path d={tint.data} fill="rgb({red},{green},{blue})"/>
+          <path d={tint.data} fill="rgb({red},{green},{blue})" stroke="rgb({red},{green},{blue})"/>
         }
       }
     </g>
