@@ -1,7 +1,11 @@
+import random { Rng }
 import vectors { vec2, vec3 }
-import ../drawing/ray_casting { from_the_front, scatter, tangle }
+import ../drawing/edges
+import ../drawing/ray_casting { from_the_front, is_in_view, scatter, tangle }
 import ../geometry/blocks { block }
-import ../geometry/shapes { on_paper }
+import ../geometry/shapes { Vec, on_paper }
+import ../geometry/solid { Solid }
+import ./camera { Camera }
 
 const luck = Luck { slope: 0.25, twist: 10.0, variation: 0 }
 
@@ -46,4 +50,104 @@ test "a stroke that's wholly on a crystal comes out of it" {
 
 test "a stroke on bare paper is level with the cluster" {
   expect over_cube(100.0, 200.0).root.z.is_near(300.0, 1e-6)
+}
+
+const first_view = Camera {}.turn()
+
+fn straight(from_x: F64, from_y: F64, to_x: F64, to_y: F64) -> Stroke {
+  Stroke { from: vec2(from_x, from_y), to: vec2(to_x, to_y), wobble: 0.0 }
+}
+
+// Any luck that the pen can have.
+fn any_luck(edit chance: Rng) -> Luck {
+  Luck {
+    slope: 0.2 + 0.3 * chance.float(),
+    twist: F64(chance.below(360)),
+    variation: chance.below(habit.variations),
+  }
+}
+
+// What these strokes make of a blank sheet.
+fn sketch(mineral: Mineral, strokes: [Stroke], seed: Int) -> Scene {
+  var chance = random.new(seed), cluster = List<Crystal>()
+  for drawn in strokes {
+    grown = harden(drawn, mineral, any_luck(edit chance), Scene(cluster, first_view), first_view)
+    cluster.push(grown else panic("it's on the paper"))
+  }
+
+  Scene(cluster, first_view)
+}
+
+fn is_inside(point: Vec, shape: Solid) -> Bool {
+  shape.planes.all(plane => plane.height(point) < -1e-6)
+}
+
+fn edges_within(one: Solid, other: Solid) -> List<Vec> {
+  one.surface.edges.filter_map(edge => one.line(edge).part_below(other.planes)?.at(0.5))
+}
+
+// It's true only if it finds a point that's inside both.
+fn share_insides(one: Solid, other: Solid) -> Bool {
+  around = edges_within(one, other) + edges_within(other, one)
+  if around.is_empty() { return false }
+  is_inside(shapes.middle(around), one) and is_inside(shapes.middle(around), other)
+}
+
+fn are_intergrown(seen: Scene, one: Int, other: Int) -> Bool {
+  share_insides(seen.bodies[one].solid(), seen.bodies[other].solid())
+}
+
+fn has_seam(seen: Scene, index: Int) -> Bool {
+  seen.front_faces(index).any(face => not edges.seams(seen, index, face).is_empty())
+}
+
+test "a long crystal grows through a slim one, wherever it crosses it" {
+  x = each(-200..=-150)
+  short = straight(F64(x), 100.0, F64(x), -100.0)
+  seen = sketch(:tourmaline, [short, straight(-300.0, 0.0, 300.0, 0.0)], x)
+  expect are_intergrown(seen, 0, 1) and has_seam(seen, 1)
+}
+
+test "a stroke that stops on a crystal grows into it, and its tip shows" {
+  strokes = [straight(0.0, 200.0, 0.0, -200.0), straight(-300.0, 0.0, 0.0, 0.0)]
+  seen = sketch(each(Mineral.quartz, Mineral.tourmaline), strokes, each(0..20))
+  tip = first_view.rotate(seen.bodies[1].crystal.tip())
+  expect are_intergrown(seen, 0, 1)
+  expect on_paper(tip).length() < 1e-6 and is_in_view(seen, tip)
+}
+
+test "a stroke that crosses one crystal and stops on another grows through the first" {
+  strokes = [
+    straight(0.0, 150.0, 0.0, -150.0),
+    straight(100.0, 300.0, 100.0, -100.0),
+    straight(-300.0, 0.0, 100.0, 0.0),
+  ]
+  expect are_intergrown(sketch(:tourmaline, strokes, each(0..20)), 0, 2)
+}
+
+test "a stroke that crosses two crystals grows through the first" {
+  strokes = [
+    straight(-188.0, 100.0, -188.0, -100.0),
+    straight(150.0, 300.0, 150.0, -100.0),
+    straight(-300.0, 0.0, 300.0, 0.0),
+  ]
+  expect are_intergrown(sketch(:tourmaline, strokes, each(0..20)), 0, 2)
+}
+
+test "a stroke that leaves a crystal, or stays on it, is rooted in it and shows its tip" {
+  (half, second) =
+    each((200.0, straight(0.0, 0.0, -300.0, 0.0)), (300.0, straight(0.0, 30.0, 0.0, -30.0)))
+  seen = sketch(:quartz, [straight(0.0, half, 0.0, -half), second], each(0..20))
+  grown = seen.bodies[1].crystal
+  expect are_intergrown(seen, 0, 1)
+  expect is_inside(first_view.rotate(grown.root), seen.bodies[0].solid())
+  expect is_in_view(seen, first_view.rotate(grown.tip()))
+}
+
+test "a stroke beside a crystal is level with it, and makes no seam" {
+  strokes = [straight(0.0, 200.0, 0.0, -200.0), straight(150.0, 100.0, 300.0, -100.0)]
+  seen = sketch(:quartz, strokes, each(0..20))
+  level = shapes.middle(seen.bodies[0].solid().corners).z
+  expect first_view.rotate(seen.bodies[1].crystal.root).z.is_near(level, 1e-6)
+  expect not are_intergrown(seen, 0, 1) and not has_seam(seen, 1)
 }
