@@ -1,9 +1,9 @@
 import random { Rng }
 import vectors { vec2, vec3 }
 import ../drawing/edges
-import ../drawing/ray_casting { from_the_front, is_in_view, scatter, tangle }
+import ../drawing/ray_casting { from_the_front, hit, is_in_view, scatter, tangle }
 import ../geometry/blocks { block }
-import ../geometry/shapes { Vec, on_paper }
+import ../geometry/shapes { Spot, Vec, on_paper }
 import ../geometry/solid { Solid }
 import ./camera { Camera }
 
@@ -150,4 +150,135 @@ test "a stroke beside a crystal is level with it, and makes no seam" {
   level = shapes.middle(seen.bodies[0].solid().corners).z
   expect first_view.rotate(seen.bodies[1].crystal.root).z.is_near(level, 1e-6)
   expect not are_intergrown(seen, 0, 1) and not has_seam(seen, 1)
+}
+
+// The first body that a line lies over on paper, found by a ray and by crossing every edge.
+fn first_under(seen: Scene, from: Vec, to: Vec) -> Int? {
+  if hit(seen, from.xy()) is some(found) { return found.body }
+  run = (to - from).xy()
+  var crossings = List<(F64, Int)>()
+  for index, body in seen.bodies {
+    for edge in body.solid().surface.edges {
+      line = body.solid().line(edge)
+      (gap, side) = ((line.from - from).xy(), (line.to - line.from).xy())
+      (along, across) = (gap.cross(side) / run.cross(side), gap.cross(run) / run.cross(side))
+      if 0.0 <= along <= 1.0 and 0.0 <= across <= 1.0 { crossings.push((along, index)) }
+    }
+  }
+
+  crossings.min_by(crossing => crossing.0).map(crossing => crossing.1)
+}
+
+// A size that's as likely to be small as large.
+fn any_size(least: F64, most: F64, edit chance: Rng) -> F64 {
+  least * (most / least).pow(chance.float())
+}
+
+fn any_heading(edit chance: Rng) -> Spot {
+  vec2(chance.normal(), chance.normal()).normalize_or_zero()
+}
+
+// From one to four crystals or rocks, from specks and needles to blocks, at various depths.
+fn any_cluster(edit chance: Rng) -> List<Crystal> {
+  List.filled_by(1 + chance.below(4), _ => Crystal {
+    habit: habit.nearest(
+      Mineral.all[chance.below(Mineral.all.size)],
+      chance.between(-50, 100),
+      chance.below(habit.variations),
+    ),
+    length: any_size(16.0, 1000.0, edit chance),
+    root: vec3(chance.normal(), chance.normal(), chance.normal()) * 80.0,
+    bearing: 360.0 * chance.float(),
+    lean: 360.0 * chance.float(),
+    twist: 360.0 * chance.float(),
+  })
+}
+
+// How a stroke passes the spot that it's aimed at.
+type Aim = starts | crosses | stops
+
+// A stroke that's aimed into some body, anywhere from its middle to a hair inside a corner.
+fn any_stroke(seen: Scene, aim: Aim, edit chance: Rng) -> Stroke {
+  corners = seen.bodies[chance.below(seen.bodies.size)].solid().corners
+  corner = on_paper(corners[chance.below(corners.size)])
+  inward = on_paper(shapes.middle(corners)) - corner
+  spot = corner + inward.normalize_or_zero() * any_size(0.02, inward.length(), edit chance)
+  run = any_heading(edit chance) * any_size(16.1, 2500.0, edit chance)
+  before = match aim {
+    :starts => 0.0
+    :crosses => chance.float()
+    :stops => 1.0
+  }
+
+  wobble = if chance.chance(0.7) { 0.0 } else { run.length() * chance.float() }
+  Stroke { from: spot - run * before, to: spot + run * (1.0 - before), wobble }
+}
+
+// A stroke, the scene that it was drawn on, and its crystal as the viewer sees it.
+data Trial { seen: Scene, drawn: Stroke, luck: Luck, root: Vec, tip: Vec, solid: Solid }
+
+fn any_trial(aim: Aim, edit chance: Rng) -> Trial {
+  turn = Camera { yaw: 360.0 * chance.float(), pitch: 180.0 * chance.float() - 90.0 }.turn()
+  seen = Scene(any_cluster(edit chance), turn)
+  (drawn, tried) = (any_stroke(seen, aim, edit chance), any_luck(edit chance))
+  mineral = Mineral.all[chance.below(Mineral.all.size)]
+  grown = harden(drawn, mineral, tried, seen, turn) else panic("it's on the paper")
+  Trial {
+    seen,
+    drawn,
+    luck: tried,
+    root: turn.rotate(grown.root),
+    tip: turn.rotate(grown.tip()),
+    solid: grown.solid().placed(1.0, turn, Vec.zero()),
+  }
+}
+
+fn trials(seed: Int, aim: Aim) -> List<Trial> {
+  var chance = random.new(seed)
+  List.filled_by(20, _ => any_trial(aim, edit chance))
+}
+
+test "any crystal grows into the first body that its axis lies over" (seed: Int, aim: Aim) {
+  for trial in trials(seed, aim) {
+    if first_under(trial.seen, trial.root, trial.tip) is some(first) {
+      expect share_insides(trial.solid, trial.seen.bodies[first].solid())
+    } else {
+      growth = trial.tip - trial.root
+      expect trial.root.z.is_near(trial.seen.center().z, 1e-6)
+      expect (growth.z / growth.xy().length()).is_near(trial.luck.slope, 1e-6)
+    }
+  }
+}
+
+test "any crystal's axis is its stroke, unless that's too long" (seed: Int, aim: Aim) {
+  for trial in trials(seed, aim) {
+    drawn = trial.drawn
+    full_length = drawn.length() * vec2(1.0, trial.luck.slope).length()
+    end = drawn.from.mix(drawn.to, min(1200.0 / full_length, 1.0))
+    expect (on_paper(trial.root) - drawn.from).length() < 1e-6
+    expect (on_paper(trial.tip) - end).length() < 1e-6
+  }
+}
+
+// Whether some axis, leaning by no more than 45 degrees, could pass through the first body and
+// still come out well clear at the tip.
+fn could_show(trial: Trial) -> Bool {
+  first = first_under(trial.seen, trial.root, trial.tip) else return true
+  cover = hit(trial.seen, trial.tip.xy()) else return true
+  alone = Scene { ..trial.seen, bodies: [trial.seen.bodies[first]] }
+  run = (trial.tip - trial.root).xy().length()
+  most_rise = min(run, (1200.0 * 1200.0 - run * run).sqrt())
+  for step in 0..=20 {
+    fraction = F64(step) / 20.0
+    passed = hit(alone, trial.root.mix(trial.tip, fraction).xy()) else continue
+    if passed.depth + most_rise * (1.0 - fraction) > cover.depth + 1.0 { return true }
+  }
+
+  false
+}
+
+test "a tip is only buried if it couldn't show" (seed: Int, aim: Aim) {
+  for trial in trials(seed, aim) {
+    expect is_in_view(trial.seen, trial.tip) or not could_show(trial)
+  }
 }
