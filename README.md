@@ -10,8 +10,8 @@ in Chromium. `stet run` serves it, and `stet release` builds it.
 ## Using it
 
 - **Draw.** Choose one of nine minerals, or rock, and drag from a crystal's root to its tip. The
-  direction sets the axis, the length the size, and the sideways wobble the thickness. A stroke
-  that starts on a crystal or crosses one grows through it. Escape drops a stroke.
+  direction sets the axis, the length the size, and the sideways wobble the thickness. The new
+  crystal grows into the first crystal or rock that it lies over. Escape drops a stroke.
 - **Turn** with that tool, with Shift held, or with the arrow keys, and go on drawing from the new
   side. Scroll or pinch to zoom.
 - **Click a crystal** to resize, thicken, twist or remove it, and **Move** drags it through its
@@ -53,6 +53,25 @@ two sizes a crystal has the same faces, with exactly the same angle between the 
 ([crystal.stet](site/src/minerals/crystal.stet)). It's tested that the corners which are drawn give
 those angles too, at any thickness, and that 19 of the angles are within two minutes of arc of the
 usual handbook figures. Those figures and the unit cells were written from memory.
+
+**A new crystal grows into the first crystal or rock that its axis lies over on paper.** Follow the
+axis from root to tip, and where several overlap at the first such place, take the one in front. The
+two share some of their insides, however slim either is, wherever the stroke ends, and at any turn,
+zoom, lean or twist. On paper the axis is still your stroke, and the other crystals don't move.
+
+- It may meet or miss those that come later. One that stops short at 1,200 units needn't meet what
+  it doesn't reach. If its axis lies over nothing, it's rooted level with the cluster's middle.
+- Lying over a crystal for under a thousandth of a unit doesn't count, and two that begin within
+  that of each other count as overlapping.
+- A tip that ends over a crystal shows where it can. For that the new crystal leans further, up to
+  45° but never so far that it gets shorter on paper, and then comes forward, for as long as it stays
+  about a unit deep in the first one along the stroke. If that isn't enough, the tip stays buried.
+- A crystal that starts on bare paper is set so that its seam faces you. Showing its tip comes
+  first, though, and can leave the seam round the back.
+
+This is tested, and not proved: on random clusters and strokes, tests find the first body by their
+own means, and look for a point that's inside both
+([hardening.tests](site/src/sketching/hardening.tests)).
 
 Everything else is only tested: reading a stroke, the shading and cast shadows, the camera, the
 saved file and the controls.

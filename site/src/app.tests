@@ -51,6 +51,20 @@ test "crossed strokes grow through each other, and their seam is drawn where the
   expect ink(tab, 3, "seams") == "" and ink(tab, 3, "outline") != ""
 }
 
+test "a stroke across a slim crystal gets a seam, and is the crystal that its ghost showed" {
+  tab = blank_tab()
+  tab.click("Tourmaline")
+  drag(tab, [(-188.0, 100.0), (-188.0, -100.0)])
+  hold(tab, [(-300.0, 0.0), (300.0, 0.0)])
+  ghost = points_of(tab.attribute(css(".preview .outline"), "d") else "")
+  tab.pointer_up()
+  wait(600ms)
+  seam = points_of(ink(tab, 2, "seams"))
+  expect seam.size >= 2 and seam.all(((x, y)) => x.is_near(-188.0, 10.0) and y.abs() < 26.0)
+  outline = points_of(ink(tab, 2, "outline"))
+  expect ghost.size >= 8 and ghost.all(corner => outline.has(corner))
+}
+
 test "a stroke that's too short is explained, and a click draws nothing" {
   tab = blank_tab()
   message = "That stroke was too short to harden. Try a longer one."

@@ -95,8 +95,8 @@ pub fn Scene.center(self) -> Vec {
   if @bodies.is_empty() { Vec.zero() } else { shapes.middle(@corners()) }
 }
 
-// The depths at which a line of sight enters and leaves a body.
-pub data Touch { body: Size, front: F64, back: F64 }
+// The depth at which a line of sight enters a body.
+pub data Touch { body: Size, front: F64 }
 
 // The nearest body at a spot on the paper.
 pub fn Scene.touch(self, spot: Spot) -> Touch? {
@@ -104,7 +104,7 @@ pub fn Scene.touch(self, spot: Spot) -> Touch? {
   var touches = List<Touch>()
   for index, body in @bodies {
     inside = sight.part_below(body.solid().planes) else continue
-    touches.push(Touch { body: index, front: inside.from.z, back: inside.to.z })
+    touches.push(Touch { body: index, front: inside.from.z })
   }
 
   touches.max_by(touch => touch.front)

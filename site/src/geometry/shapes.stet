@@ -52,7 +52,7 @@ pub fn side(polygon: [Vec], index: Int) -> Line {
 }
 
 // Where a line passes through a plane. A point on the plane counts as below it.
-fn crossing(line: Line, plane: Plane) -> Vec? {
+pub fn crossing(line: Line, plane: Plane) -> Vec? {
   (start, end) = (plane.height(line.from), plane.height(line.to))
   if (start > 0.0) == (end > 0.0) { return none }
   line.at(start / (start - end))

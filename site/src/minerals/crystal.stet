@@ -57,6 +57,13 @@ pub fn Crystal.axis(self) -> Vec { @turn().rotate(vec3(0.0, 0.0, 1.0)) }
 pub fn Crystal.tip(self) -> Vec { @root + @axis() * @length }
 pub fn Crystal.center(self) -> Vec { @root + @axis() * (@length / 2.0) }
 
+// The twist that brings one of the crystal's points round to face in a direction.
+pub fn Crystal.twist_to_face(self, point: Vec, direction: Vec) -> Degrees {
+  unturn = @turn().inverse()
+  (now, wanted) = (unturn.rotate(point - @root).xy(), unturn.rotate(direction).xy())
+  (@twist + now.cross(wanted).atan2(now.dot(wanted)).to_degrees()).floor_mod(360.0)
+}
+
 // It stays where it is if its root would leave the paper.
 pub fn Crystal.move_by(edit self, distance: Vec) {
   if shapes.is_within(@root + distance, farthest) { @root += distance }

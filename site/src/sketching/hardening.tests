@@ -1,6 +1,6 @@
 import random { Rng }
 import vectors { vec2, vec3 }
-import ../drawing/edges
+import ../drawing/figure
 import ../drawing/ray_casting { from_the_front, hit, is_in_view, scatter, tangle }
 import ../geometry/blocks { block }
 import ../geometry/shapes { Spot, Vec, on_paper }
@@ -52,6 +52,30 @@ test "a stroke on bare paper is level with the cluster" {
   expect over_cube(100.0, 200.0).root.z.is_near(300.0, 1e-6)
 }
 
+test "of two bodies that a stroke comes to at once, it takes the one in front" {
+  (near, far) = (block(vec3(0.0, 0.0, 300.0), 50.0), block(vec3(0.0, 0.0, -300.0), 50.0))
+  seen = from_the_front(each([near, far], [far, near]))
+  drawn = straight(each(-120.0, 0.0), 0.0, 120.0, 0.0)
+  grown = harden(drawn, :quartz, luck, seen, Quat.identity()) else panic("it's on the paper")
+  expect share_insides(grown.solid(), near)
+}
+
+test "a lopsided end still meets a body that the stroke barely starts or stops on" {
+  cube = block(vec3(0.0, 0.0, 300.0), 50.0)
+  (from, to) = each((-400.0, -49.99), (49.99, 400.0))
+  drawn = Stroke { ..straight(from, 0.0, to, 0.0), wobble: 400.0 }
+  tried = Luck { ..luck, twist: 30.0 * F64(each(0..12)) }
+  mineral = Mineral.all[each(0..Mineral.all.size)]
+  grown = harden(drawn, mineral, tried, from_the_front([cube]), Quat.identity())
+    else panic("it's on the paper")
+  expect share_insides(grown.solid(), cube)
+}
+
+test "a crystal that stops short of a body is placed as on bare paper" {
+  grown = over_cube(-2000.0, 0.0)
+  expect grown.length == 1200.0 and grown.root.z.is_near(300.0, 1e-6)
+}
+
 const first_view = Camera {}.turn()
 
 fn straight(from_x: F64, from_y: F64, to_x: F64, to_y: F64) -> Stroke {
@@ -98,14 +122,20 @@ fn are_intergrown(seen: Scene, one: Int, other: Int) -> Bool {
 }
 
 fn has_seam(seen: Scene, index: Int) -> Bool {
-  seen.front_faces(index).any(face => not edges.seams(seen, index, face).is_empty())
+  figures = figure.draw(seen.bodies.map(body => body.crystal), first_view, Light {}, :bare)
+  figures[index].inks.any(ink => ink.nib == :seams)
 }
 
 test "a long crystal grows through a slim one, wherever it crosses it" {
   x = each(-200..=-150)
   short = straight(F64(x), 100.0, F64(x), -100.0)
-  seen = sketch(:tourmaline, [short, straight(-300.0, 0.0, 300.0, 0.0)], x)
+  seen = sketch(:tourmaline, [short, straight(-300.0, 0.0, 300.0, 0.0)], 10 * x + each(0..10))
   expect are_intergrown(seen, 0, 1) and has_seam(seen, 1)
+}
+
+test "there's a seam even if the slim crystal has a face edge on" {
+  strokes = [straight(-177.0, 100.0, -177.0, -100.0), straight(-300.0, 0.0, 300.0, 0.0)]
+  expect has_seam(sketch(:tourmaline, strokes, 3083), 1)
 }
 
 test "a stroke that stops on a crystal grows into it, and its tip shows" {
@@ -270,7 +300,11 @@ fn could_show(trial: Trial) -> Bool {
   most_rise = min(run, (1200.0 * 1200.0 - run * run).sqrt())
   for step in 0..=20 {
     fraction = F64(step) / 20.0
-    passed = hit(alone, trial.root.mix(trial.tip, fraction).xy()) else continue
+    point = trial.root.mix(trial.tip, fraction)
+
+    // Near a lopsided end the axis is outside its own crystal, and joins it to nothing.
+    if not is_inside(point, trial.solid) { continue }
+    passed = hit(alone, point.xy()) else continue
     if passed.depth + most_rise * (1.0 - fraction) > cover.depth + 1.0 { return true }
   }
 
@@ -281,4 +315,13 @@ test "a tip is only buried if it couldn't show" (seed: Int, aim: Aim) {
   for trial in trials(seed, aim) {
     expect is_in_view(trial.seen, trial.tip) or not could_show(trial)
   }
+}
+
+test "a lopsided crystal that has to sink to meet its host leans further to show its tip" {
+  // The second is buried 60 deep, and leaning as far as it may only gains it about 40.
+  (seed, aim, number, shows) = each((777115, Aim.stops, 9, true), (778561, Aim.starts, 3, false))
+  trial = trials(seed, aim)[number]
+  growth = trial.tip - trial.root
+  expect growth.z.is_near(growth.xy().length(), 1e-6)
+  expect is_in_view(trial.seen, trial.tip) == shows
 }
