@@ -2,6 +2,7 @@ import vectors { vec2, vec3 }
 import extra/space { Quat }
 import ../geometry/blocks { block }
 import ../geometry/shapes { Spot, Vec }
+import ./awkward { Pose, posed, spots_on }
 import ./figure
 import ./light { Light }
 import ./path_data
@@ -26,8 +27,7 @@ fn crosses(line: Line, from: Spot, to: Spot) -> Bool {
     and (to - from).cross(start - from) * (to - from).cross(end - from) <= 0.0
 }
 
-test "every line that's drawn is in view, and has different faces on its two sides" {
-  seen = tangle(each(0..30))
+fn expect_no_stray_line(seen: Scene) {
   for line in all_lines(seen) {
     run = line.to.xy() - line.from.xy()
     if run.length() < 0.1 { continue }
@@ -40,14 +40,30 @@ test "every line that's drawn is in view, and has different faces on its two sid
   }
 }
 
-test "there's a line wherever one face gives way to another" {
-  seed = each(0..30)
-  seen = tangle(seed)
+test "every line that's drawn is in view, and has different faces on its two sides" {
+  expect_no_stray_line(tangle(each(0..30)))
+}
+
+test "an awkward cluster has no stray line" (pose: Pose, seed: Int) {
+  expect_no_stray_line(posed(pose, seed))
+}
+
+fn expect_no_missing_line(seen: Scene, spots: [Spot]) {
   lines = all_lines(seen)
   step = vec2(2.0, 1.3)
-  changes = scatter(seed, 600).filter(spot => face_at(seen, spot) != face_at(seen, spot + step))
+  changes = spots.filter(spot => face_at(seen, spot) != face_at(seen, spot + step))
   expect changes.size > 15
   for spot in changes { expect lines.any(line => crosses(line, spot, spot + step)) }
+}
+
+test "there's a line wherever one face gives way to another" {
+  seed = each(0..30)
+  expect_no_missing_line(tangle(seed), scatter(seed, 600))
+}
+
+test "an awkward cluster has no line missing" (pose: Pose, seed: Int) {
+  seen = posed(pose, seed)
+  expect_no_missing_line(seen, spots_on(seen, seed, 600))
 }
 
 fn total(lines: [Line]) -> F64 { lines.sum(line => line.length()).round_to(2) }
@@ -89,4 +105,18 @@ test "the finished drawing has just these edges and seams" {
     expected = creases(seen, index) + all_seams(seen, index) + outline(seen, index)
     expect drawn.inks.map(ink => ink.data).join("") == path_data.of_lines(expected)
   }
+}
+
+test "faces that share a plane don't tie when a crystal is half as long and twice as late" {
+  seed = each(-1200, 37, 1179)
+  seen = posed(:parallel, seed)
+  expect_no_stray_line(seen)
+  expect_no_missing_line(seen, spots_on(seen, seed, 600))
+}
+
+test "a garnet that's centered on a neighbor's face has its seam, even along its own edges" {
+  seed = each(2399, 3117)
+  seen = posed(:edge_on, seed)
+  expect_no_stray_line(seen)
+  expect_no_missing_line(seen, spots_on(seen, seed, 600))
 }

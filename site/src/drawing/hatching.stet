@@ -21,6 +21,9 @@ const highlight = 0.06
 const crossing_gap = 3.4
 const dot_length = 0.1
 
+// Rounding leaves marks that are shorter than this, where two shadows end in the same place.
+const crumb = 1e-6
+
 // All that decides how one face is shaded. `hidden` are the shadows that may keep it from the
 // viewer, and `unlit` are those that may keep it from the light.
 pub data Patch {
@@ -112,7 +115,9 @@ fn Patch.ink(self, line: Line, marks: [Span]) -> List<Line> {
   for shown in shadow.uncovered(line, @hidden) {
     for mark in marks {
       both = mark.overlap(shown)
-      if not both.is_empty() { lines.push(scene.piece(line, both)) }
+      if both.is_empty() { continue }
+      piece = scene.piece(line, both)
+      if piece.length() > crumb { lines.push(piece) }
     }
   }
 

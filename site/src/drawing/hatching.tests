@@ -1,10 +1,10 @@
 import ../geometry/blocks { block }
+import ./awkward { Pose, posed }
 import ./light { Light }
 import ./ray_casting { face_at, from_the_front, is_in_view, tangle }
 
-test "all of the shading is in view, and on its own face" {
-  seen = tangle(each(0..6))
-  style = each(Style.feathered, Style.ruled, Style.stippled)
+// Returns how many lines it checked.
+fn check_shading(seen: Scene, style: Style) -> Int {
   var checked = 0
   for index in 0..seen.bodies.size {
     for patch in patches(seen, index) {
@@ -18,7 +18,16 @@ test "all of the shading is in view, and on its own face" {
     }
   }
 
-  expect checked > 100
+  checked
+}
+
+test "all of the shading is in view, and on its own face" {
+  style = each(Style.feathered, Style.ruled, Style.stippled)
+  expect check_shading(tangle(each(0..6)), style) > 100
+}
+
+test "an awkward cluster has no stray shading" (pose: Pose, seed: Int) {
+  expect check_shading(posed(pose, seed), :ruled) > 0
 }
 
 // The front of a cube that's 200 wide, lit from the left.
@@ -55,4 +64,8 @@ test "a cube throws its shadow away from the light" {
 
   expect lines.sum(line => line.length()).is_near(40.0 * 20.0 / 3.4, 3.0)
   expect patches(seen, 1)[0].shade(:ruled).is_empty()
+}
+
+test "no crumb of shading is left where an edge-on face ends both of its shadows" {
+  expect check_shading(posed(:edge_on, -5), :ruled) > 100
 }

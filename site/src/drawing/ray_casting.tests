@@ -33,7 +33,7 @@ pub fn hit(seen: Scene, spot: Spot) -> Hit? {
 fn depth_in(a: Vec, b: Vec, c: Vec, spot: Spot) -> F64? {
   (to_a, to_b, to_c) = (a.xy() - spot, b.xy() - spot, c.xy() - spot)
   (u, v, w) = (to_b.cross(to_c), to_c.cross(to_a), to_a.cross(to_b))
-  if u < 0.0 or v < 0.0 or w < 0.0 or u + v + w < 1e-6 { return none }
+  if u < 0.0 or v < 0.0 or w < 0.0 or u + v + w < 1e-9 { return none }
   (u * a.z + v * b.z + w * c.z) / (u + v + w)
 }
 

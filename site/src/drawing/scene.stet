@@ -20,11 +20,15 @@ pub data Body {
   unlit: Frozen<Shadow>,
 }
 
-// Each body swells by a millionth more than the one before, so that where two faces lie in the same
-// plane, one is in front and they aren't both shaded.
+// Each body swells by about a millionth more than the one before, so that where two faces lie in
+// the same plane, one is in front and they aren't both shaded.
 pub fn Body.new(index: Int, crystal: Crystal, solid: Solid, turn: Quat<F64>, light: Light) -> Body {
-  swell = F64(index) * 1e-6
-  seen = Frozen.of(solid.placed(1.0 + swell, turn, turn.rotate(crystal.center()) * -swell))
+  // By whole millionths, a crystal that's half as long and twice as late would swell just as far.
+  swell = max(F64(index) - 0.3183098862, 0.0) * 1e-6
+
+  // About its very center, an edge would stay in any neighbor's face that passes through there.
+  pivot = crystal.center() + vec3(0.00707107, 0.01098612, 0.00523599) * crystal.length
+  seen = Frozen.of(solid.placed(1.0 + swell, turn, turn.rotate(pivot) * -swell))
   Body {
     crystal,
     axis: turn.rotate(crystal.axis()),
