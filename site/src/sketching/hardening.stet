@@ -71,6 +71,10 @@ pub fn harden(
 
 fn Plan.tip_depth(self) -> F64 { @axis.depth_at(@reach) }
 
+fn Plan.lifted(self, lift: F64) -> Plan {
+  Plan { ..self, axis: Axis { ..@axis, depth: @axis.depth + lift } }
+}
+
 fn Plan.crystal(self) -> Crystal? {
   root = under(@drawn.from, @axis.depth_at(0.0))
   tip = under(@drawn.to, @axis.depth_at(@drawn.length()))
@@ -131,10 +135,12 @@ fn Plan.grown_into(self, host: Host, axis: Axis, cover: F64?) -> Plan? {
   plan.twist = try plan.twist_to_meet(host)
   body = try plan.body()
   own = try section.cut(body.solid(), @drawn.from, @drawn.to)
-  wanted = if needs_seam(body, host) { own.lift_flush_with(host.section) } else { 0.0 }
+  lifts = biting(own.lifts_into(host.section))
+  least = F64.clamp(0.0, lifts.low, lifts.high)
+  joined = if least == 0.0 { body } else { try plan.lifted(least).body() }
+  wanted = if needs_seam(joined, host) { own.lift_flush_with(host.section) } else { least }
   burial = cover.map(surface => surface - plan.tip_depth())
-  plan.axis.depth += best_lift(own.lifts_into(host.section), wanted, burial)
-  plan
+  plan.lifted(best_lift(wanted, lifts.high, burial))
 }
 
 // A crystal's end may come to a point beside its axis, and so miss a host that only the very end of
@@ -159,16 +165,18 @@ fn needs_seam(body: Body, host: Host) -> Bool {
   seams.all(seam => (seam.to - seam.from).xy().length() < shortest_seam)
 }
 
-// Chooses among the lifts that keep a crystal in its host. That's the one nearest to what's wanted,
-// unless it leaves the tip buried and another wouldn't. `burial` would bring the tip to the
-// surface.
-fn best_lift(lifts: Interval, wanted: F64, burial: F64?) -> F64 {
+// Of the lifts that keep a crystal in its host, those that keep it well in.
+fn biting(lifts: Interval) -> Interval {
   bite = min(lifts.size() / 3.0, least_bite)
-  most = lifts.high - bite
-  nearest = wanted.clamp(lifts.low + bite, most)
-  if burial is some(needed) and nearest <= needed < most {
+  Interval { low: lifts.low + bite, high: lifts.high - bite }
+}
+
+// The lift that's wanted, unless it leaves the tip buried and one of up to `most` wouldn't.
+// `burial` would bring the tip to the surface.
+fn best_lift(wanted: F64, most: F64, burial: F64?) -> F64 {
+  if burial is some(needed) and wanted <= needed < most {
     return min(needed + headroom, (needed + most) / 2.0)
   }
 
-  nearest
+  wanted
 }

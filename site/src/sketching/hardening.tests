@@ -325,3 +325,37 @@ test "a lopsided crystal that has to sink to meet its host leans further to show
   expect growth.z.is_near(growth.xy().length(), 1e-6)
   expect is_in_view(trial.seen, trial.tip) == shows
 }
+
+// Whether two solids have a seam at which rays hit one on the left and the other on the right.
+fn show_a_seam(host: Solid, grown: Solid) -> Bool {
+  pair = from_the_front([host, grown])
+  pair.front_faces(1).flat_map(face => edges.seams(pair, 1, face)).any(seam => {
+    (point, aside) = (seam.at(0.5), (seam.to - seam.from).xy().perpendicular().normalize_or_zero())
+    bodies = [-1e-6, 1e-6].filter_map(step => hit(pair, point.xy() + aside * step)?.body)
+    is_in_view(pair, point) and bodies.has(0) and bodies.has(1)
+  })
+}
+
+// A crystal that has come forward to show its tip leaves that no more than 8 units clear.
+fn barely_shows_tip(trial: Trial) -> Bool {
+  cover = hit(trial.seen, trial.tip.xy()) else return false
+  0.0 < trial.tip.z - cover.depth < 8.001
+}
+
+// It's none if the crystal is rooted on a body, or never comes to one.
+fn faces_its_seam(trial: Trial) -> Bool? {
+  if hit(trial.seen, trial.root.xy()) is not none { return none }
+  first = try first_under(trial.seen, trial.root, trial.tip)
+  show_a_seam(trial.seen.bodies[first].solid(), trial.solid)
+}
+
+test "any crystal that starts on bare paper shows its seam, or else its tip" (seed: Int, aim: Aim) {
+  for trial in trials(seed, aim) {
+    if faces_its_seam(trial) is some(is_facing) { expect is_facing or barely_shows_tip(trial) }
+  }
+}
+
+test "a crystal whose axis only grazes a small one's corner doesn't swallow their seam" {
+  (seed, number) = each((106, 17), (238, 11), (270, 8))
+  expect faces_its_seam(trials(seed, :crosses)[number]) == true
+}
