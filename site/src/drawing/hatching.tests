@@ -1,7 +1,8 @@
+import extra/space { Quat }
 import ../geometry/blocks { block }
-import ./awkward { Pose, posed }
+import ./awkward { Pose, posed, spots_on }
 import ./light { Light }
-import ./ray_casting { face_at, from_the_front, is_in_view, tangle }
+import ./ray_casting { face_at, from_the_front, hit, is_in_view, tangle }
 
 // Returns how many lines it checked.
 fn check_shading(seen: Scene, style: Style) -> Int {
@@ -28,6 +29,47 @@ test "all of the shading is in view, and on its own face" {
 
 test "an awkward cluster has no stray shading" (pose: Pose, seed: Int) {
   expect check_shading(posed(pose, seed), :ruled) > 0
+}
+
+fn ink_of(patch: Patch) -> F64 {
+  (patch.tone(:ruled) + patch.shade(:ruled)).sum(line => line.length())
+}
+
+test "a face is shaded as it would be against every other body's whole shadows" (
+  pose: Pose,
+  seed: Int,
+  lamp: Light,
+) {
+  (crystals, turn) = awkward.cluster(pose, seed)
+  seen = Scene(crystals, turn, lamp)
+  for index in 0..seen.bodies.size {
+    others = seen.bodies[..index] + seen.bodies[index + 1..]
+    (hidden, unlit) = (others.map(body => body.hidden), others.map(body => body.unlit))
+    for patch in patches(seen, index) {
+      expect ink_of(patch).is_near(ink_of(Patch { ..patch, hidden, unlit }), 1e-3)
+    }
+  }
+}
+
+test "a spot is in a cast shadow just when a ray from the lamp can't reach it" (
+  pose: Pose,
+  seed: Int,
+  lamp: Light,
+) {
+  (crystals, turn) = awkward.cluster(pose, seed)
+  seen = Scene(crystals, turn, lamp)
+  swing = Quat.rotation_between(lamp.toward(), vec3(0.0, 0.0, 1.0)) else panic("neither is zero")
+  from_lamp = Scene(crystals, swing.times(turn))
+  all = List.filled_by(seen.bodies.size, index => patches(seen, index))
+  for spot in spots_on(seen, seed, 200) {
+    found = hit(seen, spot) else continue
+    patch = all[found.body].first_where(each => each.face.number == found.face)
+      else panic("a face that shows has a patch")
+    if patch.face.normal.dot(seen.light) < 1e-6 { continue }
+    point = vec3(spot.x, spot.y, found.depth)
+    is_lit = not shadow.uncovered(Line { from: point, to: point }, patch.unlit).is_empty()
+    expect is_lit == (face_at(from_lamp, swing.rotate(point).xy()) == (found.body, found.face))
+  }
 }
 
 // The front of a cube that's 200 wide, lit from the left.
