@@ -4,6 +4,7 @@
 import ./shapes { Line, Plane, Vec, is_within }
 import ./solid { Solid }
 import ./spans { Along, Span }
+import ./surface { Edge }
 
 part proofs/shadow
 
@@ -22,7 +23,7 @@ pub type Shadow { pub readonly solid: Frozen<Solid>, toward: Vec, walls: List<Pl
 
 // Whether a point is inside the solid, or behind it. If it's behind, then going some distance
 // toward the viewer leads inside.
-spec fn Shadow.hides(self, point: Vec) -> Bool {
+pub spec fn Shadow.hides(self, point: Vec) -> Bool {
   any distance: F64 {
     0.0 <= distance <= limit and is_inside(@solid.planes, point + @toward * distance)
   }
@@ -32,8 +33,45 @@ spec fn is_inside(planes: [Plane], point: Vec) -> Bool {
   is_within(point, limit) and every plane in planes { plane.height(point) <= -margin }
 }
 
-spec fn Shadow.misses(self, point: Vec) -> Bool {
-  any wall in @walls { wall.height(point) >= margin }
+// Whether a point is in view past the solid: it's above a face that isn't turned away, or its line
+// of sight goes round an edge of the outline. Like `hides`, this doesn't look at the walls.
+pub spec fn Shadow.spares(self, point: Vec) -> Bool {
+  is_within(point, limit)
+    and ((any plane in @solid.planes { is_in_front(plane, @toward, point) })
+      or any edge in @solid.surface.edges { goes_round(edge, @solid.planes, @toward, point) })
+}
+
+spec fn is_in_front(face: Plane, toward: Vec, point: Vec) -> Bool {
+  face.normal.dot(toward) > -1e-13 and face.height(point) >= margin
+}
+
+spec fn goes_round(edge: Edge, planes: [Plane], toward: Vec, point: Vec) -> Bool {
+  left = planes.get(edge.left) else return false
+  right = planes.get(edge.right) else return false
+  passes_over(left, right, toward, point) or passes_over(right, left, toward, point)
+}
+
+// Whether the line of sight is somewhere above both a face in front and a face behind.
+spec fn passes_over(front: Plane, back: Plane, toward: Vec, point: Vec) -> Bool {
+  front.normal.dot(toward) > 0.0 and back.normal.dot(toward) <= -1e-13 and any distance: F64 {
+    distance.abs() <= limit
+      and front.height(point + toward * distance) >= margin
+      and back.height(point + toward * distance) >= margin
+  }
+}
+
+// Whether the walls leave a point out.
+pub spec fn Shadow.misses(self, point: Vec) -> Bool { is_outside(@walls, point) }
+
+spec fn is_outside(walls: [Plane], point: Vec) -> Bool {
+  any wall in walls { wall.height(point) >= 1e-5 }
+}
+
+// Whether it has all the walls that it needs, so that it hides nothing that's in view.
+pub spec fn Shadow.is_tight(self) -> Bool {
+  every point: Vec {
+    if @spares(point) { @misses(point) }
+  }
 }
 
 fn is_modest(plane: Plane) -> Bool { is_within(plane.normal, 2.0) and plane.offset.abs() <= limit }
@@ -42,20 +80,43 @@ fn is_modest(plane: Plane) -> Bool { is_within(plane.normal, 2.0) and plane.offs
 pub fn cast(solid: Frozen<Solid>, toward: Vec) -> Shadow {
   require is_within(toward, 1.0), solid.planes.all(is_modest)
   claim identical(result.solid, solid) and identical(result.toward, toward)
+  claim result.is_tight()
 
   var walls = List<Plane>()
-  for plane in solid.planes {
+  for index, plane in solid.planes {
     invariant every wall in walls { is_wall(wall, solid.planes, toward) }
+    invariant every point: Vec {
+      every done in 0..index {
+        if is_in_front(solid.planes[done], toward, point) { is_outside(walls, point) }
+      }
+    }
 
     if plane.normal.dot(toward) > -edge_on { walls.push(plane) }
   }
 
-  for edge in solid.surface.edges {
+  for index, edge in solid.surface.edges {
+    invariant every point: Vec {
+      every plane in solid.planes {
+        if is_in_front(plane, toward, point) { is_outside(walls, point) }
+      }
+    }
+
+    invariant every point: Vec {
+      every done in 0..index {
+        if is_within(point, limit)
+            and goes_round(solid.surface.edges[done], solid.planes, toward, point) {
+          is_outside(walls, point)
+        }
+      }
+    }
+
     (left, right) = (solid.planes[edge.left], solid.planes[edge.right])
 
     // Whichever face is in front, a blend of the two has the whole solid below it.
     proof sweep_is_wall(solid.planes, edge.left, edge.right, toward)
     proof sweep_is_wall(solid.planes, edge.right, edge.left, toward)
+    proof sweep_is_tight(left, right, toward)
+    proof sweep_is_tight(right, left, toward)
     if sweep(left, right, toward) is some(wall) { walls.push(wall) }
     if sweep(right, left, toward) is some(wall) { walls.push(wall) }
   }
@@ -105,7 +166,7 @@ pub fn Shadow.span(self, line: Line) -> Span {
 
     invariant every at: Along {
       every passed in 0..index {
-        if @walls[passed].height(line.at(at)) >= margin { not inside.has(at) }
+        if @walls[passed].height(line.at(at)) >= 1e-5 { not inside.has(at) }
       }
     }
 
@@ -126,6 +187,12 @@ pub fn uncovered(line: Line, shadows: [Frozen<Shadow>]) -> List<Span> {
 
   claim every at: Along {
     if (every shadow in shadows { shadow.misses(line.at(at)) }) { spans.cover(result, at) }
+  }
+
+  claim every at: Along {
+    if (every shadow in shadows { shadow.is_tight() and shadow.spares(line.at(at)) }) {
+      spans.cover(result, at)
+    }
   }
 
   var left: List<Span> = [spans.whole]

@@ -37,13 +37,53 @@ proof fn blend_is_edge_on(one: Plane, other: Plane, share: F64, toward: Vec) {
     one.normal.dot(toward) + (other.normal.dot(toward) - one.normal.dot(toward)) * share
   ).abs() <= 1e-13
   claim is_bounded(blend(one, other, share))
-  claim blend(one, other, share).normal.dot(toward) >= -1e-12
+  claim blend(one, other, share).normal.dot(toward).abs() <= 1e-12
 }
 
 proof fn blend_is_above(one: Plane, other: Plane, share: F64, point: Vec) {
   require is_modest(one), is_modest(other), 0.0 <= share <= 1.0 + 1e-14, is_within(point, limit)
   require one.height(point) <= -margin, other.height(point) <= -margin
   claim blend(one, other, share).height(point) <= -5e-5
+}
+
+proof fn sweep_is_tight(front: Plane, back: Plane, toward: Vec) {
+  require is_modest(front), is_modest(back), is_within(toward, 1.0)
+  claim every point: Vec {
+    if is_within(point, limit) and passes_over(front, back, toward, point) {
+      sweep(front, back, toward) is some(wall) and wall.height(point) >= 1e-5
+    }
+  }
+
+  (facing, averted) = (front.normal.dot(toward), back.normal.dot(toward))
+  if facing <= 0.0 or averted > -edge_on { return }
+  share = facing / (facing - averted)
+  blend_is_edge_on(front, back, share, toward)
+  prove every point: Vec {
+    every distance: F64 {
+      if is_within(point, limit)
+          and distance.abs() <= limit
+          and front.height(point + toward * distance) >= margin
+          and back.height(point + toward * distance) >= margin {
+        blend(front, back, share).height(point) >= 1e-5
+      }
+    }
+  } by {
+    sight_is_level(blend(front, back, share), point, toward, distance)
+    blend_is_below(front, back, share, point + toward * distance)
+  }
+}
+
+proof fn blend_is_below(one: Plane, other: Plane, share: F64, point: Vec) {
+  require is_modest(one), is_modest(other), 0.0 <= share <= 1.0 + 1e-14, is_within(point, 4e5)
+  require one.height(point) >= margin, other.height(point) >= margin
+  claim blend(one, other, share).height(point) >= 5e-5
+}
+
+proof fn sight_is_level(wall: Plane, point: Vec, toward: Vec, distance: F64) {
+  require is_bounded(wall), is_within(point, limit), is_within(toward, 1.0), distance.abs() <= limit
+  require wall.normal.dot(toward).abs() <= 1e-12
+  claim is_within(point + toward * distance, 4e5)
+  claim if wall.height(point + toward * distance) >= 5e-5 { wall.height(point) >= 1e-5 }
 }
 
 proof fn below_is_right(shadow: Shadow, wall: Plane, line: Line) {
@@ -56,13 +96,13 @@ proof fn below_is_right(shadow: Shadow, wall: Plane, line: Line) {
   }
 
   claim every at: Along {
-    if wall.height(line.at(at)) >= margin { not span.has(at) }
+    if wall.height(line.at(at)) >= 1e-5 { not span.has(at) }
   }
 
   prove every at: Along {
     is_within(line.at(at), 4e5)
       and (if wall.height(line.at(at)) <= -1e-5 { span.has(at) })
-      and (if wall.height(line.at(at)) >= margin { not span.has(at) })
+      and (if wall.height(line.at(at)) >= 1e-5 { not span.has(at) })
   } by {
     below_follows_height(wall, line, at)
   }
@@ -91,7 +131,7 @@ proof fn below_follows_height(wall: Plane, line: Line, at: Along) {
   spec span = below(wall.height(line.from), wall.height(line.to))
   claim is_within(line.at(at), 4e5)
   claim if wall.height(line.at(at)) <= -1e-5 { span.has(at) }
-  claim if wall.height(line.at(at)) >= margin { not span.has(at) }
+  claim if wall.height(line.at(at)) >= 1e-5 { not span.has(at) }
 
   (start, end) = (wall.height(line.from), wall.height(line.to))
   prove start.abs() <= 1e7 and end.abs() <= 1e7
