@@ -74,6 +74,19 @@ pub spec fn Shadow.is_tight(self) -> Bool {
   }
 }
 
+// Whether a point is one of these corners or lies between them. That's so if no plane that could be
+// a wall parts it from all of them, by more than rounding.
+pub spec fn is_among(corners: [Vec], point: Vec) -> Bool {
+  is_within(point, 4e5) and every plane: Plane {
+    if is_bounded(plane) { not parts(plane, corners, point) }
+  }
+}
+
+spec fn parts(plane: Plane, corners: [Vec], point: Vec) -> Bool {
+  (plane.height(point) < -5e-6 and every corner in corners { plane.height(corner) > 0.0 })
+    or (plane.height(point) > 5e-6 and every corner in corners { plane.height(corner) <= 0.0 })
+}
+
 fn is_modest(plane: Plane) -> Bool { is_within(plane.normal, 2.0) and plane.offset.abs() <= limit }
 
 // The walls are the faces in front, and a plane that sweeps back from each edge of the outline.
@@ -207,21 +220,29 @@ pub fn uncovered(line: Line, shadows: [Frozen<Shadow>]) -> List<Span> {
 
 // A quick test that's false only if the shadow misses these points, and everything between them.
 pub fn Shadow.may_reach(self, points: [Vec]) -> Bool {
+  claim every point: Vec {
+    if is_among(points, point) and @hides(point) { result }
+  }
+
+  proof hidden_is_below(self)
   not @walls.any(wall => points.all(point => wall.height(point) > 0.0))
 }
 
-// The same shadow as far as one flat convex polygon can tell, with only the walls that cut it. It's
-// none if the shadow misses the polygon. This saves testing each hatch line against every wall.
+// The same shadow as far as one polygon can tell, with only the walls that cut it. It's none if the
+// shadow can't reach the polygon. This saves testing each hatch line against every wall.
 pub fn Shadow.narrowed_to(self, polygon: [Vec]) -> Frozen<Shadow>? {
-  if not @may_reach(polygon) { return none }
-  var walls = List<Plane>(), inside: List<Vec> = polygon
-  for wall in @walls {
-    if inside.all(corner => wall.height(corner) <= 0.0) { continue }
-    inside = shapes.part_below(inside, wall)
-    if inside.size < 3 { return none }
-    walls.push(wall)
+  claim every point: Vec {
+    if is_among(polygon, point) and @hides(point) { result is some(part) and part.hides(point) }
   }
 
+  claim if result is some(part) {
+    every point: Vec {
+      if is_among(polygon, point) { part.misses(point) == @misses(point) }
+    }
+  }
+
+  if not @may_reach(polygon) { return none }
+  walls = @walls.filter(wall => not polygon.all(corner => wall.height(corner) <= 0.0))
   Frozen.of(Shadow { solid: @solid, toward: @toward, walls })
 }
 

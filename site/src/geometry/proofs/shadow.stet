@@ -119,6 +119,68 @@ proof fn below_is_right(shadow: Shadow, wall: Plane, line: Line) {
   }
 }
 
+proof fn hidden_is_below(shadow: Shadow) {
+  claim every wall in shadow.walls {
+    every point: Vec {
+      if is_within(point, 4e5) and shadow.hides(point) { wall.height(point) <= -1e-5 }
+    }
+  }
+
+  prove every wall in shadow.walls {
+    every point: Vec {
+      every distance: F64 {
+        if is_within(point, 4e5)
+            and 0.0 <= distance <= limit
+            and is_inside(shadow.solid.planes, point + shadow.toward * distance) {
+          wall.height(point) <= -1e-5
+        }
+      }
+    }
+  } by {
+    behind_is_below(wall, point, shadow.toward, distance)
+  }
+}
+
+pub proof fn line_is_among(corners: [Vec], line: Line) {
+  require any corner in corners { identical(corner, line.from) }
+  require any corner in corners { identical(corner, line.to) }
+  require is_within(line.from, limit), is_within(line.to, limit)
+  claim every at: Along { is_among(corners, line.at(at)) }
+
+  prove every at: Along { is_within(line.at(at), 4e5) } by { line_is_near(line, at) }
+  prove every at: Along {
+    every plane: Plane {
+      if is_bounded(plane) { not parts(plane, corners, line.at(at)) }
+    }
+  } by {
+    height_is_between(plane, line, at)
+  }
+}
+
+proof fn line_is_near(line: Line, at: Along) {
+  require is_within(line.from, limit), is_within(line.to, limit)
+  claim is_within(line.at(at), 4e5)
+}
+
+proof fn height_is_between(plane: Plane, line: Line, at: Along) {
+  require is_bounded(plane), is_within(line.from, limit), is_within(line.to, limit)
+
+  spec start = plane.height(line.from)
+  spec end = plane.height(line.to)
+  claim if start > 0.0 and end > 0.0 { plane.height(line.at(at)) >= -5e-6 }
+  claim if start <= 0.0 and end <= 0.0 { plane.height(line.at(at)) <= 5e-6 }
+
+  prove start.abs() <= 1e7 and end.abs() <= 1e7
+  height_is_linear(plane, line, at)
+  mix_is_between(start, end, at)
+}
+
+proof fn mix_is_between(start: F64, end: F64, at: Along) {
+  require start.abs() <= 1e7, end.abs() <= 1e7
+  claim if start > 0.0 and end > 0.0 { start + (end - start) * at >= -1e-6 }
+  claim if start <= 0.0 and end <= 0.0 { start + (end - start) * at <= 1e-6 }
+}
+
 proof fn behind_is_below(wall: Plane, point: Vec, toward: Vec, distance: F64) {
   require is_bounded(wall), is_within(point, 4e5), is_within(toward, 1.0), 0.0 <= distance <= limit
   require wall.normal.dot(toward) >= -1e-12, wall.height(point + toward * distance) <= -5e-5
