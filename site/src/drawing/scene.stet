@@ -1,10 +1,10 @@
 // A cluster as the viewer sees it: turned, and split into the faces that look toward them.
 import vectors { vec3 }
 import extra/space { Quat }
-import ../geometry/shadow { Shadow }
+import ../geometry/shadow { Shadow, is_among }
 import ../geometry/shapes { Line, Spot, Vec, under }
 import ../geometry/solid { Solid }
-import ../geometry/spans { Span }
+import ../geometry/spans { Along, Span }
 import ../minerals/crystal { Crystal }
 import ./light { Light }
 
@@ -12,13 +12,14 @@ const viewer = vec3(0.0, 0.0, 1.0)
 
 // `hidden` is all that the crystal keeps from the viewer, and `unlit` all that it keeps from the
 // light.
-pub data Body {
-  crystal: Crystal,
-  axis: Vec,
-  depth: F64,
-  hidden: Frozen<Shadow>,
-  unlit: Frozen<Shadow>,
+pub type Body {
+  pub readonly crystal: Crystal,
+  pub readonly axis: Vec,
+  pub readonly depth: F64,
+  pub readonly hidden: Frozen<Shadow>,
+  pub readonly unlit: Frozen<Shadow>,
 }
+  claim identical(@hidden.toward, viewer) and @hidden.is_tight()
 
 // Each body swells by about a millionth more than the one before, so that where two faces lie in
 // the same plane, one is in front and they aren't both shaded.
@@ -52,8 +53,32 @@ pub fn Scene.new(cluster: [Crystal], turn: Quat<F64>, light: Light = Light {}) -
   Scene { bodies, light: light.toward() }
 }
 
+// Whether a point is inside or behind any body but this one.
+pub spec fn Scene.others_hide(self, index: Int, point: Vec) -> Bool {
+  any other in 0..@bodies.size { other != index and @bodies[other].hidden.hides(point) }
+}
+
+// Whether a point is in view past every body but this one.
+pub spec fn Scene.others_spare(self, index: Int, point: Vec) -> Bool {
+  every other in 0..@bodies.size { other == index or @bodies[other].hidden.spares(point) }
+}
+
+// Whether the numbers are of other bodies, and include each that hides anything among the corners.
+pub spec fn Scene.lists_hiders(self, numbers: [Int], index: Int, corners: [Vec]) -> Bool {
+  (every other in numbers { 0 <= other < @bodies.size and other != index })
+    and every other in 0..@bodies.size {
+      every point: Vec {
+        if other != index and is_among(corners, point) and @bodies[other].hidden.hides(point) {
+          numbers.has(other)
+        }
+      }
+    }
+}
+
 // The numbers of the other bodies that may hide some of this one.
 pub fn Scene.neighbors(self, index: Int) -> List<Int> {
+  claim @lists_hiders(result, index, @bodies[index].solid().corners)
+
   corners = @bodies[index].solid().corners
   var found = List<Int>()
   for other, body in @bodies {
@@ -71,6 +96,16 @@ pub fn Scene.shadows(self, numbers: [Int]) -> List<Frozen<Shadow>> {
 
 // The shadows that other bodies may throw on this one.
 pub fn Scene.shadows_on(self, index: Int) -> List<Frozen<Shadow>> {
+  claim every other in 0..@bodies.size {
+    every point: Vec {
+      if other != index
+          and is_among(@bodies[index].solid().corners, point)
+          and @bodies[other].unlit.hides(point) {
+        any thrown in result { thrown.hides(point) }
+      }
+    }
+  }
+
   corners = @bodies[index].solid().corners
   var found = List<Frozen<Shadow>>()
   for other, body in @bodies {
@@ -81,12 +116,18 @@ pub fn Scene.shadows_on(self, index: Int) -> List<Frozen<Shadow>> {
 }
 
 pub fn Scene.front_faces(self, index: Int) -> List<Face> {
+  claim every face in result { @lists_hiders(face.covered_by, index, face.polygon) }
+
   (body, neighbors) = (@bodies[index], @neighbors(index))
   var faces = List<Face>()
   for number, plane in body.solid().planes {
+    invariant every face in faces { @lists_hiders(face.covered_by, index, face.polygon) }
+
     if not body.shows(number) { continue }
     polygon = body.solid().face(number)
+    proof shadow.among_some_is_among_all(polygon, body.solid().corners)
     covered_by = neighbors.filter(other => @bodies[other].hidden.may_reach(polygon))
+    prove @lists_hiders(covered_by, index, polygon)
     faces.push(Face { number, normal: plane.normal, polygon, covered_by })
   }
 
@@ -114,8 +155,31 @@ pub fn Scene.touch(self, spot: Spot) -> Touch? {
   touches.max_by(touch => touch.front)
 }
 
+// Whether one of the pieces is a stretch of the line that has this point.
+pub spec fn is_drawn(line: Line, at: Along, pieces: [Line]) -> Bool {
+  any drawn in pieces {
+    any span: Span { span.has(at) and identical(drawn, piece(line, span)) }
+  }
+}
+
 // The pieces of a line that show.
 pub fn visible(line: Line, shadows: [Frozen<Shadow>]) -> List<Line> {
+  claim every drawn in result {
+    any span: Span {
+      identical(drawn, piece(line, span)) and every at: Along {
+        if span.has(at) {
+          every each in shadows { not each.hides(line.at(at)) }
+        }
+      }
+    }
+  }
+
+  claim every at: Along {
+    if (every each in shadows { each.is_tight() and each.spares(line.at(at)) }) {
+      is_drawn(line, at, result)
+    }
+  }
+
   shadow.uncovered(line, shadows).map(span => piece(line, span))
 }
 

@@ -17,7 +17,7 @@ const margin = 1e-4
 const edge_on = 1e-13
 
 // The shadow is what's below all the walls. `toward` points at the viewer, or at the light.
-pub type Shadow { pub readonly solid: Frozen<Solid>, toward: Vec, walls: List<Plane> }
+pub type Shadow { pub readonly solid: Frozen<Solid>, pub readonly toward: Vec, walls: List<Plane> }
   claim is_within(@toward, 1.0)
   claim every wall in @walls { is_wall(wall, @solid.planes, @toward) }
 

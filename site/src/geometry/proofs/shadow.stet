@@ -157,6 +157,16 @@ pub proof fn line_is_among(corners: [Vec], line: Line) {
   }
 }
 
+pub proof fn among_some_is_among_all(few: [Vec], corners: [Vec]) {
+  require every one in few {
+    any corner in corners { identical(corner, one) }
+  }
+
+  claim every point: Vec {
+    if is_among(few, point) { is_among(corners, point) }
+  }
+}
+
 proof fn line_is_near(line: Line, at: Along) {
   require is_within(line.from, limit), is_within(line.to, limit)
   claim is_within(line.at(at), 4e5)
