@@ -1,6 +1,9 @@
 // The lines where one face gives way to another.
+import ../geometry/shadow { Shadow, is_among }
 import ../geometry/shapes { Line }
-import ./scene { Face, Scene }
+import ../geometry/spans { Along, Span }
+import ../geometry/surface { Edge }
+import ./scene { Body, Face, Scene, is_drawn, piece }
 
 // The edges between a body's front and its back.
 pub fn outline(seen: Scene, index: Int) -> List<Line> { visible_edges(seen, index, 1) }
@@ -8,12 +11,73 @@ pub fn outline(seen: Scene, index: Int) -> List<Line> { visible_edges(seen, inde
 // The edges between two of a body's front faces.
 pub fn creases(seen: Scene, index: Int) -> List<Line> { visible_edges(seen, index, 2) }
 
+fn faces_shown(body: Body, edge: Edge) -> Int {
+  [edge.left, edge.right].count(face => body.shows(face))
+}
+
+// Whether what's drawn is a stretch of a body's line, of which no other body hides any point.
+spec fn is_unhidden(drawn: Line, line: Line, seen: Scene, index: Int) -> Bool {
+  any span: Span {
+    identical(drawn, piece(line, span)) and every at: Along {
+      if span.has(at) { not seen.others_hide(index, line.at(at)) }
+    }
+  }
+}
+
+// Whether what's drawn has every point of a body's line that's in view past the other bodies.
+spec fn is_complete(drawn: [Line], line: Line, seen: Scene, index: Int) -> Bool {
+  every at: Along {
+    if seen.others_spare(index, line.at(at)) { is_drawn(line, at, drawn) }
+  }
+}
+
 fn visible_edges(seen: Scene, index: Int, faces_in_front: Int) -> List<Line> {
+  require 0 <= index < seen.bodies.size
+  spec shape = seen.bodies[index].solid()
+  claim every drawn in result {
+    any edge in shape.surface.edges { is_unhidden(drawn, shape.line(edge), seen, index) }
+  }
+
+  claim every edge in shape.surface.edges {
+    if faces_shown(seen.bodies[index], edge) == faces_in_front {
+      is_complete(result, shape.line(edge), seen, index)
+    }
+  }
+
   body = seen.bodies[index]
   shadows = seen.shadows(seen.neighbors(index))
-  body.solid().surface.edges
-    .filter(edge => [edge.left, edge.right].count(face => body.shows(face)) == faces_in_front)
-    .flat_map(edge => scene.visible(body.solid().line(edge), shadows))
+  prove seen.is_matched_by(shadows, index, shape.corners)
+  var lines = List<Line>()
+  for number, edge in body.solid().surface.edges {
+    invariant every drawn in lines {
+      any each in shape.surface.edges { is_unhidden(drawn, shape.line(each), seen, index) }
+    }
+
+    invariant every done in 0..number {
+      if faces_shown(body, shape.surface.edges[done]) == faces_in_front {
+        is_complete(lines, shape.line(shape.surface.edges[done]), seen, index)
+      }
+    }
+
+    if faces_shown(body, edge) == faces_in_front {
+      lines.append(visible_edge(seen, index, edge, shadows))
+    }
+  }
+
+  lines
+}
+
+fn visible_edge(seen: Scene, index: Int, edge: Edge, shadows: [Frozen<Shadow>]) -> List<Line> {
+  proved require 0 <= index < seen.bodies.size
+  spec shape = seen.bodies[index].solid()
+  proved require seen.is_matched_by(shadows, index, shape.corners)
+  claim every drawn in result { is_unhidden(drawn, shape.line(edge), seen, index) }
+  claim is_complete(result, shape.line(edge), seen, index)
+
+  line = seen.bodies[index].solid().line(edge)
+  pieces = scene.visible(line, shadows)
+  proof shadow.line_is_among(shape.corners, line)
+  pieces
 }
 
 // The lines along which a body's face cuts into earlier bodies. Later ones draw their own.
@@ -26,12 +90,33 @@ pub fn seams(seen: Scene, index: Int, face: Face) -> List<Line> {
       if not body.shows(number) { continue }
       cut = shapes.slice(face.polygon, plane) else continue
       seam = body.solid().part_in_face(number, cut) else continue
-
-      // The seam is on the front of both bodies, so only a third can hide it.
-      thirds = face.covered_by.filter(third => third != other)
-      lines.append(scene.visible(seam, seen.shadows(thirds)))
+      lines.append(visible_seam(seen, face, other, seam))
     }
   }
 
   lines
+}
+
+// A seam is on the front of both of its bodies, so only a third can hide it.
+fn visible_seam(seen: Scene, face: Face, other: Int, seam: Line) -> List<Line> {
+  require face.covered_by.all(third => 0 <= third < seen.bodies.size)
+  claim every drawn in result {
+    any span: Span {
+      identical(drawn, piece(seam, span)) and every at: Along {
+        every third in face.covered_by {
+          if span.has(at) and third != other { not seen.bodies[third].hidden.hides(seam.at(at)) }
+        }
+      }
+    }
+  }
+
+  claim every at: Along {
+    if (every third in face.covered_by {
+      third == other or seen.bodies[third].hidden.spares(seam.at(at))
+    }) {
+      is_drawn(seam, at, result)
+    }
+  }
+
+  scene.visible(seam, seen.shadows(face.covered_by.filter(third => third != other)))
 }

@@ -38,6 +38,8 @@ pub data Patch {
 
 // A patch for each of a body's faces that's at least partly in view.
 pub fn patches(seen: Scene, index: Int) -> List<Patch> {
+  claim every patch in result { seen.is_matched_by(patch.hidden, index, patch.face.polygon) }
+
   body = seen.bodies[index]
 
   // A huge crystal's dots are further apart, or there would be too many to draw while it turns.
@@ -46,12 +48,42 @@ pub fn patches(seen: Scene, index: Int) -> List<Patch> {
   thrown = seen.shadows_on(index)
   var found = List<Patch>()
   for face in take seen.front_faces(index) {
-    hidden = seen.shadows(face.covered_by).filter_map(each => each.narrowed_to(face.polygon))
+    invariant every patch in found { seen.is_matched_by(patch.hidden, index, patch.face.polygon) }
+
+    hidden = shadows_over(seen, index, face)
     var shown: List<List<Vec>> = [face.polygon]
     for each in hidden { shown = shown.flat_map(piece => each.cut_from(piece)) }
     if shown.is_empty() { continue }
     unlit = thrown.filter_map(each => each.narrowed_to(face.polygon))
     found.push(Patch { face, shown, axis: body.axis, dot_gap, light: seen.light, hidden, unlit })
+  }
+
+  found
+}
+
+// As much of the other bodies' shadows as may keep some of a body's face from the viewer.
+fn shadows_over(seen: Scene, index: Int, face: Face) -> List<Frozen<Shadow>> {
+  proved require seen.lists_hiders(face.covered_by, index, face.polygon)
+  claim seen.is_matched_by(result, index, face.polygon)
+
+  var found = List<Frozen<Shadow>>()
+  for at, other in face.covered_by {
+    invariant every point: Vec {
+      every done in 0..at {
+        if shadow.is_among(face.polygon, point)
+            and seen.bodies[face.covered_by[done]].hidden.hides(point) {
+          any each in found { each.hides(point) }
+        }
+      }
+    }
+
+    invariant every point: Vec {
+      if shadow.is_among(face.polygon, point) and seen.others_spare(index, point) {
+        every each in found { each.misses(point) }
+      }
+    }
+
+    if seen.bodies[other].hidden.narrowed_to(face.polygon) is some(part) { found.push(part) }
   }
 
   found

@@ -75,6 +75,26 @@ pub spec fn Scene.lists_hiders(self, numbers: [Int], index: Int, corners: [Vec])
     }
 }
 
+// Whether, among the corners, these shadows hide all that the other bodies do, and nothing that's
+// in view.
+pub spec fn Scene.is_matched_by(
+  self,
+  shadows: [Frozen<Shadow>],
+  index: Int,
+  corners: [Vec],
+) -> Bool {
+  every point: Vec {
+    if is_among(corners, point) {
+      (if @others_hide(index, point) {
+        any each in shadows { each.hides(point) }
+      })
+        and (if @others_spare(index, point) {
+          every each in shadows { each.misses(point) }
+        })
+    }
+  }
+}
+
 // The numbers of the other bodies that may hide some of this one.
 pub fn Scene.neighbors(self, index: Int) -> List<Int> {
   claim @lists_hiders(result, index, @bodies[index].solid().corners)
@@ -175,9 +195,7 @@ pub fn visible(line: Line, shadows: [Frozen<Shadow>]) -> List<Line> {
   }
 
   claim every at: Along {
-    if (every each in shadows { each.is_tight() and each.spares(line.at(at)) }) {
-      is_drawn(line, at, result)
-    }
+    if (every each in shadows { each.misses(line.at(at)) }) { is_drawn(line, at, result) }
   }
 
   shadow.uncovered(line, shadows).map(span => piece(line, span))
