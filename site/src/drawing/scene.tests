@@ -1,4 +1,8 @@
 import vectors { vec2 }
+import ../minerals/crystal { Degrees }
+import ../sketching/camera { Camera, Pitch }
+import ../minerals/habit { Habit }
+import ./figure
 import ./awkward { Pose, posed, spots_on }
 import ./ray_casting { hit, scatter, tangle }
 
@@ -30,4 +34,33 @@ test "even the last body on a sheet swells by under a tenth of a unit, and outwa
       expect swollen.planes.all(plane => plane.height(corner) < 0.0)
     }
   }
+}
+
+// The proofs' limits are checked as the page runs, and a crystal that broke one would blank it.
+test "the limits leave room for any crystal, in any corner of the paper and from any side" (
+  habit: Habit,
+  bearing: Degrees,
+  lean: Degrees,
+  twist: Degrees,
+  yaw: Degrees,
+  pitch: Pitch,
+  corner: (Bool, Bool, Bool),
+) {
+  [x, y, z] = [corner.0, corner.1, corner.2].map(is_high => if is_high {
+    crystal.farthest
+  } else {
+    -crystal.farthest
+  }) else panic("there are three")
+
+  cluster = [crystal.shortest, crystal.longest].map(length => Crystal {
+    habit,
+    length,
+    root: vec3(x, y, z),
+    bearing,
+    lean,
+    twist,
+  })
+
+  expect figure.draw(cluster, Camera { yaw, pitch }.turn(), Light {}, :bare)[1].inks
+    .any(ink => ink.nib == :outline)
 }

@@ -1,20 +1,39 @@
 // A convex solid, carved out of space by planes.
 import extra/space { Quat }
-import ./shapes { Line, Plane, Vec }
+import ./shapes { Line, Plane, Vec, is_within }
 import ./surface { Edge, Surface }
+import ./turning { is_rotation, limit }
+
+part proofs/solid
 
 // Solids are carved at about the size of a unit ball, and scaled afterward.
 const sheet_size = 200.0
 const same_corner = 1e-8
 
-// Face number n lies in plane number n.
+// The most that placing a solid can move a corner off its plane.
+const rounding = 3e-7
+const most_slack = 1e-3
+
+// Face number n lies in plane number n, give or take `slack`.
 pub type Solid {
   pub readonly planes: List<Plane>,
   pub readonly corners: List<Vec>,
   pub readonly surface: Frozen<Surface>,
+  slack: F64,
 }
   claim @corners.size == @surface.corner_count and @planes.size == @surface.faces.size
   claim @corners.size - @surface.edges.size + @planes.size == 2
+  claim 0.0 <= @slack <= most_slack and fits(@planes, @corners, @surface.faces, @slack)
+
+// Whether each face's corners are on its plane, and no other corner is above it.
+fn fits(planes: [Plane], corners: [Vec], faces: [List<Int>], slack: F64) -> Bool {
+  planes.size == faces.size and every index, plane in planes {
+    every number, corner in corners {
+      plane.height(corner) <= slack
+        and (plane.height(corner) >= -slack or not faces[index].has(number))
+    }
+  }
+}
 
 // Returns what's below all the planes, or none if that's open or one of the planes misses it.
 pub fn carve(planes: [Plane]) -> Solid? {
@@ -27,8 +46,9 @@ pub fn carve(planes: [Plane]) -> Solid? {
     faces.push(face)
   }
 
+  if not fits(planes, corners, faces, same_corner) { return none }
   joined = try surface.join(corners.size, faces)
-  Solid { planes, corners, surface: Frozen.of(joined) }
+  Solid { planes, corners, surface: Frozen.of(joined), slack: same_corner }
 }
 
 // Lays a large square in one of the planes, and cuts it down with each of the others.
@@ -59,14 +79,47 @@ fn weld(polygon: [Vec], edit corners: List<Vec>) -> List<Int> {
 
 // Scales the solid about the origin, turns it, and then shifts it.
 pub fn Solid.placed(self, scale: F64, turn: Quat<F64>, shift: Vec) -> Solid {
-  Solid {
-    planes: @planes.map(plane => {
-      normal = turn.rotate(plane.normal)
-      Plane { normal, offset: plane.offset * scale + normal.dot(shift) }
-    }),
-    corners: @corners.map(corner => turn.rotate(corner * scale) + shift),
-    surface: @surface,
+  require 0.0 < scale <= limit, is_rotation(turn), is_within(shift, limit)
+  require @planes.all(plane => can_scale_plane(plane, scale)),
+    @corners.all(corner => can_scale(corner, scale))
+  require @slack * scale + rounding <= most_slack
+
+  planes = @planes.map(plane => placed_plane(plane, scale, turn, shift))
+  corners = @corners.map(corner => placed_point(corner, scale, turn, shift))
+  slack = @slack * scale + rounding
+  prove every plane in @planes {
+    every corner in @corners {
+      keeps_fit(
+        plane.height(corner),
+        @slack,
+        placed_plane(plane, scale, turn, shift).height(placed_point(corner, scale, turn, shift)),
+        slack,
+      )
+    }
+  } by {
+    placing_keeps_fit(plane, corner, @slack, scale, turn, shift)
   }
+
+  Solid { planes, corners, surface: @surface, slack }
+}
+
+fn placed_plane(plane: Plane, scale: F64, turn: Quat<F64>, shift: Vec) -> Plane {
+  normal = turn.rotate(plane.normal)
+  Plane { normal, offset: plane.offset * scale + normal.dot(shift) }
+}
+
+fn placed_point(point: Vec, scale: F64, turn: Quat<F64>, shift: Vec) -> Vec {
+  turn.rotate(point * scale) + shift
+}
+
+fn can_scale(point: Vec, scale: F64) -> Bool {
+  is_within(point, limit) and is_within(point * scale, limit)
+}
+
+fn can_scale_plane(plane: Plane, scale: F64) -> Bool {
+  is_within(plane.normal, 1.01)
+    and plane.offset.abs() <= 2.0 * limit
+    and (plane.offset * scale).abs() <= 2.0 * limit
 }
 
 pub fn Solid.face(self, index: Int) -> List<Vec> {

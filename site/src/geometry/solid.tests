@@ -39,3 +39,7 @@ test "a placed solid's faces still lie in its planes, and wind counterclockwise"
     expect (face[1] - face[0]).cross(face[2] - face[1]).dot(plane.normal).is_near(4900.0, 1e-6)
   }
 }
+
+test "a plane whose normal isn't one unit long makes no solid, since its face would miss it" {
+  expect counts(cube_planes.map(plane => Plane { ..plane, normal: plane.normal * 1.001 })) is none
+}
