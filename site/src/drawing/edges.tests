@@ -2,6 +2,7 @@ import vectors { vec2, vec3 }
 import extra/space { Quat }
 import ../geometry/blocks { block }
 import ../geometry/shapes { Spot, Vec }
+import ../minerals/crystal { Crystal }
 import ./awkward { Pose, posed, spots_on }
 import ./figure
 import ./light { Light }
@@ -97,14 +98,22 @@ test "two crystals in exactly the same place are drawn once" {
     .is_near(total(all_lines(Scene([twin], Quat.identity()))), 0.02)
 }
 
-test "the finished drawing has just these edges and seams" {
-  crystals = tangle(each(0..10)).bodies.map(body => body.crystal)
-  turn = Quat.from_rotation_vector(vec3(0.4, 1.0, 0.0))
+fn expect_same_when_finished(crystals: [Crystal], turn: Quat<F64>) {
   seen = Scene(crystals, turn)
   for index, drawn in figure.draw(crystals, turn, Light {}, :bare) {
     expected = creases(seen, index) + all_seams(seen, index) + outline(seen, index)
     expect drawn.inks.map(ink => ink.data).join("") == path_data.of_lines(expected)
   }
+}
+
+test "the finished drawing has just these edges and seams" {
+  crystals = tangle(each(0..10)).bodies.map(body => body.crystal)
+  expect_same_when_finished(crystals, Quat.from_rotation_vector(vec3(0.4, 1.0, 0.0)))
+}
+
+test "an awkward cluster's finished drawing has just its edges and seams" (pose: Pose, seed: Int) {
+  (crystals, turn) = awkward.cluster(pose, seed)
+  expect_same_when_finished(crystals, turn)
 }
 
 test "faces that share a plane don't tie when a crystal is half as long and twice as late" {
