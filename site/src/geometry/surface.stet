@@ -11,6 +11,7 @@ pub type Surface {
   pub readonly faces: List<List<Int>>,
 }
   claim @corner_count - @edges.size + @faces.size == 2
+  claim counts_its_corners(@corner_count, @faces)
   claim has_every_side(@edges, @faces)
   claim every edge in @edges { is_shared(edge, @faces) }
 
@@ -33,6 +34,7 @@ pub fn join(corner_count: Size, take faces: List<List<Int>>) -> Surface? {
 
   edges = pair_sides(faces)
   if corner_count - edges.size + faces.size != 2 { return none }
+  if not counts_its_corners(corner_count, faces) { return none }
   if not edges.all(edge => is_shared(edge, faces)) { return none }
   if not has_every_side(edges, faces) { return none }
   Surface { corner_count, edges, faces }
@@ -51,6 +53,12 @@ fn pair_sides(faces: [List<Int>]) -> List<Edge> {
   }
 
   edges
+}
+
+// Whether the corners that are counted are just those that the faces have.
+fn counts_its_corners(corner_count: Size, faces: [List<Int>]) -> Bool {
+  faces.all(face => face.all(corner => 0 <= corner < corner_count))
+    and every corner in 0..corner_count { faces.any(face => face.has(corner)) }
 }
 
 // Whether the edge has a different face on either hand.
