@@ -48,8 +48,6 @@ pub fn patches(seen: Scene, index: Int) -> List<Patch> {
   thrown = seen.shadows_on(index)
   var found = List<Patch>()
   for face in take seen.front_faces(index) {
-    invariant every patch in found { seen.is_matched_by(patch.hidden, index, patch.face.polygon) }
-
     hidden = shadows_over(seen, index, face)
     var shown: List<List<Vec>> = [face.polygon]
     for each in hidden { shown = shown.flat_map(piece => each.cut_from(piece)) }

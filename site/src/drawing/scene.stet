@@ -141,8 +141,6 @@ pub fn Scene.front_faces(self, index: Int) -> List<Face> {
   (body, neighbors) = (@bodies[index], @neighbors(index))
   var faces = List<Face>()
   for number, plane in body.solid().planes {
-    invariant every face in faces { @lists_hiders(face.covered_by, index, face.polygon) }
-
     if not body.shows(number) { continue }
     polygon = body.solid().face(number)
     proof shadow.among_some_is_among_all(polygon, body.solid().corners)

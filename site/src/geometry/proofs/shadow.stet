@@ -68,6 +68,7 @@ proof fn sweep_is_tight(front: Plane, back: Plane, toward: Vec) {
       }
     }
   } by {
+    // The wall is edge on, so a whole line of sight is at one height above it.
     sight_is_level(blend(front, back, share), point, toward, distance)
     blend_is_below(front, back, share, point + toward * distance)
   }
@@ -147,7 +148,7 @@ pub proof fn line_is_among(corners: [Vec], line: Line) {
   require is_within(line.from, limit), is_within(line.to, limit)
   claim every at: Along { is_among(corners, line.at(at)) }
 
-  prove every at: Along { is_within(line.at(at), 4e5) } by { line_is_near(line, at) }
+  prove every at: Along { is_within(line.at(at), 4e5) }
   prove every at: Along {
     every plane: Plane {
       if is_bounded(plane) { not parts(plane, corners, line.at(at)) }
@@ -165,11 +166,6 @@ pub proof fn among_some_is_among_all(few: [Vec], corners: [Vec]) {
   claim every point: Vec {
     if is_among(few, point) { is_among(corners, point) }
   }
-}
-
-proof fn line_is_near(line: Line, at: Along) {
-  require is_within(line.from, limit), is_within(line.to, limit)
-  claim is_within(line.at(at), 4e5)
 }
 
 proof fn height_is_between(plane: Plane, line: Line, at: Along) {

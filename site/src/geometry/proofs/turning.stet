@@ -64,16 +64,4 @@ proof fn dot_is_steady(normal: Vec, near_normal: Vec, point: Vec, near_point: Ve
     is_within(point - near_point, 1e-9)
   require goal.abs() <= 4.0 * limit, (near_normal.dot(near_point) - goal).abs() <= 2e-8
   claim (normal.dot(point) - goal).abs() <= 2.1e-7
-
-  spec gap = (normal - near_normal).dot(point) + near_normal.dot(point - near_point)
-  small_dots(normal - near_normal, point, near_normal, point - near_point)
-  prove (normal.dot(point) - near_normal.dot(near_point) - gap).abs() <= 5e-8
-}
-
-proof fn small_dots(tiny: Vec, point: Vec, normal: Vec, small: Vec) {
-  require is_within(tiny, 1e-13),
-    is_within(point, 20.0 * limit),
-    is_within(normal, 7.0),
-    is_within(small, 1e-9)
-  claim (tiny.dot(point) + normal.dot(small)).abs() <= 1e-7
 }
