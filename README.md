@@ -12,8 +12,8 @@ in Chromium. `stet run` serves it, and `stet release` builds it.
 - **Draw.** Choose one of nine minerals, or rock, and drag from a crystal's root to its tip. The
   direction sets the axis, the length the size, and the sideways wobble the thickness. The new
   crystal grows into the first crystal or rock that it lies over. Escape drops a stroke.
-- **Turn** with that tool, with Shift held, or with the arrow keys, and go on drawing from the new
-  side. Scroll or pinch to zoom.
+- **Turn** with that tool, with Shift or the right button held, or with the arrow keys, and go on
+  drawing from the new side. Scroll or pinch to zoom, and drag with the middle button to slide.
 - **Click a crystal** to resize, thicken, twist or remove it, and **Move** drags it through its
   neighbors. Its card gives its angles, and counts its corners, edges and faces.
 - **Drag the light** round its ball, and choose feathered, ruled or stippled shading, or none.
@@ -33,26 +33,51 @@ Some choices that the brief left open:
 ## The rules
 
 **Every crystal is closed, and its corners − edges + faces = 2.** This is checked each time a solid
-is built: each side of each face is exactly one edge, each edge has two different faces, and the
-count comes to two. It's proved that no solid can exist without passing that check
-([surface.stet](site/src/geometry/surface.stet)). That the check never refuses a crystal is tested,
-by building every mineral at every thickness and variation that the page allows.
+is built: each side of each face is exactly one edge, each edge has two different faces, the corners
+that are counted are just those that the faces have, and the count comes to two. It's proved that no
+solid can exist without passing that check ([surface.stet](site/src/geometry/surface.stet)). That the
+check never refuses a crystal is tested, by building every mineral at every thickness and variation
+that the page allows.
 
-**A line is hidden wherever it lies inside or behind another crystal.** Given a line and some
-solids, it's proved that no point which is inside or behind one of them is kept. That allows for
-rounding, and holds to a ten-thousandth of a unit ([shadow.stet](site/src/geometry/shadow.stet)).
-It's also proved that a point is kept if it's clear of the region that the code works out for each
-solid. The rest is only tested: that those regions are no larger than they should be, that the right
-neighbors, and the right parts of their regions, are picked for each line, that a crystal hides its
-own back, and that seams, hatching and tints are in the right places. Those tests shoot rays at
-tangles of crystals, and compare. Paths are then rounded to a hundredth of a unit. The blue preview
-of a stroke isn't a crystal yet, and shows through everything.
+**A line is hidden wherever it lies inside or behind another crystal.** The proofs allow for
+rounding, and hold to a ten-thousandth of a unit. They go by the crystals' own faces, and not by the
+shadows that the code works out ([shadow.stet](site/src/geometry/shadow.stet)). A point is *in view*
+past a crystal if it's above one of the faces in front, or its line of sight goes round an edge of
+the outline. These are proved:
+
+- No point of an edge is drawn if it's inside or behind any other crystal on the sheet. Of the edges
+  on a crystal's front, every point that's in view past all the others is drawn
+  ([edges.stet](site/src/drawing/edges.stet)).
+- The neighbors that are picked for a crystal, and for each of its faces, include every crystal that
+  hides any of it. Those that are picked to shade a crystal include every one that keeps light from
+  it ([scene.stet](site/src/drawing/scene.stet)).
+- A seam loses whatever a third crystal among its face's neighbors hides, and keeps what's in view.
+- The trimmed shadows that a face's hatching is cut by hide all that other crystals hide of that
+  face, and nothing that's in view ([hatching.stet](site/src/drawing/hatching.stet)).
+
+The proofs stop there, and these are only tested: that a point which isn't hidden is always in view
+in one of those two ways, that a crystal hides its own back, that seams and hatching lie on their
+faces, the cutting of hatching and tints, and gathering it all into paths. Those tests shoot rays,
+from the viewer and from the lamp, and compare. They try loose tangles, parallel growth, faces seen
+edge on, the largest crystal beside the smallest, and the far corners of the paper
+([awkward.tests](site/src/drawing/awkward.tests)), with five crystals at a time.
+
+All of that is about the crystals as they're drawn. To break ties between faces in one plane, each
+is first swollen a little, which is tested to be by under a tenth of a unit. Paths are rounded to a
+hundredth. The blue preview of a stroke isn't a crystal yet, and shows through everything.
 
 **Changing a crystal's size never changes the angles between its faces.** It's proved that at any
 two sizes a crystal has the same faces, with exactly the same angle between the planes of each pair
-([crystal.stet](site/src/minerals/crystal.stet)). It's tested that the corners which are drawn give
-those angles too, at any thickness, and that 19 of the angles are within two minutes of arc of the
-usual handbook figures. Those figures and the unit cells were written from memory.
+([crystal.stet](site/src/minerals/crystal.stet)). In every solid, each face's corners lie on its
+plane and no corner is above it, to a thousandth of a unit. That's checked when the solid is carved,
+and proved to last as it's sized, turned and moved ([solid.stet](site/src/geometry/solid.stet)).
+It's tested that the corners which are drawn give those angles too, at any thickness, and that 19 of
+the angles are within two minutes of arc of the usual handbook figures. Those figures and the unit
+cells were written from memory.
+
+These proofs need sizes, places and the rounding so far to be within limits, and each turn to be a
+true rotation. That's checked as the page runs. It's tested that the shortest and longest crystals
+pass, in any corner of the paper and from any side.
 
 **A new crystal grows into the first crystal or rock that its axis lies over on paper.** Follow the
 axis from root to tip, and where several overlap at the first such place, take the one in front. The
@@ -66,15 +91,16 @@ zoom, lean or twist. On paper the axis is still your stroke, and the other cryst
 - A tip that ends over a crystal shows where it can. For that the new crystal leans further, up to
   45° but never so far that it gets shorter on paper, and then comes forward, for as long as it stays
   about a unit deep in the first one along the stroke. If that isn't enough, the tip stays buried.
-- A crystal that starts on bare paper is set so that its seam faces you. Showing its tip comes
-  first, though, and can leave the seam round the back.
+- A crystal that starts on bare paper is set so that its seam faces you, though a third may cover
+  that. Showing its tip comes first, and can leave the seam round the back.
 
 This is tested, and not proved: on random clusters and strokes, tests find the first body by their
-own means, and look for a point that's inside both
+own means, look for a point that's inside both, and shoot rays at either side of their seam
 ([hardening.tests](site/src/sketching/hardening.tests)).
 
 Everything else is only tested: reading a stroke, the shading and cast shadows, the camera, the
-saved file and the controls.
+saved file and the controls. A page test can't hold the right or the middle button, so
+[a script](test/mouse_buttons.py) does, which needs Python 3.10 and `stet test --scripts`.
 
 ## The code
 
