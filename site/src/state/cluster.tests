@@ -1,4 +1,4 @@
-import test_tabs { open_blank_tab, open_tab }
+import test_tabs { BrowserTab, css, open_blank_tab, open_tab }
 import ../hands { blank_tab, caption, drag, extent, hold, ink }
 
 with test_tabs
@@ -83,4 +83,45 @@ test "drawing goes on when the browser has no room to keep it" {
   drag(tab, first)
   drag(tab, second)
   expect caption(tab) == "Quartz, 2 crystals"
+}
+
+// Enough of the drawing to tell one sheet from another, or from itself seen from another side.
+fn picture(tab: BrowserTab) -> Text {
+  caption(tab) + List.filled_by(9, index => ink(tab, index + 1, "outline")).join("")
+}
+
+fn resize_one(tab: BrowserTab, size: Int) {
+  tab.press("n")
+  tab.type("Size", "{size}")
+  tab.press("enter")
+}
+
+// Each sheet that's brought back goes to the top of the menu, so this comes to them all in turn.
+fn bring_back_oldest(tab: BrowserTab) {
+  tab.click("Earlier sheets")
+  tab.click(css("[role=menuitem]:last-child"))
+}
+
+test "a drawing that was replaced can be brought back after a reload, seen from the same side" {
+  tab = open_tab("/")
+  resize_one(tab, 500)
+  tab.press("left")
+  drawn = picture(tab)
+  tab.click(each("Blank sheet", "Surprise me"))
+  tab.reload()
+  expect picture(tab) != drawn
+  bring_back_oldest(tab)
+  expect picture(tab) == drawn
+}
+
+test "a drawing that another tab replaced can be brought back once that tab is closed" {
+  tab = open_tab("/")
+  resize_one(tab, 500)
+  drawn = picture(tab)
+  other = open_tab("/")
+  other.click("Blank sheet")
+  other.close()
+  expect caption(tab) == "A blank sheet"
+  bring_back_oldest(tab)
+  expect picture(tab) == drawn
 }
