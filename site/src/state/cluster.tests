@@ -1,3 +1,4 @@
+import random
 import test_tabs { BrowserTab, css, open_blank_tab, open_tab }
 import ../hands { blank_tab, caption, drag, extent, hold, ink }
 
@@ -124,4 +125,43 @@ test "a drawing that another tab replaced can be brought back once that tab is c
   expect caption(tab) == "A blank sheet"
   bring_back_oldest(tab)
   expect picture(tab) == drawn
+}
+
+type Step = resize | remove | turn | blank | surprise | undo | redo | reload | change_tabs
+
+test "whatever is done, each drawing that was worked on and then replaced can be brought back" {
+  set_time_limit(120s)
+  var chance = random.new(each(0..6))
+  var tab = open_tab("/"), other = open_tab("/"), is_worked_on = false, replaced = List<Text>()
+  tab.click("Bare")
+
+  // It takes two steps to work on a sheet and replace it, so these can't overfill the menu.
+  for number in 0..18 {
+    step = Step.all[chance.below(Step.all.size)]
+    if step is :blank | :surprise and is_worked_on { replaced.push(picture(tab)) }
+    match step {
+      :resize => if tab.is_disabled("Save") { continue } else { resize_one(tab, 400 + number) }
+      :remove => for key in ["n", "delete"] { tab.press(key) }
+      :turn => tab.press("left")
+      :blank => tab.click("Blank sheet")
+      :surprise => tab.click("Surprise me")
+      :undo => tab.press("ctrl+z")
+      :redo => tab.press("ctrl+y")
+      :reload => tab.reload()
+      :change_tabs => (tab, other) = (other, tab)
+    }
+
+    if step is :blank | :surprise | :undo | :redo { is_worked_on = false }
+    if step is :resize | :remove { is_worked_on = not tab.is_disabled("Save") }
+  }
+
+  tab.reload()
+  for _ in 0..=10 {
+    if replaced.is_empty() { break }
+    bring_back_oldest(tab)
+    found = picture(tab)
+    replaced.retain(drawn => drawn != found)
+  }
+
+  expect replaced.is_empty()
 }
