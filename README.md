@@ -19,6 +19,8 @@ in Chromium. `stet run` serves it, and `stet release` builds it.
 - **Drag the light** round its ball, and choose feathered, ruled or stippled shading, or none.
 - **Save** the line art, with a group for each kind of line, or the same drawing with its tints.
 - **Surprise me** grows a whole specimen. The keyboard button lists the shortcuts.
+- **Earlier sheets**, the folder button, brings back any of the last ten drawings that were replaced,
+  from the side that you last saw. A specimen isn't kept there unless you changed its crystals.
 
 Some choices that the brief left open:
 

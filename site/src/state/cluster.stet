@@ -5,22 +5,26 @@ import extra/undo
 import widgets/toasts
 import ../minerals/crystal { Crystal }
 import ../minerals/specimen
+import ../sketching/camera { Camera }
+import ./portfolio { Sheet, most_crystals }
 
-// With many more than this, the cluster would be slow to turn.
-const most_crystals = 80
 const growing_time = 380.0
 
-data Saved is Json { crystals: List<Crystal> } where crystals.size <= most_crystals
+// The earlier sheets share a slot with this one, so that a browser which has no room to set a
+// drawing aside doesn't overwrite it either.
+data Saved is Json { crystals: List<Crystal>, is_worked_on: Bool = true, earlier: List<Sheet> = [] }
+  where crystals.size <= most_crystals
 
 live saved = storage.slot(
   "cluster",
-  Saved { crystals: specimen.grow(:quartz, 1) },
+  Saved { crystals: specimen.grow(:quartz, 1), is_worked_on: false },
   on.outside_change: follow_other_tab(),
 )
 
 var history = undo.History<List<Crystal>>.new(200)
 
 pub live crystals = @saved.value.crystals
+pub live earlier_sheets = @saved.value.earlier
 pub live can_undo = @history.can_undo()
 pub live can_redo = @history.can_redo()
 
@@ -97,8 +101,30 @@ pub fn remove_selected() {
   change_to(others)
 }
 
+// Replaces all the crystals. Undo won't outlast this tab, so any work is set aside too. A specimen
+// that's just as it grew isn't, or a few surprises would push out every drawing.
+pub fn start_over(take fresh: List<Crystal>, left_at: Camera) {
+  if @saved.value.is_worked_on and not @crystals.is_empty() {
+    set_aside(Sheet { crystals: @crystals, camera: left_at })
+  }
+
+  select(none)
+  change_to(fresh)
+  @saved.set(Saved { ..@saved.value, is_worked_on: false })
+}
+
+// It moves up the earlier sheets first, so that the one it replaces can't push it out.
+pub fn bring_back(sheet: Sheet, left_at: Camera) {
+  set_aside(sheet)
+  start_over(sheet.crystals, left_at)
+}
+
+fn set_aside(sheet: Sheet) {
+  @saved.set(Saved { ..@saved.value, earlier: portfolio.with_added(@earlier_sheets, sheet) })
+}
+
 // Makes one step that can be undone.
-pub fn change_to(take changed: List<Crystal>) {
+fn change_to(take changed: List<Crystal>) {
   if changed != @crystals { @history.record(@crystals) }
   keep(changed)
 }
@@ -115,7 +141,7 @@ pub fn step_forward() {
 
 fn keep(take changed: List<Crystal>) {
   select(if changed.size == @crystals.size { @selection } else { none })
-  @saved.set(Saved { crystals: changed })
+  @saved.set(Saved { crystals: changed, is_worked_on: true, earlier: @earlier_sheets })
 }
 
 // The history goes, or Undo would erase what the other tab has drawn.

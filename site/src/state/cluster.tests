@@ -165,3 +165,38 @@ test "whatever is done, each drawing that was worked on and then replaced can be
 
   expect replaced.is_empty()
 }
+
+fn earlier_captions(tab: BrowserTab) -> List<Text> {
+  tab.click("Earlier sheets")
+  captions = tab.texts(css("[role=menuitem]"))
+  tab.press("escape")
+  captions
+}
+
+test "blank sheets and untouched specimens aren't set aside, and no drawing is listed twice" {
+  tab = open_tab("/")
+  tab.click("Surprise me")
+  tab.click("Blank sheet")
+  tab.click("Blank sheet")
+  expect tab.is_disabled("Earlier sheets")
+  tab.store(:local, "cluster", saved_text(2, 30))
+  for button in ["Blank sheet", "Undo", "Surprise me", "Surprise me", "Blank sheet"] {
+    tab.click(button)
+  }
+
+  expect earlier_captions(tab) == ["Topaz, 2 crystals"]
+}
+
+test "the last ten drawings are kept, and bringing back the oldest doesn't push it out" {
+  tab = open_tab("/")
+  tab.store(:local, "cluster", saved_text(13, 30))
+  for _ in 0..11 {
+    for step in ["Blank sheet", "Undo"] { tab.click(step) }
+    for key in ["n", "delete"] { tab.press(key) }
+  }
+
+  expect earlier_captions(tab) == List.filled_by(10, index => "Topaz, {index + 3} crystals")
+  bring_back_oldest(tab)
+  expect caption(tab) == "Topaz, 12 crystals"
+  expect earlier_captions(tab) == [2, 12, 3, 4, 5, 6, 7, 8, 9, 10].map(n => "Topaz, {n} crystals")
+}

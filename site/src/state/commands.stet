@@ -7,6 +7,7 @@ import ./choices
 import ./cluster
 import ./pen { Tool }
 import ./picture
+import ./portfolio { Sheet }
 import ./viewpoint
 
 pub type Command =
@@ -14,6 +15,7 @@ pub type Command =
   | redo
   | clear
   | grow
+  | bring_back(Sheet)
   | let_go
   | select_next
   | remove
@@ -65,6 +67,10 @@ pub fn run(command: Command) {
     :redo => cluster.step_forward()
     :clear => start_over([])
     :grow => start_over(specimen.grow(choices.mineral, Random.below(1_000_000)))
+    :bring_back(sheet) => {
+      cluster.bring_back(sheet, viewpoint.current)
+      viewpoint.go_to(sheet.camera)
+    }
     :let_go => {
       cluster.select(none)
       viewpoint.set_spinning(false)
@@ -82,7 +88,6 @@ pub fn run(command: Command) {
 }
 
 fn start_over(take crystals: List<Crystal>) {
-  cluster.select(none)
-  cluster.change_to(crystals)
+  cluster.start_over(crystals, viewpoint.current)
   viewpoint.reset()
 }

@@ -26,8 +26,10 @@ pub fn zoom_by(factor: F64, about: Spot) { @current.zoom_by(factor, about) }
 pub fn fit(corners: [Vec]) { @current.fit(corners) }
 pub fn set_spinning(is_on: Bool) { @is_spinning = is_on }
 
-pub fn reset() {
-  @current = Camera {}
+pub fn reset() { go_to(Camera {}) }
+
+pub fn go_to(place: Camera) {
+  @current = place
   @is_spinning = false
 }
 

@@ -2,6 +2,7 @@
 import icons { Icon }
 import widgets/menus
 import widgets/shortcuts
+import ../drawing/caption
 import ../state/choices
 import ../state/cluster
 import ../state/commands { run }
@@ -17,6 +18,7 @@ pub view Bar() {
     <IconButton label="Redo" disabled={not cluster.can_redo} on.click={run(:redo)}>
       <Icon name={icons.redo_2}/>
     </IconButton>
+    <EarlierSheets/>
     <button class="ghost" on.click={run(:clear)}><Icon name={icons.file}/>"Blank sheet"</button>
     <button
       class="ghost"
@@ -31,6 +33,20 @@ pub view Bar() {
       <menus.MenuItem on.click={run(:save(is_tinted: true))}>"Tinted plate (SVG)"</menus.MenuItem>
     </menus.Menu>
   </header>
+}
+
+view EarlierSheets() {
+  <menus.Menu
+    class="ghost icon"
+    aria-label="Earlier sheets"
+    data-tip="Earlier sheets"
+    disabled={cluster.earlier_sheets.is_empty()}
+  >
+    view label() { <Icon name={icons.folder_open}/> }
+    for index, sheet in cluster.earlier_sheets key index {
+      <menus.MenuItem on.click={run(:bring_back(sheet))}>{caption.of(sheet.crystals)}</menus.MenuItem>
+    }
+  </menus.Menu>
 }
 
 view KeysHelp() {
