@@ -11,7 +11,8 @@ in Chromium. `stet run` serves it, and `stet release` builds it.
 
 - **Draw.** Choose one of nine minerals, or rock, and drag from a crystal's root to its tip. The
   direction sets the axis, the length the size, and the sideways wobble the thickness. The new
-  crystal grows into the first crystal or rock that it lies over. Escape drops a stroke.
+  crystal grows into the first crystal or rock that it lies over. Escape drops a stroke, as does any
+  other shortcut. While a pen or a mouse is down, touches are ignored, so you can rest your hand.
 - **Turn** with that tool, with Shift or the right button held, or with the arrow keys, and go on
   drawing from the new side. Scroll or pinch to zoom, and drag with the middle button to slide.
 - **Click a crystal** to resize, thicken, twist or remove it, and **Move** drags it through its

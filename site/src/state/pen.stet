@@ -21,11 +21,15 @@ pub table Tool | title: Str | hint: Str {
   move         | "Move"     | "Drag a crystal through its neighbors, or drag the paper to slide it."
 }
 
+data Press { id: Int, is_finger: Bool }
 type Gesture = idle | drawing(Luck) | turning | moving | panning
 
 pub var tool = Tool.draw
 var pointers = gestures.Pointers.new()
 var gesture = Gesture.idle
+
+// The presses that make up the gesture: one pen or mouse, or else any number of fingers.
+var presses: List<Press> = []
 
 // The stroke that's being drawn. It stays after the pen is lifted, to fade as its crystal grows.
 pub var trail: List<Spot> = []
@@ -61,7 +65,15 @@ fn try_luck() -> Luck {
   }
 }
 
+// A touch beside a pen is the hand that holds it, whichever of them came down first.
 pub fn press(event: PointerEvent) {
+  if not event.touch {
+    @pointers = gestures.Pointers.new()
+    @presses = []
+  }
+
+  if not @presses.all(held => held.is_finger) { return }
+  @presses.push(Press { id: event.id, is_finger: event.touch })
   @pointers.press(event)
   abandon()
   viewpoint.set_spinning(false)
@@ -113,7 +125,15 @@ fn pan_and_zoom(motion: gestures.Motion, event: PointerEvent) {
   viewpoint.zoom_by(motion.scale, on_sheet(motion.x, motion.y, event))
 }
 
+// Returns false if the pointer had no part in the gesture.
+fn end_press(event: PointerEvent) -> Bool {
+  count = @presses.size
+  @presses.retain(held => held.id != event.id)
+  @presses.size < count
+}
+
 pub fn lift(event: PointerEvent) {
+  if not end_press(event) { return }
   if @pointers.lift(event) {
     abandon()
     return select_under(event)
@@ -135,6 +155,7 @@ fn finish_stroke() {
 }
 
 pub fn cancel(event: PointerEvent) {
+  if not end_press(event) { return }
   @pointers.cancel(event)
   abandon()
 }
