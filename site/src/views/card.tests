@@ -150,3 +150,25 @@ test "dragging a slider resizes the crystal as it goes, and is undone at once" {
   tab.click("Undo")
   expect extent(tab, 1) == before and caption(tab) == "Quartz with beryl, 2 crystals"
 }
+
+test "a touch on a slider that's interrupted leaves the crystal as it was" {
+  tab = tab_with_pair()
+  click_quartz(tab)
+  before = extent(tab, 1)
+  tab.finger_down("Size", 70.0, 8.0)
+  tab.finger_move("Size", 120.0, 8.0)
+  expect extent(tab, 1) != before
+  tab.cancel_touch()
+  expect extent(tab, 1) == before
+}
+
+test "scrolling a phone's page from a slider leaves the crystal as it was" {
+  tab = tab_with_pair()
+  click_quartz(tab)
+  before = extent(tab, 1)
+  tab.resize(390, 740)
+  tab.finger_down("Size", 150.0, 8.0)
+  tab.finger_move("Size", 150.0, -150.0)
+  tab.finger_up()
+  expect extent(tab, 1) == before
+}
