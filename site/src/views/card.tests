@@ -172,3 +172,44 @@ test "scrolling a phone's page from a slider leaves the crystal as it was" {
   tab.finger_up()
   expect extent(tab, 1) == before
 }
+
+// The ways to work a slider.
+type Handling = dragged | touched | interrupted | pressed | held
+
+fn work(tab: BrowserTab, slider: Str, handling: Handling) {
+  match handling {
+    :dragged => {
+      tab.point_at(slider, 70.0, 8.0)
+      tab.pointer_down()
+      tab.point_at(slider, 120.0, 8.0)
+      tab.pointer_up()
+    }
+    :touched | :interrupted => {
+      tab.finger_down(slider, 70.0, 8.0)
+      tab.finger_move(slider, 120.0, 8.0)
+      if handling == :touched { tab.finger_up() } else { tab.cancel_touch() }
+    }
+    :pressed => tab.press_in(slider, "right")
+    :held => {
+      tab.focus(slider)
+      tab.key_down("right")
+      for _ in 0..3 { tab.key_repeat("right") }
+      tab.key_up("right")
+    }
+  }
+}
+
+test "however a slider is worked, what the sheet shows afterward is what's kept" {
+  set_time_limit(120s)
+  slider = each("Size", "Thickness", "Twist")
+  tab = tab_with_pair()
+  tab.press("n")
+  for handling in Handling.all {
+    tab.type(slider, "20")
+    work(tab, slider, handling)
+    shown = (ink(tab, 1, "outline"), tab.value(slider))
+    tab.reload()
+    tab.press("n")
+    expect (ink(tab, 1, "outline"), tab.value(slider)) == shown
+  }
+}
