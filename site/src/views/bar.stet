@@ -44,7 +44,9 @@ view EarlierSheets() {
   >
     view label() { <Icon name={icons.folder_open}/> }
     for index, sheet in cluster.earlier_sheets key index {
-      <menus.MenuItem on.click={run(:bring_back(sheet))}>{caption.of(sheet.crystals)}</menus.MenuItem>
+      <menus.MenuItem on.click={run(:bring_back(sheet))}>
+        {caption.of(sheet.crystals)}
+      </menus.MenuItem>
     }
   </menus.Menu>
 }

@@ -8,7 +8,7 @@ import ../minerals/crystal { Crystal }
 import ../minerals/goniometer { Reading }
 import ../minerals/habit
 import ../state/choices
-import ../state/cluster { adjust, keep_adjustment }
+import ../state/cluster { adjust, drop_adjustment, keep_adjustment }
 import ../state/commands { run }
 import ./slider { Slider }
 
@@ -84,6 +84,7 @@ view Adjustments(chosen: Crystal) {
       most={whole(crystal.longest)}
       on.slide={adjust(it => it.length = F64(value))}
       on.release={keep_adjustment()}
+      on.interrupt={drop_adjustment()}
     />
     <Slider
       label="Thickness"
@@ -93,6 +94,7 @@ view Adjustments(chosen: Crystal) {
       most={@mineral.stoutest}
       on.slide={adjust(it => it.habit = habit.nearest(it.habit.mineral, value, it.habit.variation))}
       on.release={keep_adjustment()}
+      on.interrupt={drop_adjustment()}
     />
     <Slider
       label="Twist"
@@ -102,6 +104,7 @@ view Adjustments(chosen: Crystal) {
       most={359}
       on.slide={adjust(it => it.twist = F64(value))}
       on.release={keep_adjustment()}
+      on.interrupt={drop_adjustment()}
     />
   </div>
 }

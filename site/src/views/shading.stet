@@ -9,6 +9,9 @@ import ./slider { Slider }
 // The ball's picture is 100 units wide.
 const ball_radius = 40.0
 
+fn set_direction(direction: Int) { choices.move_lamp(Light { ..choices.lamp, direction }) }
+fn set_height(height: Int) { choices.move_lamp(Light { ..choices.lamp, height }) }
+
 pub view Shading() {
   <section class="shading">
     <header>
@@ -38,7 +41,8 @@ pub view Shading() {
         unit="°"
         least={0}
         most={359}
-        on.slide={choices.move_lamp(Light { ..choices.lamp, direction: value })}
+        on.slide={set_direction(value)}
+        on.interrupt={set_direction(value)}
       />
       <Slider
         label="Height"
@@ -46,7 +50,8 @@ pub view Shading() {
         unit="°"
         least={0}
         most={90}
-        on.slide={choices.move_lamp(Light { ..choices.lamp, height: value })}
+        on.slide={set_height(value)}
+        on.interrupt={set_height(value)}
       />
     </div>
   </section>

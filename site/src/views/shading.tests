@@ -73,3 +73,14 @@ test "quartz is tinted violet" {
     else panic("it isn't rgb(…)")
   expect green < red < blue
 }
+
+test "scrolling a phone's page from a slider leaves the light where it was" {
+  tab = test_tabs.open_tab("/")
+  tab.resize(390, 740)
+  slider = each("Direction", "Height")
+  tab.finger_down(slider, 20.0, 8.0)
+  expect tab.texts(css(".lamp output")) != ["305°", "38°"]
+  tab.finger_move(slider, 20.0, -150.0)
+  tab.finger_up()
+  expect tab.texts(css(".lamp output")) == ["305°", "38°"]
+}
