@@ -213,3 +213,18 @@ test "however a slider is worked, what the sheet shows afterward is what's kept"
     expect (ink(tab, 1, "outline"), tab.value(slider)) == shown
   }
 }
+
+test "holding an arrow key on a slider for seven seconds doesn't use up Undo" {
+  set_time_limit(120s)
+  tab = blank_tab()
+  topaz = `{"habit":{"mineral":"topaz","thickness":30},"length":20,"root":{"x":0,"y":0,"z":0},"bearing":0}`
+  tab.store(:local, "cluster", "\{\"crystals\":[{topaz},{topaz}]}")
+  for key in ["n", "delete", "n"] { tab.press(key) }
+  tab.focus("Size")
+  tab.key_down("right")
+  for _ in 0..209 { tab.key_repeat("right") }
+  tab.key_up("right")
+  expect tab.value("Size") == "230"
+  while not tab.is_disabled("Undo") { tab.click("Undo") }
+  expect caption(tab) == "Topaz, 2 crystals"
+}
