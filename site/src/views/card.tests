@@ -228,3 +228,21 @@ test "holding an arrow key on a slider for seven seconds doesn't use up Undo" {
   while not tab.is_disabled("Undo") { tab.click("Undo") }
   expect caption(tab) == "Topaz, 2 crystals"
 }
+
+test "each time that a slider is worked is one step to undo, whatever came before it" {
+  set_time_limit(120s)
+  slider = each("Size", "Thickness", "Twist")
+  tab = tab_with_pair()
+  tab.press("n")
+  tab.type(slider, "20")
+  var earlier = List<Text>()
+  for handling in [Handling.held, :held, :pressed, :held, :dragged, :held, :interrupted, :touched] {
+    if handling != :interrupted { earlier.push(ink(tab, 1, "creases")) }
+    work(tab, slider, handling)
+  }
+
+  for creases in earlier.reversed() {
+    tab.click("Undo")
+    expect ink(tab, 1, "creases") == creases
+  }
+}
