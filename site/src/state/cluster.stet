@@ -89,8 +89,10 @@ pub fn adjust(make_change: fn(edit Crystal)) {
   @draft = adjusted
 }
 
-pub fn keep_adjustment() {
-  if @draft is not none { change_to(@shown) }
+// A held key's repeats join the step that its press began, or they would soon use up the history.
+pub fn keep_adjustment(is_repeat: Bool = false) {
+  if @draft is none { return }
+  if is_repeat { keep(@shown) } else { change_to(@shown) }
 }
 
 pub fn drop_adjustment() { @draft = none }

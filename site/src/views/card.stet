@@ -83,7 +83,7 @@ view Adjustments(chosen: Crystal) {
       least={whole(crystal.shortest)}
       most={whole(crystal.longest)}
       on.slide={adjust(it => it.length = F64(value))}
-      on.release={keep_adjustment()}
+      on.release={keep_adjustment(is_repeat: value)}
       on.interrupt={drop_adjustment()}
     />
     <Slider
@@ -93,7 +93,7 @@ view Adjustments(chosen: Crystal) {
       least={@mineral.slimmest}
       most={@mineral.stoutest}
       on.slide={adjust(it => it.habit = habit.nearest(it.habit.mineral, value, it.habit.variation))}
-      on.release={keep_adjustment()}
+      on.release={keep_adjustment(is_repeat: value)}
       on.interrupt={drop_adjustment()}
     />
     <Slider
@@ -103,7 +103,7 @@ view Adjustments(chosen: Crystal) {
       least={0}
       most={359}
       on.slide={adjust(it => it.twist = F64(value))}
-      on.release={keep_adjustment()}
+      on.release={keep_adjustment(is_repeat: value)}
       on.interrupt={drop_adjustment()}
     />
   </div>

@@ -1,5 +1,7 @@
-// A slider with its name and its reading. `on.interrupt` gives the reading from before a touch that
-// was broken off, as one is when the browser takes it over to scroll the page.
+// A slider with its name and its reading.
+//
+// `on.release` says whether the change is the repeat of a held key. `on.interrupt` gives the reading
+// from before a touch that was broken off, as when the browser takes it over to scroll the page.
 
 pub view Slider(
   label: Str,
@@ -8,10 +10,11 @@ pub view Slider(
   least: Int,
   most: Int,
   on.slide: Int,
-  on.release,
+  on.release: Bool,
   on.interrupt: Int,
 ) {
   var before_press = 0
+  var is_repeating = false
 
   <div class="slider">
     <span>{label}</span>
@@ -23,11 +26,18 @@ pub view Slider(
       max={most}
       value={reading}
       on.input={on.slide(value)}
-      on.change={on.release()}
-      on.pointerdown={@before_press = reading}
+      on.change={on.release(@is_repeating)}
+      on.pointerdown={
+        @before_press = reading
+        @is_repeating = false
+      }
       on.pointercancel={on.interrupt(@before_press)}
-      // Otherwise the arrow keys would turn the cluster.
-      on.keydown={if event.key.starts_with("Arrow") { event.stop_propagation() }}
+      on.keydown={
+        @is_repeating = event.repeat
+
+        // Otherwise the arrow keys would turn the cluster.
+        if event.key.starts_with("Arrow") { event.stop_propagation() }
+      }
     />
   </div>
 }
