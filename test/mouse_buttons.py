@@ -89,9 +89,9 @@ class MouseButtons(unittest.TestCase):
         tab.wait_for(f"!!document.querySelector('.paper.tool-{tool.lower()}')")
         self.sheet = tab.run("document.querySelector('.paper').getBoundingClientRect().toJSON()")
 
-    def drag(self, button, right, down):
-        x = self.sheet["x"] + self.sheet["width"] / 2
-        y = self.sheet["y"] + self.sheet["height"] / 2
+    def drag(self, button, right, down, over=None):
+        box = over or self.sheet
+        x, y = box["x"] + box["width"] / 2, box["y"] + box["height"] / 2
         for kind, share in [("Pressed", 0), ("Moved", 0.5), ("Moved", 1), ("Released", 1)]:
             tab.call("Input.dispatchMouseEvent", type=f"mouse{kind}", button=button, clickCount=1,
                      buttons=0 if kind == "Released" else HELD[button],
@@ -125,6 +125,14 @@ class MouseButtons(unittest.TestCase):
         self.open_with("Draw")
         tab.run("addEventListener('contextmenu', event => window.menu = event)")
         self.drag("right", 100, 50)
+        tab.wait_for("!!window.menu")
+        self.assertTrue(tab.run("menu.defaultPrevented"))
+
+    def test_no_menu_takes_the_release_from_the_light(self):
+        self.open_with("Draw")
+        ball = tab.run("document.querySelector('.ball').getBoundingClientRect().toJSON()")
+        tab.run("addEventListener('contextmenu', event => window.menu = event)")
+        self.drag("right", 10, 10, over=ball)
         tab.wait_for("!!window.menu")
         self.assertTrue(tab.run("menu.defaultPrevented"))
 
