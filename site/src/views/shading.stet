@@ -80,6 +80,8 @@ view Ball() {
     on.pointermove={if @is_held { aim(event) }}
     on.pointerup={@is_held = false}
     on.pointercancel={@is_held = false}
+    // A menu would keep the release from the page, and leave the light held.
+    on.contextmenu={event.prevent_default()}
   >
     <radialGradient id="glow" gradientUnits="userSpaceOnUse" cx={@glint.x} cy={@glint.y} r="72">
       <stop offset="0.1" stop-color="#fffdf4"/>

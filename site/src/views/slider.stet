@@ -1,7 +1,8 @@
 // A slider with its name and its reading.
 //
-// `on.release` says whether the change is the repeat of a held key. `on.interrupt` gives the reading
-// from before a touch that was broken off, as when the browser takes it over to scroll the page.
+// `on.release` says whether the change is the repeat of a held key. `on.interrupt` gives the
+// reading from before a touch that was broken off, as when the browser takes it over to scroll the
+// page.
 
 pub view Slider(
   label: Str,
