@@ -20,10 +20,13 @@ pub type Body {
   pub readonly unlit: Frozen<Shadow>,
 }
   claim identical(@hidden.toward, viewer) and @hidden.is_tight()
+  claim identical(@unlit.solid, @hidden.solid) and @unlit.is_tight()
 
 // Each body swells by about a millionth more than the one before, so that where two faces lie in
 // the same plane, one is in front and they aren't both shaded.
 pub fn Body.new(index: Int, crystal: Crystal, solid: Solid, turn: Quat<F64>, light: Light) -> Body {
+  claim identical(result.crystal, crystal) and identical(result.unlit.toward, light.toward())
+
   // By whole millionths, a crystal that's half as long and twice as late would swell just as far.
   swell = max(F64(index) - 0.3183098862, 0.0) * 1e-6
 
@@ -48,6 +51,11 @@ pub data Face { number: Int, normal: Vec, polygon: List<Vec>, covered_by: List<I
 pub data Scene { bodies: List<Body>, light: Vec }
 
 pub fn Scene.new(cluster: [Crystal], turn: Quat<F64>, light: Light = Light {}) -> Scene {
+  claim result.bodies.size == cluster.size and identical(result.light, light.toward())
+  claim every index, body in result.bodies {
+    identical(body.crystal, cluster[index]) and identical(body.unlit.toward, result.light)
+  }
+
   var bodies = List<Body>()
   for index, each in cluster { bodies.push(Body(index, each, each.solid(), turn, light)) }
   Scene { bodies, light: light.toward() }
@@ -200,5 +208,8 @@ pub fn visible(line: Line, shadows: [Frozen<Shadow>]) -> List<Line> {
 }
 
 pub fn piece(line: Line, span: Span) -> Line {
+  // The claims about what's drawn go by this function too, so they couldn't see a slip in it.
+  claim identical(result.from, line.at(span.from)) and identical(result.to, line.at(span.to))
+
   Line { from: line.at(span.from), to: line.at(span.to) }
 }
