@@ -6,6 +6,7 @@ import ../geometry/shapes { Spot, Vec }
 import ../minerals/catalog { Mineral }
 import ../minerals/crystal { Crystal }
 import ../minerals/habit
+import ../minerals/specimen
 import ../sketching/camera { Camera }
 import ./scene { Scene }
 
@@ -30,6 +31,13 @@ pub fn cluster(pose: Pose, seed: Int) -> (List<Crystal>, Quat<F64>) {
 pub fn posed(pose: Pose, seed: Int) -> Scene {
   (crystals, turn) = cluster(pose, seed)
   Scene(crystals, turn)
+}
+
+// A specimen with twelve awkward clusters in it, cut down to the 80 that a sheet holds.
+pub fn crowded(seed: Int) -> Scene {
+  var chance = random.new(seed), crystals = specimen.grow(:quartz, seed)
+  for _ in 0..6 { crystals += parallel(edit chance) + square(edit chance) }
+  Scene(crystals[..80], Camera { yaw: right_angle(edit chance), pitch: 0.0 }.turn())
 }
 
 fn right_angle(edit chance: Rng) -> F64 { 90.0 * F64(chance.below(4)) }

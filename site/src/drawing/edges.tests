@@ -129,3 +129,11 @@ test "a garnet that's centered on a neighbor's face has its seam, even along its
   expect_no_stray_line(seen)
   expect_no_missing_line(seen, spots_on(seen, seed, 600))
 }
+
+test "a full sheet has no stray line, and none missing" {
+  set_time_limit(120s)
+  seed = each(0..3)
+  seen = awkward.crowded(seed)
+  expect_no_stray_line(seen)
+  expect_no_missing_line(seen, spots_on(seen, seed, 800))
+}
