@@ -43,6 +43,7 @@ body { background: var(--desk) }
 
 .studio .segmented { background: #e4dccb }
 .keys dl { margin-top: 0.5rem }
+.sheets button { height: auto; max-width: calc(100vw - 2rem); white-space: normal }
 
 .inks { fill: none; stroke: var(--ink); stroke-linecap: round }
 

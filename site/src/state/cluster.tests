@@ -200,3 +200,15 @@ test "the last ten drawings are kept, and bringing back the oldest doesn't push 
   expect caption(tab) == "Topaz, 12 crystals"
   expect earlier_captions(tab) == [2, 12, 3, 4, 5, 6, 7, 8, 9, 10].map(n => "Topaz, {n} crystals")
 }
+
+test "a long caption in the earlier sheets fits a phone" {
+  tab = open_tab("/")
+  tab.resize(300, 740)
+  tab.click("Tourmaline")
+  tab.click("Surprise me")
+  resize_one(tab, 500)
+  tab.click("Blank sheet")
+  tab.click("Earlier sheets")
+  item = tab.bounding_box(css("[role=menuitem]"))
+  expect item.x >= 0.0 and item.x + item.width <= 300.0
+}

@@ -40,6 +40,7 @@ view EarlierSheets() {
     class="ghost icon"
     aria-label="Earlier sheets"
     data-tip="Earlier sheets"
+    popup_class="sheets"
     disabled={cluster.earlier_sheets.is_empty()}
   >
     view label() { <Icon name={icons.folder_open}/> }
