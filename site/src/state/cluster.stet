@@ -103,22 +103,27 @@ pub fn remove_selected() {
   change_to(others)
 }
 
-// Replaces all the crystals. Undo won't outlast this tab, so any work is set aside too. A specimen
-// that's just as it grew isn't, or a few surprises would push out every drawing.
+// A specimen isn't worth keeping until it's changed, or a few surprises would push out every
+// drawing.
 pub fn start_over(take fresh: List<Crystal>, left_at: Camera) {
-  if @saved.value.is_worked_on and not @crystals.is_empty() {
-    set_aside(Sheet { crystals: @crystals, camera: left_at })
-  }
-
-  select(none)
-  change_to(fresh)
+  replace_all(fresh, left_at)
   @saved.set(Saved { ..@saved.value, is_worked_on: false })
 }
 
 // It moves up the earlier sheets first, so that the one it replaces can't push it out.
 pub fn bring_back(sheet: Sheet, left_at: Camera) {
   set_aside(sheet)
-  start_over(sheet.crystals, left_at)
+  replace_all(sheet.crystals, left_at)
+}
+
+// Undo won't outlast this tab, so any work is set aside too.
+fn replace_all(take fresh: List<Crystal>, left_at: Camera) {
+  if @saved.value.is_worked_on and not @crystals.is_empty() {
+    set_aside(Sheet { crystals: @crystals, camera: left_at })
+  }
+
+  select(none)
+  change_to(fresh)
 }
 
 fn set_aside(sheet: Sheet) {

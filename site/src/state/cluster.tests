@@ -212,3 +212,15 @@ test "a long caption in the earlier sheets fits a phone" {
   item = tab.bounding_box(css("[role=menuitem]"))
   expect item.x >= 0.0 and item.x + item.width <= 300.0
 }
+
+test "a drawing that's brought back and turned is set aside from its new side" {
+  tab = open_tab("/")
+  resize_one(tab, 500)
+  tab.click("Blank sheet")
+  bring_back_oldest(tab)
+  tab.press("left")
+  turned = picture(tab)
+  tab.click("Blank sheet")
+  bring_back_oldest(tab)
+  expect picture(tab) == turned
+}
