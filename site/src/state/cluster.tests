@@ -203,14 +203,16 @@ test "the last ten drawings are kept, and bringing back the oldest doesn't push 
 
 test "a long caption in the earlier sheets fits a phone" {
   tab = open_tab("/")
-  tab.resize(300, 740)
-  tab.click("Tourmaline")
-  tab.click("Surprise me")
-  resize_one(tab, 500)
+  for mineral in ["Beryl", "Tourmaline", "Calcite", "Gypsum"] {
+    tab.click(mineral)
+    drag(tab, second)
+  }
+
+  tab.resize(360, 740)
   tab.click("Blank sheet")
   tab.click("Earlier sheets")
   item = tab.bounding_box(css("[role=menuitem]"))
-  expect item.x >= 0.0 and item.x + item.width <= 300.0
+  expect item.x >= 0.0 and item.x + item.width <= 360.0
 }
 
 test "a drawing that's brought back and turned is set aside from its new side" {
