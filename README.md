@@ -28,10 +28,14 @@ Some choices that the brief left open:
 - A crystal leans toward you, and has a twist, partly by chance. On paper its axis is your stroke.
 - Each mineral has its own range of thickness, so pyrite stays blocky however straight the stroke.
 - A crystal is 16 to 1,200 units long, where the sheet is 800 across. A longer one stops short.
+- A crystal's root stays within 4,000 units of the middle. A stroke that starts beyond that is
+  refused, and a move stops there.
 - A sheet holds 80 crystals and rocks. In our profile, which had no GPU, the first specimen turned
   at about 35 frames a second, and 80 packed tightly together at about 8.
-- The browser keeps the drawing, and its tabs share it. Undo covers the crystals, but not the view
-  or the light, and starts afresh after a reload or a change in another tab.
+- The browser keeps the drawing, and its tabs share it. A saved file can't be opened here again.
+- Undo covers the last 200 changes to the crystals, but not the view or the light. It starts afresh
+  after a reload or a change in another tab.
+- Drawing a crystal, moving one and sliding the paper need a pointer. The keyboard does the rest.
 
 ## The rules
 
@@ -48,6 +52,7 @@ shadows that the code works out ([shadow.stet](site/src/geometry/shadow.stet)). 
 past a crystal if it's above one of the faces in front, or its line of sight goes round an edge of
 the outline. These are proved:
 
+- No crystal on the sheet is left out of the scene, and each one's shadow is cast from the lamp.
 - No point of an edge is drawn if it's inside or behind any other crystal on the sheet. Of the edges
   on a crystal's front, every point that's in view past all the others is drawn
   ([edges.stet](site/src/drawing/edges.stet)).
@@ -58,12 +63,17 @@ the outline. These are proved:
 - The trimmed shadows that a face's hatching is cut by hide all that other crystals hide of that
   face, and nothing that's in view ([hatching.stet](site/src/drawing/hatching.stet)).
 
-The proofs stop there, and these are only tested: that a point which isn't hidden is always in view
-in one of those two ways, that a crystal hides its own back, that seams and hatching lie on their
-faces, the cutting of hatching and tints, and gathering it all into paths. Those tests shoot rays,
-from the viewer and from the lamp, and compare. They try loose tangles, parallel growth, faces seen
-edge on, the largest crystal beside the smallest, and the far corners of the paper
-([awkward.tests](site/src/drawing/awkward.tests)), with five crystals at a time.
+The proofs stop there, and these are only tested:
+
+- That each solid is where its crystal is, and which of its faces and edges are on its front.
+- That a crystal hides its own back, and a point that isn't hidden is in view in one of those ways.
+- That every seam is found, and that seams and hatching lie on their faces.
+- The cutting of hatching and tints, and gathering it all into paths.
+
+Most of those tests shoot rays, from the viewer and from the lamp, and compare. They try loose
+tangles, parallel growth, faces seen edge on, the largest crystal beside the smallest, and the far
+corners of the paper ([awkward.tests](site/src/drawing/awkward.tests)), with five crystals at a
+time. Edges and seams are also tried on a full sheet of 80.
 
 All of that is about the crystals as they're drawn. To break ties between faces in one plane, each
 is first swollen a little, which is tested to be by under a tenth of a unit. Paths are rounded to a
@@ -102,8 +112,8 @@ own means, look for a point that's inside both, and shoot rays at either side of
 ([hardening.tests](site/src/sketching/hardening.tests)).
 
 Everything else is only tested: reading a stroke, the shading and cast shadows, the camera, the
-saved file and the controls. A page test can't hold the right or the middle button, so
-[a script](test/mouse_buttons.py) does, which needs Python 3.10 and `stet test --scripts`.
+saved file, the earlier sheets and the controls. A page test can't hold the right or the middle
+button, so [a script](test/mouse_buttons.py) does, which needs Python 3.10 and `stet test --scripts`.
 
 ## The code
 
