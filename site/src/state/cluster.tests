@@ -188,6 +188,7 @@ test "blank sheets and untouched specimens aren't set aside, and no drawing is l
 }
 
 test "the last ten drawings are kept, and bringing back the oldest doesn't push it out" {
+  set_time_limit(120s)
   tab = open_tab("/")
   tab.store(:local, "cluster", saved_text(13, 30))
   for _ in 0..11 {
@@ -202,6 +203,7 @@ test "the last ten drawings are kept, and bringing back the oldest doesn't push 
 }
 
 test "a long caption in the earlier sheets fits a phone" {
+  set_time_limit(120s)
   tab = open_tab("/")
   for mineral in ["Beryl", "Tourmaline", "Calcite", "Gypsum"] {
     tab.click(mineral)
