@@ -19,6 +19,8 @@ in Chromium. `stet run` serves it, and `stet release` builds it.
   neighbors. Its card gives its angles, and counts its corners, edges and faces.
 - **Drag the light** round its ball, and choose feathered, ruled or stippled shading, or none.
 - **Save** the line art, with a group for each kind of line, or the same drawing with its tints.
+  **For print** lays it out afresh for a paper and a pen, at [true size](#printing).
+- **Open** brings back [a file that was saved here](#opening), ready to edit.
 - **Surprise me** grows a whole specimen. The keyboard button lists the shortcuts.
 - **Earlier sheets**, the folder button, brings back any of the last ten drawings that were replaced,
   from the side that you last saw. A specimen isn't kept there unless you changed its crystals.
@@ -32,10 +34,41 @@ Some choices that the brief left open:
   refused, and a move stops there.
 - A sheet holds 80 crystals and rocks. In our profile, which had no GPU, the first specimen turned
   at about 35 frames a second, and 80 packed tightly together at about 8.
-- The browser keeps the drawing, and its tabs share it. A saved file can't be opened here again.
+- The browser keeps the drawing, and its tabs share it.
 - Undo covers the last 200 changes to the crystals, but not the view or the light. It starts afresh
   after a reload or a change in another tab.
 - Drawing a crystal, moving one and sliding the paper need a pointer. The keyboard does the rest.
+
+### Printing
+
+| Setting | Range | At first |
+|-|-|-|
+| Paper | A5, A4, A3 or US Letter, upright or sideways, or 30 to 420 mm each way | A4, upright |
+| Margin | 0 to 50 mm, and it has to leave 20 mm each way | 15 mm |
+| Pen | 0.1 to 1 mm | 0.25 mm |
+| Tints | On or off | Off |
+
+- Anything else is refused with the reason, and the browser remembers the last good settings. The
+  preview shows the paper as it will be saved, with its number of strokes and its length of ink.
+- A print is an SVG the size of the paper, in millimeters, with the same groups as the line art. It
+  has the sheet's side, light and shading, but not its zoom or slide. It's centered, and as large as
+  its ink can be within the margins.
+- Hatching is one pen wide, creases and seams 1.4, and the outline and dots 2.
+- The gaps between lines and between dots go by the pen alone, and not by the size of the paper or
+  the crystal. The lines of one set on a face are at least three pens apart, middle to middle.
+- Within a group, edges and seams that meet end to end are one stroke. Strokes and dots are ordered
+  and reversed so that the lifted pen travels little, which adds, drops and repeats no line.
+- A print of more than 200,000 strokes and dots is refused. Any print is shown or refused within ten
+  seconds.
+
+### Opening
+
+- Each saved file has a record of its crystals, view, light and shading, and a print's has its
+  settings too. Opening brings those back, and saving it the same way then gives the same file.
+- The drawing that it replaces goes to Earlier sheets, as with Blank sheet, and one Undo brings its
+  crystals back. An opened drawing counts as your work when it's replaced in turn.
+- Any other file is refused with the reason, and nothing changes. That includes an older save, a
+  damaged one, and one that's beyond the sheet's limits. Nothing in a file is ever run or fetched.
 
 ## The rules
 
