@@ -7,6 +7,7 @@ import ../drawing/svg_file
 import ../geometry/shapes
 import ./choices
 import ./cluster
+import ./record { Record }
 import ./viewpoint
 
 // What the pointer can touch.
@@ -20,5 +21,16 @@ pub fn save(is_tinted: Bool) {
   finished = figure.draw(cluster.crystals, viewpoint.turn, choices.lamp, choices.style)
   text = svg_file.write(caption.of(cluster.crystals), finished, frame, is_tinted)
   name = if is_tinted { "crystal-cluster-tinted.svg" } else { "crystal-cluster.svg" }
-  Files.download(Files.from_bytes(name, "image/svg+xml", text))
+  download(name, text)
+}
+
+fn download(name: Str, svg: Str) {
+  drawn = Record {
+    crystals: cluster.crystals,
+    camera: viewpoint.current,
+    light: choices.lamp,
+    style: choices.style,
+  }
+
+  Files.download(Files.from_bytes(name, "image/svg+xml", record.attach(drawn, svg)))
 }
