@@ -56,3 +56,9 @@ body { background: var(--desk) }
 
   .studio h1 { font-size: 1.3rem }
 }
+
+/* Without their icons, the buttons that have words fit one row of a phone. */
+@media (max-width: 30rem) {
+  .studio > header .ghost:not(.icon) { padding-inline: 0.5rem }
+  .studio > header .ghost:not(.icon) svg { display: none }
+}

@@ -26,6 +26,25 @@ pub fn drag(tab: BrowserTab, points: [(F64, F64)]) {
 
 pub fn caption(tab: BrowserTab) -> Text { tab.texts(css("figcaption strong")).join("") }
 
+pub fn earlier_captions(tab: BrowserTab) -> List<Text> {
+  tab.click("Earlier sheets")
+  captions = tab.texts(css("[role=menuitem]"))
+  tab.press("escape")
+  captions
+}
+
+pub fn saved_as(tab: BrowserTab, choice: Str) -> Text {
+  tab.click("Save")
+  tab.click(choice)
+  tab.downloads().last()?.text() else ""
+}
+
+pub fn open_in(tab: BrowserTab, file: [u8]) {
+  tab.add_file("drawing.svg", "image/svg+xml", file)
+  tab.type(css("input[type=file]"), "drawing.svg")
+  wait(1s)
+}
+
 // One of a crystal's paths, or nothing if it has none of that kind. Crystals count from 1.
 pub fn ink(tab: BrowserTab, crystal: Int, nib: Str) -> Text {
   path = css(".drawing .inks g:nth-child({crystal}) .{nib}")

@@ -116,6 +116,12 @@ pub fn bring_back(sheet: Sheet, left_at: Camera) {
   replace_all(sheet.crystals, left_at)
 }
 
+// This is a step even if the crystals are the same, or the next Undo would take one of them away.
+pub fn open(take opened: List<Crystal>, left_at: Camera) {
+  if opened == @crystals { @history.record(@crystals) }
+  replace_all(opened, left_at)
+}
+
 // Undo won't outlast this tab, so any work is set aside too.
 fn replace_all(take fresh: List<Crystal>, left_at: Camera) {
   if @saved.value.is_worked_on and not @crystals.is_empty() {

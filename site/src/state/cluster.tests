@@ -1,6 +1,6 @@
 import random
 import test_tabs { BrowserTab, css, open_blank_tab, open_tab }
-import ../hands { blank_tab, caption, drag, extent, hold, ink }
+import ../hands { blank_tab, caption, drag, earlier_captions, extent, hold, ink }
 
 with test_tabs
 
@@ -164,13 +164,6 @@ test "whatever is done, each drawing that was worked on and then replaced can be
   }
 
   expect replaced.is_empty()
-}
-
-fn earlier_captions(tab: BrowserTab) -> List<Text> {
-  tab.click("Earlier sheets")
-  captions = tab.texts(css("[role=menuitem]"))
-  tab.press("escape")
-  captions
 }
 
 test "blank sheets and untouched specimens aren't set aside, and no drawing is listed twice" {

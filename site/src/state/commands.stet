@@ -1,6 +1,7 @@
 // What the buttons and the keys can ask for.
 import vectors { vec2 }
 import widgets/shortcuts { Keys }
+import widgets/toasts
 import ../minerals/crystal { Crystal }
 import ../minerals/specimen
 import ./choices
@@ -8,6 +9,7 @@ import ./cluster
 import ./pen { Tool }
 import ./picture
 import ./portfolio { Sheet }
+import ./record { Record, Refusal }
 import ./viewpoint
 
 pub type Command =
@@ -16,6 +18,7 @@ pub type Command =
   | clear
   | grow
   | bring_back(Sheet)
+  | open(Record)
   | let_go
   | select_next
   | remove
@@ -71,6 +74,12 @@ pub fn run(command: Command) {
       cluster.bring_back(sheet, viewpoint.current)
       viewpoint.go_to(sheet.camera)
     }
+    :open(drawn) => {
+      cluster.open(drawn.crystals, viewpoint.current)
+      viewpoint.go_to(drawn.camera)
+      choices.move_lamp(drawn.light)
+      choices.choose_style(drawn.style)
+    }
     :let_go => {
       cluster.select(none)
       viewpoint.set_spinning(false)
@@ -85,6 +94,23 @@ pub fn run(command: Command) {
     :reset_view => viewpoint.reset()
     :save(is_tinted) => picture.save(is_tinted)
   }
+}
+
+pub action open_file(file: File) {
+  queue if running
+
+  drawn = await read_record(file) catch refusal {
+    message = "{Files.name(file)} wasn't opened. {record.reason(refusal)}"
+    return toasts.show(message, kind: :error, duration: 10s)
+  }
+
+  run(:open(drawn))
+}
+
+fn read_record(file: File) -> Record {
+  head = await Files.read_bytes(Files.slice(file, 0, record.head_size)) else fail Refusal.unreadable
+  record.check_head(head)
+  record.read(await Files.read_bytes(file) else fail Refusal.unreadable)
 }
 
 fn start_over(take crystals: List<Crystal>) {

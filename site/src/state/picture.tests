@@ -1,13 +1,7 @@
-import test_tabs { BrowserTab, css, open_tab, wait }
-import ../hands { blank_tab, drag, extent, hold, ink, points_of }
+import test_tabs { css, open_tab, wait }
+import ../hands { blank_tab, drag, extent, hold, ink, points_of, saved_as }
 
 with test_tabs
-
-fn saved_as(tab: BrowserTab, choice: Str) -> Text {
-  tab.click("Save")
-  tab.click(choice)
-  tab.downloads().last()?.text() else ""
-}
 
 test "the line art has the very lines that the sheet shows, and nothing else" {
   tab = blank_tab()

@@ -1,5 +1,6 @@
 // The title, and the buttons that act on the whole sheet.
 import icons { Icon }
+import uploads
 import widgets/menus
 import widgets/shortcuts
 import ../drawing/caption
@@ -27,6 +28,14 @@ pub view Bar() {
     >
       <Icon name={icons.sparkles}/>"Surprise me"
     </button>
+    <uploads.FileButton
+      class="ghost"
+      accept=".svg,image/svg+xml"
+      multiple={false}
+      on.files={for file in value { commands.open_file(file) }}
+    >
+      <Icon name={icons.upload}/>"Open"
+    </uploads.FileButton>
     <menus.Menu class="primary" disabled={cluster.crystals.is_empty()}>
       view label() { <Icon name={icons.download}/>"Save" }
       <menus.MenuItem on.click={run(:save(is_tinted: false))}>"Line art (SVG)"</menus.MenuItem>

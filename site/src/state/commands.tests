@@ -1,0 +1,119 @@
+import json
+import test_tabs { BrowserTab, css, open_blank_tab, open_tab, role, wait }
+import ../drawing/awkward
+import ../hands { blank_tab, caption, drag, earlier_captions, ink, open_in, saved_as }
+
+with test_tabs
+
+const line_art = "Line art (SVG)"
+
+// Three crystals, turned, zoomed, lit from the right and stippled.
+fn three_crystals() -> BrowserTab {
+  tab = blank_tab()
+  drag(tab, [(0.0, 150.0), (0.0, -150.0)])
+  drag(tab, [(-150.0, 0.0), (150.0, 0.0)])
+  drag(tab, [(-100.0, 100.0), (100.0, -100.0)])
+  for key in ["left", "up", "-"] { tab.press(key) }
+  tab.type("Direction", "80")
+  tab.click("Stippled")
+  tab
+}
+
+fn beryl_in_another_browser() -> BrowserTab {
+  tab = open_tab("/", browser: "other")
+  tab.set_frame_rate(10)
+  for button in ["Blank sheet", "Beryl"] { tab.click(button) }
+  drag(tab, [(0.0, 150.0), (0.0, -150.0)])
+  tab
+}
+
+fn all_shown(tab: BrowserTab) -> List<Text> {
+  paths = ["outline", "stipple", "hatching"].flat_map(nib => [1, 2, 3].map(n => ink(tab, n, nib)))
+  paths + [caption(tab), tab.value("Direction"), tab.attribute(css(".lens"), "transform") else ""]
+}
+
+test "a file opens in another browser as it was, and saves again to the same bytes" {
+  set_time_limit(120s)
+  choice = each(line_art, "Tinted plate (SVG)")
+  tab = three_crystals()
+  file = saved_as(tab, choice)
+  other = beryl_in_another_browser()
+  open_in(other, file)
+  expect all_shown(other) == all_shown(tab) and saved_as(other, choice) == file
+  expect earlier_captions(other) == ["Beryl, 1 crystal"]
+  other.click("Undo")
+  expect caption(other) == "Beryl, 1 crystal"
+  other.click("Redo")
+  other.reload()
+  expect saved_as(other, choice) == file
+}
+
+test "a full sheet opens, and saves again to the same bytes" {
+  set_time_limit(120s)
+  crystals = awkward.crowded(1).bodies.map(body => body.crystal)
+  tab = open_blank_tab()
+  tab.store(:local, "cluster", json.fill(`{"crystals":?}`, crystals))
+  tab.visit("/")
+  file = saved_as(tab, line_art)
+  other = open_tab("/", browser: "other")
+  open_in(other, file)
+  expect record.read(file).crystals.size == 80 and saved_as(other, line_art) == file
+}
+
+test "an opened drawing can be edited, and counts as work even if it's an untouched specimen" {
+  set_time_limit(120s)
+  tab = open_tab("/")
+  file = saved_as(tab, line_art)
+  tab.click("Surprise me")
+  open_in(tab, file)
+  expect tab.is_disabled("Earlier sheets")
+  tab.click("Blank sheet")
+  expect earlier_captions(tab) == ["Quartz with pyrite on rock, 17 crystals"]
+  open_in(tab, file)
+  for key in ["n", "delete"] { tab.press(key) }
+  expect record.read(saved_as(tab, line_art)).crystals == record.read(file).crystals[1..]
+}
+
+test "Undo takes no crystal away after opening the drawing that's already on the sheet" {
+  tab = three_crystals()
+  open_in(tab, saved_as(tab, line_art))
+  tab.click("Undo")
+  expect caption(tab) == "Quartz, 3 crystals"
+}
+
+fn all_kept(tab: BrowserTab) -> List<(Text, Text?)> {
+  tab.stored_keys(:local).sorted().map(name => (name, tab.stored(:local, name)))
+}
+
+test "any other file is refused with the reason, and nothing changes or runs" {
+  set_time_limit(120s)
+  saved = saved_as(three_crystals(), line_art)
+  one = record.read(saved).crystals[0]
+  script = `<svg xmlns="http://www.w3.org/2000/svg" onload="localStorage.ran = 1">`
+    + `<script>localStorage.ran = 1</script><image href="/fetched.png"/></svg>`
+  limits = "It's beyond the sheet's limits on the number, size or place of crystals."
+  files: List<(List<u8>, Str)> = [
+    ([], "It's empty."),
+    ([0xff, 0xd8, 0xff, 0xe0, 0, 16, 'J', 'F', 'I', 'F'], "It wasn't saved by this page."),
+    (script.bytes, "It wasn't saved by this page."),
+    (saved.replace(json.encode(one), List.filled(79, json.encode(one)).join(",")).bytes, limits),
+    (saved.replace(`"length":` + json.encode(one.length), `"length":5000`).bytes, limits),
+    (saved.replace(`"habit"`, `"hab`).bytes, "Its record of the crystals is damaged."),
+    (
+      saved.lines().filter(line => not line.starts_with("<metadata")).join("\n").bytes,
+      "It's an older save, which has no record of its crystals.",
+    ),
+  ]
+
+  tab = beryl_in_another_browser()
+  before = (all_shown(tab), all_kept(tab))
+  for (file, reason) in files {
+    open_in(tab, file)
+    expect tab.is_visible("drawing.svg wasn't opened. {reason}")
+    expect (all_shown(tab), all_kept(tab)) == before
+    wait(11s)
+  }
+
+  tab.click("Undo")
+  expect caption(tab) == "A blank sheet" and tab.is_disabled("Earlier sheets")
+}
