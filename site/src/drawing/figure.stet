@@ -1,16 +1,17 @@
 // The finished drawing: for each crystal, the paths that the page shows and a saved file holds.
 import extra/space { Quat }
+import ../geometry/shapes { Line }
 import ../minerals/crystal { Crystal }
 import ./light { Light }
 import ./edges
-import ./hatching { Style }
+import ./hatching { Patch, Style }
 import ./path_data { of_dots, of_lines, of_polygons }
 import ./scene { Scene }
 import ./wash
 
 // The pens, in the order that they're used.
 pub table Nib | width: F64 {
-  hatching    | 0.55
+  hatching    | hatching.sheet_pen
   stipple     | 1.15
   creases     | 1.0
   seams       | 1.3
@@ -30,28 +31,16 @@ export fn draw(crystals: [Crystal], turn: Quat<F64>, light: Light, style: Style)
   List.filled_by(seen.bodies.size, index => draw_body(seen, index, style))
 }
 
-fn draw_body(seen: Scene, index: Int, chosen: Style) -> Figure {
-  mineral = seen.bodies[index].crystal.habit.mineral
-
-  // Dots make rock look rough beside the crystals.
-  is_rough = mineral == :rock and chosen != :bare
-  style: Style = if is_rough { :stippled } else { chosen }
+fn draw_body(seen: Scene, index: Int, style: Style) -> Figure {
   patches = hatching.patches(seen, index)
-  shading = patches.flat_map(patch => patch.tone(style) + patch.shade(style))
-  seams = patches.flat_map(patch => edges.seams(seen, index, patch.face))
-  inks = [
-    if style == :stippled {
-      Ink { nib: :stipple, data: of_dots(shading) }
-    } else {
-      Ink { nib: :hatching, data: of_lines(shading) }
-    },
-    Ink { nib: :creases, data: of_lines(edges.creases(seen, index)) },
-    Ink { nib: :seams, data: of_lines(seams) },
-    Ink { nib: :outline, data: of_lines(edges.outline(seen, index)) },
-  ]
+  inks = trace_body(seen, index, patches, style).map(traced => Ink {
+    nib: traced.nib,
+    data: if traced.nib == :stipple { of_dots(traced.lines) } else { of_lines(traced.lines) },
+  })
+
   tints = patches.map(patch => Tint {
     face: patch.face.number,
-    color: wash.color(mineral, patch),
+    color: wash.color(seen.bodies[index].crystal.habit.mineral, patch),
     data: of_polygons(patch.shown),
   })
 
@@ -59,4 +48,22 @@ fn draw_body(seen: Scene, index: Int, chosen: Style) -> Figure {
     tints: tints.filter(tint => not tint.data.is_empty()),
     inks: inks.filter(ink => not ink.data.is_empty()),
   }
+}
+
+pub data Tracing { nib: Nib, lines: List<Line> }
+
+// All of a body's lines that show, for the sheet or for a print.
+pub fn trace_body(seen: Scene, index: Int, patches: [Patch], chosen: Style) -> List<Tracing> {
+  // Dots make rock look rough beside the crystals.
+  is_rough = seen.bodies[index].crystal.habit.mineral == :rock and chosen != :bare
+  style: Style = if is_rough { :stippled } else { chosen }
+  [
+    Tracing {
+      nib: if style == :stippled { :stipple } else { :hatching },
+      lines: patches.flat_map(patch => patch.tone(style) + patch.shade(style)),
+    },
+    Tracing { nib: :creases, lines: edges.creases(seen, index) },
+    Tracing { nib: :seams, lines: patches.flat_map(patch => edges.seams(seen, index, patch.face)) },
+    Tracing { nib: :outline, lines: edges.outline(seen, index) },
+  ]
 }

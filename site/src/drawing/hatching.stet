@@ -4,7 +4,7 @@ import json { Json }
 import vectors { vec3 }
 import ../geometry/shadow { Shadow }
 import ../geometry/shapes { Line, Plane, Vec }
-import ../geometry/spans { Span }
+import ../geometry/spans { Fraction, Span }
 import ./scene { Face, Scene }
 
 pub table Style | title: Str {
@@ -19,7 +19,13 @@ pub Style is Json
 // A face that's paler than this is a highlight, and is left blank.
 const highlight = 0.06
 const crossing_gap = 3.4
+const usual_dot_gap = 2.5
 const dot_length = 0.1
+
+// The gaps here suit lines of this width, which the sheet has.
+pub const sheet_pen = 0.55
+
+pub type DotGap = F64 where it >= usual_dot_gap
 
 // Rounding leaves marks that are shorter than this, where two shadows end in the same place.
 const crumb = 1e-6
@@ -30,7 +36,8 @@ pub data Patch {
   face: Face,
   shown: List<List<Vec>>,  // The convex pieces of the face that are in view.
   axis: Vec,
-  dot_gap: F64,
+  dot_gap: DotGap,
+  spacing: F64 = 1.0,  // Every gap is multiplied by this.
   light: Vec,
   hidden: List<Frozen<Shadow>>,
   unlit: List<Frozen<Shadow>>,
@@ -44,7 +51,7 @@ pub fn patches(seen: Scene, index: Int) -> List<Patch> {
 
   // A huge crystal's dots are further apart, or there would be too many to draw while it turns.
   breadth = body.crystal.length * (F64(body.crystal.habit.thickness) / 100.0).sqrt()
-  dot_gap = 2.5 * max(breadth / 300.0, 1.0)
+  dot_gap = usual_dot_gap * max(breadth / 300.0, 1.0)
   thrown = seen.shadows_on(index)
   var found = List<Patch>()
   for face in take seen.front_faces(index) {
@@ -87,8 +94,15 @@ fn shadows_over(seen: Scene, index: Int, face: Face) -> List<Frozen<Shadow>> {
   found
 }
 
+// The same patch with its gaps in proportion to a pen, whatever the size of its crystal.
+pub fn Patch.for_pen(self, pen: F64) -> Patch {
+  claim identical(result.face, @face) and identical(result.hidden, @hidden)
+
+  Patch { ..self, dot_gap: usual_dot_gap, spacing: pen / sheet_pen }
+}
+
 // From 0 for a face that looks at the light, to 1 for one that's turned well away.
-pub fn darkness(normal: Vec, light: Vec) -> F64 {
+pub fn darkness(normal: Vec, light: Vec) -> Fraction {
   ((0.92 - normal.dot(light)) / 1.2).clamp(0.0, 1.0)
 }
 
@@ -103,9 +117,9 @@ pub fn Patch.tone(self, style: Style) -> List<Line> {
     :bare => return []
   }
 
-  rule(@face.polygon, @grain(), gap).flat_map(row => @ink(row.line, match style {
+  @rows(@grain(), gap).flat_map(row => @ink(row.line, match style {
     :feathered => feathers(row, dark)
-    :stippled => dots(row, 1.3 * @dot_gap / dark)
+    :stippled => dots(row, 1.3 * @dot_gap / dark, @spacing)
     :ruled | :bare => [spans.whole]
   }))
 }
@@ -116,20 +130,19 @@ pub fn Patch.shade(self, style: Style) -> List<Line> {
   is_averted = @face.normal.dot(@light) <= 0.0
   if style == :bare or (not is_averted and @unlit.is_empty()) { return [] }
   slant = @grain() + @face.normal.cross(@grain()) * 1.3
-  rule(@face.polygon, slant, if style == :stippled { @dot_gap } else { crossing_gap })
-    .flat_map(row => {
-      var marks: List<Span> = if style == :stippled {
-        dots(row, 2.4 * @dot_gap)
-      } else {
-        [spans.whole]
-      }
+  @rows(slant, if style == :stippled { @dot_gap } else { crossing_gap }).flat_map(row => {
+    var marks: List<Span> = if style == :stippled {
+      dots(row, 2.4 * @dot_gap, @spacing)
+    } else {
+      [spans.whole]
+    }
 
-      if not is_averted {
-        for lit in shadow.uncovered(row.line, @unlit) { marks = spans.without(marks, lit) }
-      }
+    if not is_averted {
+      for lit in shadow.uncovered(row.line, @unlit) { marks = spans.without(marks, lit) }
+    }
 
-      @ink(row.line, marks)
-    })
+    @ink(row.line, marks)
+  })
 }
 
 // Lines run up the crystal, or on a face that's square to its axis, along one of the sides.
@@ -156,6 +169,13 @@ fn Patch.ink(self, line: Line, marks: [Span]) -> List<Line> {
 
 // Rows are numbered from the middle of the face, so that they keep their marks while it turns.
 data Row { number: F64, line: Line }
+
+fn Patch.rows(self, along: Vec, gap: F64) -> List<Row> {
+  // Any closer, and a pen would fill the face solid. The tenth is to spare for rounding.
+  proved require gap >= 3.1 * sheet_pen
+
+  rule(@face.polygon, along, gap * @spacing)
+}
 
 // Parallel lines across a face, `gap` apart on paper.
 fn rule(polygon: [Vec], along: Vec, gap: F64) -> List<Row> {
@@ -188,8 +208,8 @@ fn feathers(row: Row, dark: F64) -> List<Span> {
 }
 
 // Dots that are `gap` apart on average. Each is a very short line, and is hidden as any other is.
-fn dots(row: Row, gap: F64) -> List<Span> {
-  length = (row.line.to - row.line.from).xy().length()
+fn dots(row: Row, gap: F64, spacing: F64) -> List<Span> {
+  length = (row.line.to - row.line.from).xy().length() / spacing
   var marks = List<Span>()
   for index in 0..(length / gap).ceil().to_int_clamped() {
     at = (F64(index) + noise(row.number * 37.3 + F64(index))) * gap

@@ -111,3 +111,47 @@ test "a cube throws its shadow away from the light" {
 test "no crumb of shading is left where an edge-on face ends both of its shadows" {
   expect check_shading(posed(:edge_on, -5), :ruled) > 100
 }
+
+// How far a line is to one side of another, on paper.
+fn aside(line: Line, from: Line) -> F64 {
+  (from.to - from.from).xy().normalize_or_zero().cross((line.from - from.from).xy())
+}
+
+// The gaps between the rows that some parallel lines are on.
+fn gaps_of(lines: [Line]) -> List<F64> {
+  longest = lines.max_by(line => (line.to - line.from).xy().length()) else return []
+  offsets = lines.map(line => aside(line, longest)).sorted()
+  List.filled_by(offsets.size - 1, at => offsets[at + 1] - offsets[at]).filter(gap => gap > 1e-4)
+}
+
+test "with any pen, the lines of one set on a face are at least three pens apart" (
+  pose: Pose,
+  seed: Int,
+  lamp: Light,
+) {
+  (crystals, turn) = awkward.cluster(pose, seed)
+  seen = Scene(crystals, turn, lamp)
+  for index in 0..seen.bodies.size {
+    for patch in patches(seen, index) {
+      for (pen, style) in [(0.3, Style.ruled), (0.7, Style.feathered), (4.0, Style.ruled)] {
+        fine = patch.for_pen(pen)
+        expect (gaps_of(fine.tone(style)) + gaps_of(fine.shade(style))).all(gap => gap >= 3.0 * pen)
+      }
+    }
+  }
+}
+
+test "half the pen has half the gaps, and so four times the dots" {
+  (wide, fine) = (wall(0).for_pen(0.5), wall(0).for_pen(0.25))
+  for style in [Style.feathered, Style.ruled] {
+    for (one, other) in [
+      (wide.tone(style), fine.tone(style)),
+      (wide.shade(style), fine.shade(style)),
+    ] {
+      expect gaps_of(other).all(gap => gap.is_near(gaps_of(one)[0] / 2.0, 1e-6))
+    }
+  }
+
+  expect (F64(fine.tone(:stippled).size) / F64(wide.tone(:stippled).size)).is_near(4.0, 0.1)
+  expect (F64(fine.shade(:stippled).size) / F64(wide.shade(:stippled).size)).is_near(4.0, 0.1)
+}
