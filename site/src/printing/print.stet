@@ -1,0 +1,134 @@
+// A drawing at its true size: the sheet's own lines, shaded afresh for a pen, as an SVG file whose
+// unit is a millimeter.
+import markup
+import extra/space { Quat }
+import ../drawing/caption
+import ../drawing/figure { Ink, Nib, Tint, Tracing }
+import ../drawing/hatching { Patch, Style }
+import ../drawing/light { Light }
+import ../drawing/scene { Body, Scene }
+import ../drawing/svg_file
+import ../drawing/wash
+import ../geometry/shapes { Vec }
+import ../minerals/crystal { Crystal }
+import ./layout { Layout }
+import ./paper { Settings }
+import ./strokes { Point, Segment, Stroke }
+
+pub const most_strokes = 200_000
+
+// Each dot is a dash of this length, which a round pen draws as a dot, and so does a plotter.
+const dash = 0.001
+
+// A browser is slow to draw either one huge path or a great many small ones.
+const strokes_a_path = 200
+
+// `count` is of both strokes and dots, and `ink` is their length.
+pub data Print { svg: Text, count: Size, ink: F64 } where count <= most_strokes
+
+// It's none if it would have too many strokes and dots. It's exported to run as Wasm.
+export fn make(
+  crystals: [Crystal],
+  turn: Quat<F64>,
+  light: Light,
+  style: Style,
+  settings: Settings,
+) -> Print? {
+  seen = Scene(crystals, turn, light)
+  placed = layout.fit(shapes.frame(seen.corners()) else panic("a print has crystals"), settings)
+  var tints = List<Tint>(), groups = Nib.all.map(_ => List<Segment>())
+  for index, body in seen.bodies {
+    patches = hatching.patches(seen, index).map(patch => patch.for_pen(settings.pen / placed.scale))
+    if settings.is_tinted {
+      tints.append(patches.map(patch => tint(body, patch, placed)))
+    }
+
+    for traced in figure.trace_body(seen, index, patches, style) {
+      groups[Int(traced.nib)].append(segments(traced, placed))
+    }
+
+    // Shading is never joined, so there's no need to go on once it alone is too much.
+    if groups[Int(Nib.hatching)].size + groups[Int(Nib.stipple)].size > most_strokes { return none }
+  }
+
+  var inks = List<Ink>(), count = 0, ink = 0.0
+  for nib in Nib.all {
+    route = strokes.ordered(strokes_of(nib, groups[Int(nib)]), 8.0 * settings.pen)
+    for batch in route.chunks(strokes_a_path) {
+      inks.push(Ink { nib, data: batch.map(path).join("") })
+    }
+
+    count += route.size
+    ink += route.sum(length)
+  }
+
+  if count > most_strokes { return none }
+  Print { svg: write(caption.of(crystals), tints, inks, settings), count, ink }
+}
+
+fn point_of(point: Vec, placed: Layout) -> Point {
+  strokes.nearest_point(placed.place(shapes.on_paper(point)))
+}
+
+// A dot has both of its ends in one place. Any other line that does is seen end on.
+fn segments(traced: Tracing, placed: Layout) -> List<Segment> {
+  if traced.nib == :stipple {
+    dots = traced.lines.map(mark => point_of(mark.at(0.5), placed))
+    return dots.map(dot => Segment { from: dot, to: dot })
+  }
+
+  traced.lines
+    .map(line => Segment { from: point_of(line.from, placed), to: point_of(line.to, placed) })
+    .filter(segment => segment.from != segment.to)
+}
+
+fn strokes_of(nib: Nib, lines: [Segment]) -> List<Stroke> {
+  match nib {
+    :hatching => lines.map(line => [line.from, line.to])
+    :stipple => lines.map(dot => [dot.from])
+    :creases | :seams | :outline => strokes.joined(lines)
+  }
+}
+
+fn length(stroke: Stroke) -> F64 {
+  if stroke.size == 1 { return dash }
+  var total = 0.0
+  for at in 1..stroke.size {
+    total += (stroke[at].spot() - stroke[at - 1].spot()).length()
+  }
+
+  total
+}
+
+fn path(stroke: Stroke) -> Text {
+  through = "M{stroke.map(point => "{point.spot().x} {point.spot().y}").join("L")}"
+  if stroke.size == 1 { "{through}h{dash}" } else { through }
+}
+
+fn tint(body: Body, patch: Patch, placed: Layout) -> Tint {
+  pieces = patch.shown.map(piece => "{path(piece.map(corner => point_of(corner, placed)))}Z")
+  Tint {
+    face: patch.face.number,
+    color: wash.color(body.crystal.habit.mineral, patch),
+    data: pieces.join(""),
+  }
+}
+
+// Round joins keep a stroke's corners within half its width of the line, and so off the margin.
+fn write(title: Str, tints: [Tint], inks: [Ink], settings: Settings) -> Text {
+  Settings { width, height, pen, .. } = settings
+  var layers = List<Html>()
+  if settings.is_tinted { layers.push(svg_file.tint_layer(tints, pen)) }
+  layers.append(
+    Nib.all.filter_map(nib => svg_file.ink_layer(inks, nib, (nib.pens * pen).round_to(6)))
+  )
+  file: Html = """
+    <svg xmlns="http://www.w3.org/2000/svg" width="{width}mm" height="{height}mm"
+      viewBox="0 0 {width} {height}"
+      fill="none" stroke="black" stroke-linejoin="round" stroke-linecap="round">
+    <title>{title}</title>
+    {layers}</svg>
+
+    """
+  file.text()
+}
