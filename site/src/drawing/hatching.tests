@@ -5,10 +5,11 @@ import ./light { Light }
 import ./ray_casting { face_at, from_the_front, hit, is_in_view, tangle }
 
 // Returns how many lines it checked.
-fn check_shading(seen: Scene, style: Style) -> Int {
+fn check_shading(seen: Scene, style: Style, pen: F64? = none) -> Int {
   var checked = 0
   for index in 0..seen.bodies.size {
-    for patch in patches(seen, index) {
+    for usual in patches(seen, index) {
+      patch = if pen is some(width) { usual.for_pen(width) } else { usual }
       for line in patch.tone(style) + patch.shade(style) {
         for point in [line.at(0.01), line.at(0.5), line.at(0.99)] {
           expect is_in_view(seen, point) and face_at(seen, point.xy()) == (index, patch.face.number)
@@ -25,6 +26,11 @@ fn check_shading(seen: Scene, style: Style) -> Int {
 test "all of the shading is in view, and on its own face" {
   style = each(Style.feathered, Style.ruled, Style.stippled)
   expect check_shading(tangle(each(0..6)), style) > 100
+}
+
+test "with a fine pen or a broad one too, all of the shading is in view, and on its own face" {
+  style = each(Style.feathered, Style.ruled, Style.stippled)
+  expect check_shading(tangle(each(0..3)), style, pen: each(0.2, 6.0)) > 10
 }
 
 test "an awkward cluster has no stray shading" (pose: Pose, seed: Int) {

@@ -1,5 +1,7 @@
 import vectors { vec2, vec3 }
 import ../drawing/awkward { Pose }
+import ../drawing/edges
+import ../drawing/ray_casting
 import ../geometry/shapes { Spot }
 import ../minerals/habit
 import ../minerals/specimen
@@ -89,4 +91,169 @@ test "a print is refused once it has more than 200,000 strokes and dots" {
   set_time_limit(120s)
   fine = Settings { width: 420.0, height: 420.0, margin: 0.0, pen: 0.1 }
   expect make([pyrite(300.0)], Camera {}.turn(), Light {}, :stippled, fine) is none
+}
+
+// Millimeters to a unit, and where the origin is on the paper, as measured from the file's ink.
+data Measured { scale: F64, origin: Spot }
+
+fn measured(file: Str, seen: Scene) -> Measured {
+  frame = shapes.frame(seen.corners()) else panic("it has crystals")
+  (low, high) = ink_box(file)
+  scale = ((high - low).max_abs_component() - group(file, "outline").width)
+    / frame.size.max_abs_component()
+  Measured { scale, origin: (low + high) / 2.0 - (frame.corner + frame.size / 2.0) * scale }
+}
+
+fn Measured.on_print(self, point: Vec) -> Spot { shapes.on_paper(point) * @scale + @origin }
+fn Measured.in_scene(self, spot: Spot) -> Spot { shapes.under((spot - @origin) / @scale, 0.0).xy() }
+
+// Each line of the sheet is once on the print, and any that's left over on either is a speck.
+fn expect_same_lines(sheet: [(Spot, Spot)], take left: List<(Spot, Spot)>) {
+  for (from, to) in sheet {
+    misfits = left.map(
+      ((a, b)) => min(
+        (a - from).length() + (b - to).length(),
+        (b - from).length() + (a - to).length(),
+      )
+    )
+    if misfits.find_where(misfit => misfit < 0.001) is some(at) {
+      _ = left.swap_remove(at)
+    } else {
+      expect (to - from).length() < 0.001
+    }
+  }
+
+  expect left.all(((from, to)) => (to - from).length() < 0.001)
+}
+
+test "at any scale, a print has just the edges and seams that show on the sheet" (
+  pose: Pose,
+  seed: Int,
+  paper: Settings,
+  is_spread: Bool,
+) {
+  var (crystals, turn) = awkward.cluster(pose, seed)
+  if is_spread {
+    crystals.push(Crystal { ..pyrite(16.0), root: vec3(4000.0, -4000.0, 4000.0) })
+  }
+
+  file = (make(crystals, turn, Light {}, :bare, paper) else panic("it's bare")).svg
+  seen = Scene(crystals, turn)
+  size = measured(file, seen)
+  numbers = List.filled_by(crystals.size, index => index)
+  seams = numbers.flat_map(n => seen.front_faces(n).flat_map(face => edges.seams(seen, n, face)))
+  for (nib, lines) in [
+    ("creases", numbers.flat_map(n => edges.creases(seen, n))),
+    ("seams", seams),
+    ("outline", numbers.flat_map(n => edges.outline(seen, n))),
+  ] {
+    sheet = lines.map(line => (size.on_print(line.from), size.on_print(line.to)))
+    expect_same_lines(sheet, group(file, nib).lines())
+  }
+}
+
+test "an edge stops at a crystal that's narrower than the pen, and starts again past it" {
+  quartz = Crystal {
+    habit: habit.nearest(:quartz, 54),
+    length: 800.0,
+    root: vec3(0.0, -400.0, 0.0),
+    bearing: 90.0,
+    twist: 10.0,
+  }
+
+  // At the second length it's a few thousandths of a pen wide, once a far crystal shrinks the
+  // print.
+  (length, is_spread) = each((100.0, false), (16.0, true))
+  left = (shapes.frame(quartz.solid().corners) else panic("it has corners")).corner.x
+  needle = Crystal {
+    habit: habit.nearest(:tourmaline, 6),
+    length,
+    root: vec3(left - length / 2.0, 0.0, 400.0),
+    bearing: 0.0,
+  }
+
+  var crystals: List<Crystal> = [quartz, needle]
+  if is_spread {
+    crystals.push(Crystal { ..pyrite(16.0), root: vec3(0.0, 4000.0, 0.0) })
+  }
+
+  stamp = Settings { width: 30.0, height: 30.0, margin: 5.0, pen: 1.0 }
+  file = (make(crystals, Quat.identity(), Light {}, :ruled, stamp) else panic("it's small")).svg
+  size = measured(file, Scene(crystals, Quat.identity()))
+  edge = size.on_print(vec3(left, 0.0, 0.0))
+  on_edge = group(file, "outline")
+    .lines()
+    .filter(((from, to)) => [from, to].all(end => end.x.is_near(edge.x, 0.001)))
+  [top, stop, start, bottom] =
+    on_edge.flat_map(((from, to)) => [from.y, to.y]).sorted() else panic("it's in two")
+  expect top < stop < edge.y < start < bottom
+  expect on_edge.all(((from, to)) => (from.y < edge.y) == (to.y < edge.y))
+  expect ((start - stop) / size.scale).is_near(0.06 * length, 0.012 * length) and start - stop < 1.0
+}
+
+// The parallel lines on one face, each by its middle.
+data Ruling { face: (Int, Int), along: Spot, lines: List<Spot> }
+
+fn Ruling.is_like(self, other: Ruling) -> Bool {
+  @face == other.face and @along.cross(other.along).abs() < 0.001
+}
+
+// The least gap between two of them. Pieces of one line are no distance apart.
+fn Ruling.gap(self) -> F64? {
+  offsets = @lines.map(middle => @along.cross(middle)).sorted()
+  List
+    .filled_by(offsets.size - 1, at => offsets[at + 1] - offsets[at])
+    .filter(gap => gap > 0.02)
+    .min()
+}
+
+// Rays find the face that each line is on. The longest lines come first, and set the direction.
+fn rulings(file: Str, seen: Scene) -> List<Ruling> {
+  size = measured(file, seen)
+  var found = List<Ruling>()
+  for (from, to) in group(file, "hatching").lines().sorted_by(((a, b)) => -(b - a).length()) {
+    if (to - from).length() < 0.5 { break }
+    under = [0.1, 0.5, 0.9].map(at => ray_casting.face_at(seen, size.in_scene(from.mix(to, at))))
+    face = under[0] else panic("hatching is on a face")
+    expect under.all(each => each == face)
+    own = Ruling { face, along: (to - from).normalize_or_zero(), lines: [from.mix(to, 0.5)] }
+    if found.find_where(each => each.is_like(own)) is some(at) {
+      found[at].lines += own.lines
+    } else {
+      found.push(own)
+    }
+  }
+
+  found.filter(each => each.gap() is not none)
+}
+
+fn expect_gaps_scaled(before: [Ruling], after: [Ruling], factor: F64) {
+  for one in before {
+    other = after.first_where(each => each.is_like(one)) else panic("the face is still hatched")
+    expect (other.gap() else 0.0).is_near((one.gap() else 0.0) * factor, 0.005)
+  }
+}
+
+test "a face's lines are three pens apart or more, and half as far with half the pen" {
+  seen = Scene(first_specimen, Camera {}.turn())
+  card = Settings { width: 80.0, height: 60.0, margin: 5.0, pen: 0.5 }
+  wide = rulings(printed(first_specimen, :ruled, settings: card).svg, seen)
+  fine =
+    rulings(printed(first_specimen, :ruled, settings: Settings { ..card, pen: 0.25 }).svg, seen)
+  expect wide.size >= 8 and wide.all(each => (each.gap() else 0.0) >= 1.5)
+  expect fine.all(each => (each.gap() else 0.0) >= 0.75)
+  expect_gaps_scaled(wide, fine, 0.5)
+}
+
+test "the gaps are the same on any size of paper" {
+  seen = Scene([pyrite(300.0)], Camera {}.turn())
+  [small, large] = [100.0, 420.0].map(side => {
+    rulings(
+      printed([pyrite(300.0)], :feathered, settings: Settings { width: side, height: side }).svg,
+      seen,
+    )
+  }) else panic("there are two")
+
+  expect small.size >= 2
+  expect_gaps_scaled(small, large, 1.0)
 }
