@@ -62,3 +62,17 @@ body { background: var(--desk) }
   .studio > header .ghost:not(.icon) { padding-inline: 0.5rem }
   .studio > header .ghost:not(.icon) svg { display: none }
 }
+
+dialog.printing {
+  display: grid;
+  grid-template: "title title" auto "fields stage" min(32rem, 62dvh) "footer footer" auto / 16rem minmax(0, 1fr);
+  gap: 0.9rem 1.25rem;
+  width: 52rem;
+  max-width: calc(100vw - 1rem);
+}
+
+dialog.printing > * { margin: 0 }
+
+@media (max-width: 40rem) {
+  dialog.printing { grid-template: "title" auto "fields" auto "stage" 14rem "footer" auto / minmax(0, 1fr); gap: 0.6rem }
+}

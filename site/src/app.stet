@@ -4,13 +4,15 @@ import widgets/shortcuts
 import widgets/toasts
 import widgets/tooltips
 import ./state/commands
+import ./state/printer
 import ./views/bar { Bar }
 import ./views/card { Card }
 import ./views/palette { Palette, StrokeKey }
+import ./views/print_dialog { PrintDialog }
 import ./views/shading { Shading }
 import ./views/sheet { Sheet }
 
-const config = site.Config { wasm: ["site/src/drawing/figure"] }
+const config = site.Config { wasm: ["site/src/drawing/figure", "site/src/printing/print"] }
 
 view Page() {
   var keys = shortcuts.Listener()
@@ -27,6 +29,7 @@ view Page() {
     <div class="side minerals"><Palette/><StrokeKey/></div>
     <Sheet/>
     <div class="side settings"><Shading/><Card/></div>
+    if printer.is_open { <PrintDialog/> }
     <toasts.ToastList/>
     <tooltips.Tooltips/>
   </main>

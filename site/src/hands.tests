@@ -39,6 +39,19 @@ pub fn saved_as(tab: BrowserTab, choice: Str) -> Text {
   tab.downloads().last()?.text() else ""
 }
 
+pub fn set_up_print(tab: BrowserTab) {
+  tab.click("Save")
+  tab.click("For print")
+  wait(1s)
+}
+
+pub fn saved_print(tab: BrowserTab) -> Text {
+  count = tab.downloads().size
+  tab.click("Save print")
+  wait(2s)
+  tab.downloads()[count].text()
+}
+
 pub fn open_in(tab: BrowserTab, file: [u8]) {
   tab.add_file("drawing.svg", "image/svg+xml", file)
   tab.type(css("input[type=file]"), "drawing.svg")

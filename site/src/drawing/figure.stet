@@ -9,13 +9,14 @@ import ./path_data { of_dots, of_lines, of_polygons }
 import ./scene { Scene }
 import ./wash
 
-// The pens, in the order that they're used. On a print, each is `pens` times the chosen pen's width.
-pub table Nib | width: F64 | pens: F64 {
+// The pens, in the order that they're used. On a print, each is `pens` times the chosen pen's
+// width.
+pub table Nib | width: F64         | pens: F64 {
   hatching    | hatching.sheet_pen | 1.0
-  stipple     | 1.15 | 2.0
-  creases     | 1.0 | 1.4
-  seams       | 1.3 | 1.4
-  outline     | 1.9 | 2.0
+  stipple     | 1.15               | 2.0
+  creases     | 1.0                | 1.4
+  seams       | 1.3                | 1.4
+  outline     | 1.9                | 2.0
 }
 
 // A tint is outlined this thickly in its own color, or hairlines would show between its pieces.

@@ -10,7 +10,10 @@ pub fn write(title: Str, figures: [Figure], frame: Frame, is_tinted: Bool) -> Te
   corner = frame.corner.map(low => (low - margin).round())
   size = frame.size.map(side => (side + 2.0 * margin).round())
   var layers = List<Html>()
-  if is_tinted { layers.push(tint_layer(figures.flat_map(drawn => drawn.tints), figure.tint_bleed)) }
+  if is_tinted {
+    layers.push(tint_layer(figures.flat_map(drawn => drawn.tints), figure.tint_bleed))
+  }
+
   inks = figures.flat_map(drawn => drawn.inks)
   layers.append(Nib.all.filter_map(nib => ink_layer(inks, nib, nib.width)))
   file: Html = """

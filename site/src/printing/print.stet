@@ -24,7 +24,14 @@ const dash = 0.001
 const strokes_a_path = 200
 
 // `count` is of both strokes and dots, and `ink` is their length.
-pub data Print { svg: Text, count: Size, ink: F64 } where count <= most_strokes
+pub data Print {
+  title: Text,
+  settings: Settings,
+  tints: List<Tint>,
+  inks: List<Ink>,
+  count: Size,
+  ink: F64,
+} where count <= most_strokes
 
 // It's none if it would have too many strokes and dots. It's exported to run as Wasm.
 export fn make(
@@ -63,7 +70,7 @@ export fn make(
   }
 
   if count > most_strokes { return none }
-  Print { svg: write(caption.of(crystals), tints, inks, settings), count, ink }
+  Print { title: caption.of(crystals), settings, tints, inks, count, ink }
 }
 
 fn point_of(point: Vec, placed: Layout) -> Point {
@@ -114,19 +121,19 @@ fn tint(body: Body, patch: Patch, placed: Layout) -> Tint {
   }
 }
 
+pub fn Print.width_of(self, nib: Nib) -> F64 { (nib.pens * @settings.pen).round_to(6) }
+
 // Round joins keep a stroke's corners within half its width of the line, and so off the margin.
-fn write(title: Str, tints: [Tint], inks: [Ink], settings: Settings) -> Text {
-  Settings { width, height, pen, .. } = settings
+pub fn Print.svg(self) -> Text {
+  Settings { width, height, pen, .. } = @settings
   var layers = List<Html>()
-  if settings.is_tinted { layers.push(svg_file.tint_layer(tints, pen)) }
-  layers.append(
-    Nib.all.filter_map(nib => svg_file.ink_layer(inks, nib, (nib.pens * pen).round_to(6)))
-  )
+  if @settings.is_tinted { layers.push(svg_file.tint_layer(@tints, pen)) }
+  layers.append(Nib.all.filter_map(nib => svg_file.ink_layer(@inks, nib, @width_of(nib))))
   file: Html = """
     <svg xmlns="http://www.w3.org/2000/svg" width="{width}mm" height="{height}mm"
       viewBox="0 0 {width} {height}"
       fill="none" stroke="black" stroke-linejoin="round" stroke-linecap="round">
-    <title>{title}</title>
+    <title>{@title}</title>
     {layers}</svg>
 
     """

@@ -15,7 +15,7 @@ fn printed(crystals: [Crystal], style: Style, settings: Settings = Settings {}) 
 }
 
 test "the first specimen fills the width of A4, is centered down it, and has the pen's widths" {
-  file = printed(first_specimen, :feathered).svg
+  file = printed(first_specimen, :feathered).svg()
   expect paper_size(file) == "210mm, 297mm, 0 0 210 297"
   (low, high) = ink_box(file)
   expect low.x.is_near(15.0, 0.005) and high.x.is_near(195.0, 0.005)
@@ -27,7 +27,7 @@ test "the first specimen fills the width of A4, is centered down it, and has the
 
 test "on a small card it fills the height, and is centered across" {
   card = Settings { width: 80.0, height: 60.0, margin: 5.0, pen: 0.5 }
-  (low, high) = ink_box(printed(first_specimen, :ruled, settings: card).svg)
+  (low, high) = ink_box(printed(first_specimen, :ruled, settings: card).svg())
   expect low.y.is_near(5.0, 0.005) and high.y.is_near(55.0, 0.005)
   expect low.x.is_near(80.0 - high.x, 0.005)
 }
@@ -43,7 +43,7 @@ test "ink reaches the margins and never crosses them, on any paper" (
   // A fine pen on a large paper would only be slow, and has tests of its own.
   settings = Settings { ..paper, pen: max(paper.pen, min(paper.width, paper.height) / 420.0) }
   drawn = make(crystals, turn, Light {}, style, settings) else panic("it isn't too fine")
-  (low, high) = ink_box(drawn.svg)
+  (low, high) = ink_box(drawn.svg())
   far = vec2(settings.width, settings.height) - high
   expect [low.x, low.y, far.x, far.y].all(clear => clear >= settings.margin)
   expect (low - far).length() < 0.005 and min(low.x, low.y) < settings.margin + 0.005
@@ -51,7 +51,7 @@ test "ink reaches the margins and never crosses them, on any paper" (
 
 test "the count and the length of ink are the file's, and the lifted pen travels little" {
   drawn = printed(first_specimen, :ruled, settings: Settings { is_tinted: each(false, true) })
-  groups = nibs.map(nib => group(drawn.svg, nib))
+  groups = nibs.map(nib => group(drawn.svg(), nib))
   expect drawn.count == groups.sum(each => each.strokes.size)
   expect drawn.ink.is_near(groups.sum(each => each.ink()), 0.001)
   expect groups[0].travel() < groups[0].ink() / 3.0
@@ -69,7 +69,7 @@ fn pyrite(length: crystal.Length) -> Crystal {
 }
 
 test "a lone crystal's outline is one stroke, which ends where it began" {
-  [outline] = group(printed([pyrite(300.0)], :bare).svg, "outline").strokes else panic("it's one")
+  [outline] = group(printed([pyrite(300.0)], :bare).svg(), "outline").strokes else panic("it's one")
   expect outline.size > 6 and outline.first() == outline.last()
 }
 
@@ -80,7 +80,7 @@ test "a crystal prints the same at any size, dots and all" {
 }
 
 test "a print's tints are the sheet's" {
-  file = printed(first_specimen, :bare, settings: Settings { is_tinted: true }).svg
+  file = printed(first_specimen, :bare, settings: Settings { is_tinted: true }).svg()
   colors = file.split_text(`fill="rgb(`).list()[1..].map(rest => Text(rest.cut(')').0))
   tints =
     figure.draw(first_specimen, Camera {}.turn(), Light {}, :bare).flat_map(drawn => drawn.tints)
@@ -137,7 +137,7 @@ test "at any scale, a print has just the edges and seams that show on the sheet"
     crystals.push(Crystal { ..pyrite(16.0), root: vec3(4000.0, -4000.0, 4000.0) })
   }
 
-  file = (make(crystals, turn, Light {}, :bare, paper) else panic("it's bare")).svg
+  file = (make(crystals, turn, Light {}, :bare, paper) else panic("it's bare")).svg()
   seen = Scene(crystals, turn)
   size = measured(file, seen)
   numbers = List.filled_by(crystals.size, index => index)
@@ -178,7 +178,7 @@ test "an edge stops at a crystal that's narrower than the pen, and starts again 
   }
 
   stamp = Settings { width: 30.0, height: 30.0, margin: 5.0, pen: 1.0 }
-  file = (make(crystals, Quat.identity(), Light {}, :ruled, stamp) else panic("it's small")).svg
+  file = (make(crystals, Quat.identity(), Light {}, :ruled, stamp) else panic("it's small")).svg()
   size = measured(file, Scene(crystals, Quat.identity()))
   edge = size.on_print(vec3(left, 0.0, 0.0))
   on_edge = group(file, "outline")
@@ -237,9 +237,9 @@ fn expect_gaps_scaled(before: [Ruling], after: [Ruling], factor: F64) {
 test "a face's lines are three pens apart or more, and half as far with half the pen" {
   seen = Scene(first_specimen, Camera {}.turn())
   card = Settings { width: 80.0, height: 60.0, margin: 5.0, pen: 0.5 }
-  wide = rulings(printed(first_specimen, :ruled, settings: card).svg, seen)
+  wide = rulings(printed(first_specimen, :ruled, settings: card).svg(), seen)
   fine =
-    rulings(printed(first_specimen, :ruled, settings: Settings { ..card, pen: 0.25 }).svg, seen)
+    rulings(printed(first_specimen, :ruled, settings: Settings { ..card, pen: 0.25 }).svg(), seen)
   expect wide.size >= 8 and wide.all(each => (each.gap() else 0.0) >= 1.5)
   expect fine.all(each => (each.gap() else 0.0) >= 0.75)
   expect_gaps_scaled(wide, fine, 0.5)
@@ -249,7 +249,7 @@ test "the gaps are the same on any size of paper" {
   seen = Scene([pyrite(300.0)], Camera {}.turn())
   [small, large] = [100.0, 420.0].map(side => {
     rulings(
-      printed([pyrite(300.0)], :feathered, settings: Settings { width: side, height: side }).svg,
+      printed([pyrite(300.0)], :feathered, settings: Settings { width: side, height: side }).svg(),
       seen,
     )
   }) else panic("there are two")

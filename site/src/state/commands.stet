@@ -9,6 +9,7 @@ import ./cluster
 import ./pen { Tool }
 import ./picture
 import ./portfolio { Sheet }
+import ./printer
 import ./record { Record, Refusal }
 import ./viewpoint
 
@@ -29,6 +30,7 @@ pub type Command =
   | fit
   | reset_view
   | save(is_tinted: Bool)
+  | set_up_print
 
 pub const keyed: List<shortcuts.Command<Command>> = [
   shortcut(:take_up(:draw), "Draw", "d"),
@@ -79,6 +81,7 @@ pub fn run(command: Command) {
       viewpoint.go_to(drawn.camera)
       choices.move_lamp(drawn.light)
       choices.choose_style(drawn.style)
+      if drawn.paper is some(settings) { printer.remember(settings) }
     }
     :let_go => {
       cluster.select(none)
@@ -93,6 +96,11 @@ pub fn run(command: Command) {
     :fit => viewpoint.fit(picture.seen.corners())
     :reset_view => viewpoint.reset()
     :save(is_tinted) => picture.save(is_tinted)
+    :set_up_print => {
+      // The preview would never catch up with a spinning cluster.
+      viewpoint.set_spinning(false)
+      printer.set_open(true)
+    }
   }
 }
 

@@ -1,7 +1,9 @@
 import json
 import test_tabs { BrowserTab, css, open_blank_tab, open_tab, role, wait }
 import ../drawing/awkward
-import ../hands { blank_tab, caption, drag, earlier_captions, ink, open_in, saved_as }
+import ../hands {
+  blank_tab, caption, drag, earlier_captions, ink, open_in, saved_as, saved_print, set_up_print,
+}
 
 with test_tabs
 
@@ -46,6 +48,23 @@ test "a file opens in another browser as it was, and saves again to the same byt
   other.click("Redo")
   other.reload()
   expect saved_as(other, choice) == file
+}
+
+test "a print brings back its settings too, and saves again to the same bytes" {
+  set_time_limit(120s)
+  tab = three_crystals()
+  set_up_print(tab)
+  for control in ["A5", "Tints"] { tab.click(control) }
+  file = saved_print(tab)
+  other = beryl_in_another_browser()
+  open_in(other, file)
+  expect all_shown(other) == all_shown(tab)
+
+  // Line art has no settings, and leaves them as they are.
+  open_in(other, saved_as(tab, line_art))
+  set_up_print(other)
+  expect saved_print(other) == file and file.contains(`width="148mm"`) and file.contains("rgb(")
+  expect earlier_captions(other).last() == "Beryl, 1 crystal"
 }
 
 test "a full sheet opens, and saves again to the same bytes" {

@@ -10,6 +10,8 @@ import ./cluster
 import ./record { Record }
 import ./viewpoint
 
+pub const nothing_to_save = "There's nothing to save yet."
+
 // What the pointer can touch.
 pub live seen = Scene(cluster.crystals, viewpoint.turn)
 
@@ -17,20 +19,24 @@ pub live figures = figure.draw(cluster.shown, viewpoint.turn, choices.lamp, choi
 
 // A crystal that's still growing is saved at its full size.
 pub fn save(is_tinted: Bool) {
-  frame = shapes.frame(@seen.corners()) else return toasts.show("There's nothing to save yet.")
+  drawn = current_record() else return toasts.show(nothing_to_save)
+  frame = shapes.frame(@seen.corners()) else panic("a crystal has corners")
   finished = figure.draw(cluster.crystals, viewpoint.turn, choices.lamp, choices.style)
   text = svg_file.write(caption.of(cluster.crystals), finished, frame, is_tinted)
   name = if is_tinted { "crystal-cluster-tinted.svg" } else { "crystal-cluster.svg" }
-  download(name, text)
+  download(name, text, drawn)
 }
 
-fn download(name: Str, svg: Str) {
-  drawn = Record {
+pub fn current_record() -> Record? {
+  if cluster.crystals.is_empty() { return none }
+  Record {
     crystals: cluster.crystals,
     camera: viewpoint.current,
     light: choices.lamp,
     style: choices.style,
   }
+}
 
+pub fn download(name: Str, svg: Str, drawn: Record) {
   Files.download(Files.from_bytes(name, "image/svg+xml", record.attach(drawn, svg)))
 }

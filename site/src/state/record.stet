@@ -5,11 +5,18 @@ import json { Json }
 import ../drawing/hatching { Style }
 import ../drawing/light { Light }
 import ../minerals/crystal { Crystal }
+import ../printing/paper { Settings }
 import ../sketching/camera { Camera }
 import ./portfolio { most_crystals }
 
-pub data Record { crystals: List<Crystal>, camera: Camera, light: Light, style: Style }
-  where 1 <= crystals.size <= most_crystals and camera.shift.length().is_finite()
+// Only a print has `paper`.
+pub data Record {
+  crystals: List<Crystal>,
+  camera: Camera,
+  light: Light,
+  style: Style,
+  paper: Settings? = none,
+} where 1 <= crystals.size <= most_crystals and camera.shift.length().is_finite()
 
 pub Record is Json { is_saved = true }
 

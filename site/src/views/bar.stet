@@ -40,6 +40,7 @@ pub view Bar() {
       view label() { <Icon name={icons.download}/>"Save" }
       <menus.MenuItem on.click={run(:save(is_tinted: false))}>"Line art (SVG)"</menus.MenuItem>
       <menus.MenuItem on.click={run(:save(is_tinted: true))}>"Tinted plate (SVG)"</menus.MenuItem>
+      <menus.MenuItem on.click={run(:set_up_print)}>"For print"</menus.MenuItem>
     </menus.Menu>
   </header>
 }

@@ -1,0 +1,35 @@
+// The settings for a print, which the browser keeps, and the making of one.
+import storage
+import worker
+import ../printing/paper { Settings }
+import ../printing/print { Print, most_strokes }
+import ./picture
+import ./record { Record }
+
+live saved = storage.slot("print", Settings {})
+
+pub live settings = @saved.value
+pub var is_open = false
+
+pub fn remember(chosen: Settings) { @saved.set(chosen) }
+pub fn set_open(is_on: Bool) { @is_open = is_on }
+
+// A print, with the record of what it was made from.
+pub type Outcome = made(Print, Record) | refused(Text)
+
+// A fine print takes a second or two, so it's made in a worker, and the page goes on answering.
+pub fn prepare(drawn: Record, chosen: Settings) -> Outcome {
+  answer = await worker.run(
+    () => print.make(drawn.crystals, drawn.camera.turn(), drawn.light, drawn.style, chosen)
+  )
+  match take answer {
+    some(some(made)) => :made(made, Record { ..drawn, paper: chosen })
+    some(none) =>
+      :refused("That's more than {most_strokes.with_commas()} strokes and dots. Use a wider pen.")
+    none => :refused("Part of the page didn't load. Check the connection, and try again.")
+  }
+}
+
+pub fn save(made: Print, drawn: Record) {
+  picture.download("crystal-cluster-print.svg", made.svg(), drawn)
+}
