@@ -1,4 +1,4 @@
-import test_tabs { BrowserTab, browser_only, css, open_tab, role, wait }
+import test_tabs { BrowserTab, css, open_tab, role, wait }
 import ../hands { caption, ink, saved_print, set_up_print }
 import ../printing/ruler { group, nibs, paper_size }
 
@@ -115,7 +115,6 @@ test "a print that's too fine is refused, and a wider pen mends it" {
 
 test "it all works by keyboard, whose keys don't reach the sheet" {
   set_time_limit(120s)
-  browser_only()
   tab = open_tab("/")
   outline = ink(tab, 7, "outline")
   tab.press_in("Save", "up")
