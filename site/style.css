@@ -65,7 +65,7 @@ body { background: var(--desk) }
 
 dialog.printing {
   display: grid;
-  grid-template: "title title" auto "fields stage" min(32rem, 62dvh) "footer footer" auto / 16rem minmax(0, 1fr);
+  grid-template: "title title" auto "fields stage" clamp(16rem, 62dvh, 32rem) "footer footer" auto / 16rem minmax(0, 1fr);
   gap: 0.9rem 1.25rem;
   width: 52rem;
   max-width: calc(100vw - 1rem);

@@ -156,6 +156,14 @@ test "the preview follows what another tab does to the sheet" {
   expect saved_print(tab).contains("<title>{caption(other)}</title>")
 }
 
+test "on a phone that's held sideways, the fields don't run into the buttons" {
+  set_time_limit(120s)
+  tab = printing_tab()
+  tab.resize(740, 300)
+  expect not tab.bounding_box("Tints").overlaps(tab.bounding_box(css("dialog footer")))
+  expect saved_print(tab) != ""
+}
+
 test "it fits a phone" {
   set_time_limit(120s)
   tab = printing_tab()
