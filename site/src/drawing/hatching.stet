@@ -96,7 +96,7 @@ fn shadows_over(seen: Scene, index: Int, face: Face) -> List<Frozen<Shadow>> {
 
 // The same patch with its gaps in proportion to a pen, whatever the size of its crystal.
 pub fn Patch.for_pen(self, pen: F64) -> Patch {
-  claim identical(result.face, @face) and identical(result.hidden, @hidden)
+  claim identical(Patch { ..result, dot_gap: @dot_gap, spacing: @spacing }, self)
 
   Patch { ..self, dot_gap: usual_dot_gap, spacing: pen / sheet_pen }
 }

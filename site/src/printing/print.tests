@@ -3,6 +3,7 @@ import ../drawing/awkward { Pose }
 import ../drawing/edges
 import ../drawing/ray_casting
 import ../geometry/shapes { Spot }
+import ../minerals/catalog { Mineral }
 import ../minerals/habit
 import ../minerals/specimen
 import ../sketching/camera { Camera }
@@ -77,6 +78,13 @@ test "a crystal prints the same at any size, dots and all" {
   style = each(Style.stippled, Style.feathered, Style.ruled)
   small = printed([pyrite(16.0)], style)
   expect small == printed([pyrite(1200.0)], style) and small.count > 100
+}
+
+test "so does any mineral, however it lies" {
+  for grown in specimen.grow(each(Mineral.all), 2)[5..9] {
+    (small, large) = (Crystal { ..grown, length: 16.0 }, Crystal { ..grown, length: 1200.0 })
+    expect printed([small], :stippled) == printed([large], :stippled)
+  }
 }
 
 test "a print's tints are the sheet's" {
