@@ -48,8 +48,10 @@ Some choices that the brief left open:
 | Pen | 0.1 to 1 mm | 0.25 mm |
 | Tints | On or off | Off |
 
-- Anything else is refused with the reason, and the browser remembers the last good settings. The
-  preview shows the paper as it will be saved, with its number of strokes and its length of ink.
+- Anything else is refused with the reason. The browser remembers the last good settings, once you
+  press Enter, leave the field or close the dialog.
+- The preview shows the paper as it will be saved, with its number of strokes and dots and its length
+  of ink. Tints count toward neither. A spinning cluster stops for it.
 - A print is an SVG the size of the paper, in millimeters, with the same groups as the line art. It
   has the sheet's side, light and shading, but not its zoom or slide. It's centered, and as large as
   its ink can be within the margins.
@@ -58,17 +60,25 @@ Some choices that the brief left open:
   the crystal. The lines of one set on a face are at least three pens apart, middle to middle.
 - Within a group, edges and seams that meet end to end are one stroke. Strokes and dots are ordered
   and reversed so that the lifted pen travels little, which adds, drops and repeats no line.
+- Places are rounded to a ten-thousandth of a millimeter, and ends meet if they round to the same
+  one. A dot is a dash that's a thousandth long.
 - A print of more than 200,000 strokes and dots is refused. Any print is shown or refused within ten
-  seconds.
+  seconds, on a computer like ours. There, 80 of the largest garnets in a heap took about three, and
+  the worst that we could contrive, 80 that all but coincide, took six. No phone has been timed, and
+  a slower device takes longer and doesn't give up.
 
 ### Opening
 
 - Each saved file has a record of its crystals, view, light and shading, and a print's has its
   settings too. Opening brings those back, and saving it the same way then gives the same file.
+  The sheet's Tint switch and the mineral in the pen stay as they were.
 - The drawing that it replaces goes to Earlier sheets, as with Blank sheet, and one Undo brings its
-  crystals back. An opened drawing counts as your work when it's replaced in turn.
+  crystals back. An opened drawing counts as your work when it's replaced in turn. Opening is a
+  step to undo even if the crystals are the same.
 - Any other file is refused with the reason, and nothing changes. That includes an older save, a
   damaged one, and one that's beyond the sheet's limits. Nothing in a file is ever run or fetched.
+- A checksum covers the whole file, so one that another program has changed or saved again is
+  refused too. Touch up a copy, and keep the original.
 
 ## The rules
 
@@ -144,9 +154,29 @@ This is tested, and not proved: on random clusters and strokes, tests find the f
 own means, look for a point that's inside both, and shoot rays at either side of their seam
 ([hardening.tests](site/src/sketching/hardening.tests)).
 
+**On a print, no ink crosses the margin, and no two lines of one set on a face are closer than three
+pens.** It's proved that just the settings in the table above are accepted
+([paper.stet](site/src/printing/paper.stet)), and that every point in the frame round the cluster is
+placed more than a pen inside the margins ([layout.stet](site/src/printing/layout.stet)). It's also
+proved that every gap that's chosen for the sheet's rows of shading is over three of its pens. That
+the ink stays in that frame, is centered and fills the paper, and that the rows are ruled at those
+gaps in proportion to the print's pen, are only tested, by measuring the saved file
+([print.tests](site/src/printing/print.tests)).
+
+**On a print too, at any scale, a line is hidden wherever it lies inside or behind another crystal.**
+A print's lines are cut by the same code as the sheet's, before they're scaled. It's proved that a
+joined stroke only ever goes along the lines that it was given, and so bridges no gap
+([strokes.stet](site/src/printing/strokes.stet)). It's only tested that joining and ordering drop and
+repeat nothing, and that the file has just the sheet's edges and seams.
+
+**Opening a saved file, and saving it the same way, gives the same file.** This is tested, and not
+proved, for all three kinds of file and for a full sheet. The sheet's limits and the checksum are
+checked on every file that's opened ([record.stet](site/src/state/record.stet)).
+
 Everything else is only tested: reading a stroke, the shading and cast shadows, the camera, the
 saved file, the earlier sheets and the controls. A page test can't hold the right or the middle
 button, so [a script](test/mouse_buttons.py) does, which needs Python 3.10 and `stet test --scripts`.
+[Another](test/largest_prints.py) times the hardest prints in the built page.
 
 ## The code
 
@@ -156,8 +186,9 @@ button, so [a script](test/mouse_buttons.py) does, which needs Python 3.10 and `
 | minerals | Faces from unit cells, symmetry and Miller indices, and the crystals that have them |
 | sketching | From a stroke to a crystal, and the camera |
 | drawing | Edges, seams, hatching and tints, which run as Wasm, and the SVG file |
+| printing | The paper and the pen, fitting, joining and ordering. A print is made as Wasm, in a worker |
 | state, views | The page. No other folder has vars or views |
 
-It uses Stet's look, icons, menus, toasts, tooltips, shortcuts, data table, gestures and undo. It
-leaves out extra/zoomable, which is for a picture that has edges and takes a drag for panning, where
-this sheet has no edges and a drag draws.
+It uses Stet's look, icons, menus, dialog, toasts, tooltips, shortcuts, file button, data table,
+gestures and undo. The print's preview is in extra/zoomable. The sheet isn't, since that's for a
+picture that has edges and takes a drag for panning, where the sheet has no edges and a drag draws.
