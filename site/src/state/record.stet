@@ -47,6 +47,8 @@ pub const head_size = 1024
 // Adds the record after a drawing's title, and a checksum of the whole file at its end. A record
 // has only numbers and fixed names, so it needs no escaping.
 pub fn attach(record: Record, svg: Str) -> Text {
+  require svg.contains(title_end), svg.ends_with(svg_end)
+
   (head, some(rest)) = svg.cut_text(title_end) else panic("a drawing has a title")
   layers = rest.strip_suffix(svg_end) else panic("a drawing is closed")
   body = "{head}{title_end}{record_start}{json.encode(record)}{record_end}{layers}"
