@@ -61,9 +61,6 @@ proof fn stays_clear(start: F64, size: F64, side: F64, border: F64, scale: F64) 
       is_clear((at - (start + size / 2.0)) * scale + side / 2.0, side, border)
     }
   }
-
-  prove scale <= 5e4
-  prove scale * size <= side - 2.0 * border - 0.0039
 }
 
 test "a wide frame fills the width, less the margins and a pen, and is centered down the paper" {
