@@ -18,6 +18,7 @@ in Chromium. `stet run` serves it, and `stet release` builds it.
 - **Click a crystal** to resize, thicken, twist or remove it, and **Move** drags it through its
   neighbors. Its card gives its angles, and counts its corners, edges and faces.
 - **Drag the light** round its ball, and choose feathered, ruled or stippled shading, or none.
+- **Overshoot** lets the edges run [a little past their corners](#overshoot), as if ruled by hand.
 - **Save** the line art, with a group for each kind of line, or the same drawing with its tints.
   **For print** lays it out afresh for a paper and a pen, at [true size](#printing).
 - **Open** brings back [a file that was saved here](#opening), ready to edit.
@@ -35,9 +36,29 @@ Some choices that the brief left open:
 - A sheet holds 80 crystals and rocks. In our profile, which had no GPU, the first specimen turned
   at about 35 frames a second, and 80 packed tightly together at about 8.
 - The browser keeps the drawing, and its tabs share it.
-- Undo covers the last 200 changes to the crystals, but not the view or the light. It starts afresh
-  after a reload or a change in another tab.
+- Undo covers the last 200 changes to the crystals, but not the view, the light or the overshoot. It
+  starts afresh after a reload or a change in another tab.
 - Drawing a crystal, moving one and sliding the paper need a pointer. The keyboard does the rest.
+
+### Overshoot
+
+The slider goes from 0 to 12 in whole units. It's 0 at first, and the browser remembers it.
+
+- Each edge on the front of a crystal or rock, whether a crease or part of the outline, carries
+  straight on past both of its corners by that much, as one line with the edge's width and group.
+- The length is measured on paper, in the sheet's units, however the edge leans. It grows with the
+  zoom, and on a print it's scaled with the drawing.
+- At each end it's at most a quarter of the edge's own length on paper, corner to corner, even if
+  some of the edge is hidden.
+- The longer line is hidden like any other, wherever it lies inside or behind another crystal. So an
+  edge still stops dead where it goes out of sight, and the overshoot of a corner that's only just
+  hidden can peep out.
+- Seams, shading and tints get none. Nor do the pictures in the palette and on the card, or the blue
+  preview of a stroke.
+- It shows on the sheet, in all three saves and in the print's preview. A print shrinks to keep it
+  within the margins. The other two saves keep their size, since their border has room for it.
+- It's only ink. It changes no crystal, nor what a click selects, nor where a new crystal grows.
+- At 0, the sheet and each saved file are just as they were before there was a slider.
 
 ### Printing
 
@@ -53,8 +74,8 @@ Some choices that the brief left open:
 - The preview shows the paper as it will be saved, with its number of strokes and dots and its length
   of ink. Tints count toward neither. A spinning cluster stops for it.
 - A print is an SVG the size of the paper, in millimeters, with the same groups as the line art. It
-  has the sheet's side, light and shading, but not its zoom or slide. It's centered, and as large as
-  its ink can be within the margins.
+  has the sheet's side, light, shading and overshoot, but not its zoom or slide. It's centered, and
+  as large as its ink can be within the margins.
 - Hatching is one pen wide, creases and seams 1.4, and the outline and dots 2.
 - The gaps between lines and between dots go by the pen alone, and not by the size of the paper or
   the crystal. The lines of one set on a face are at least three pens apart, middle to middle.
@@ -69,14 +90,16 @@ Some choices that the brief left open:
 
 ### Opening
 
-- Each saved file has a record of its crystals, view, light and shading, and a print's has its
-  settings too. Opening brings those back, and saving it the same way then gives the same file.
-  The sheet's Tint switch and the mineral in the pen stay as they were.
+- Each saved file has a record of its crystals, view, light, shading and overshoot, and a print's
+  has its settings too. Opening brings those back, and saving it the same way then gives the same
+  file. One from before there was an overshoot opens with it at 0. The sheet's Tint switch and the
+  mineral in the pen stay as they were.
 - The drawing that it replaces goes to Earlier sheets, as with Blank sheet, and one Undo brings its
   crystals back. An opened drawing counts as your work when it's replaced in turn. Opening is a
   step to undo even if the crystals are the same.
-- Any other file is refused with the reason, and nothing changes. That includes an older save, a
-  damaged one, and one that's beyond the sheet's limits. Nothing in a file is ever run or fetched.
+- Any other file is refused with the reason, and nothing changes. That includes a save that's too
+  old to have a record, a damaged one, and one that's beyond the sheet's limits or the overshoot's.
+  Nothing in a file is ever run or fetched.
 - A checksum covers the whole file, so one that another program has changed or saved again is
   refused too. Touch up a copy, and keep the original.
 
