@@ -1,15 +1,20 @@
 // The lines where one face gives way to another.
 import ../geometry/shadow { Shadow, is_among }
-import ../geometry/shapes { Line }
+import ../geometry/shapes { Line, Vec }
 import ../geometry/spans { Along, Span }
 import ../geometry/surface { Edge }
+import ./overshoot { Overshoot, lengthened }
 import ./scene { Body, Face, Scene, is_drawn, piece }
 
 // The edges between a body's front and its back.
-pub fn outline(seen: Scene, index: Int) -> List<Line> { visible_edges(seen, index, 1) }
+pub fn outline(seen: Scene, index: Int, overshoot: Overshoot = 0) -> List<Line> {
+  visible_edges(seen, index, 1, overshoot)
+}
 
 // The edges between two of a body's front faces.
-pub fn creases(seen: Scene, index: Int) -> List<Line> { visible_edges(seen, index, 2) }
+pub fn creases(seen: Scene, index: Int, overshoot: Overshoot = 0) -> List<Line> {
+  visible_edges(seen, index, 2, overshoot)
+}
 
 fn faces_shown(body: Body, edge: Edge) -> Int {
   [edge.left, edge.right].count(face => body.shows(face))
@@ -31,52 +36,77 @@ spec fn is_complete(drawn: [Line], line: Line, seen: Scene, index: Int) -> Bool 
   }
 }
 
-fn visible_edges(seen: Scene, index: Int, faces_in_front: Int) -> List<Line> {
+fn visible_edges(seen: Scene, index: Int, faces_in_front: Int, overshoot: Overshoot) -> List<Line> {
   require 0 <= index < seen.bodies.size
   spec shape = seen.bodies[index].solid()
   claim every drawn in result {
-    any edge in shape.surface.edges { is_unhidden(drawn, shape.line(edge), seen, index) }
+    any edge in shape.surface.edges {
+      is_unhidden(drawn, lengthened(shape.line(edge), overshoot), seen, index)
+    }
   }
 
   claim every edge in shape.surface.edges {
     if faces_shown(seen.bodies[index], edge) == faces_in_front {
-      is_complete(result, shape.line(edge), seen, index)
+      is_complete(result, lengthened(shape.line(edge), overshoot), seen, index)
     }
   }
 
-  body = seen.bodies[index]
-  shadows = seen.shadows(seen.neighbors(index))
-  prove seen.is_matched_by(shadows, index, shape.corners)
+  visible_lines(seen, index, whole_edges(seen.bodies[index], faces_in_front, overshoot))
+}
+
+fn whole_edges(body: Body, faces_in_front: Int, overshoot: Overshoot) -> List<Line> {
   var lines = List<Line>()
-  for number, edge in body.solid().surface.edges {
-    invariant every drawn in lines {
-      any each in shape.surface.edges { is_unhidden(drawn, shape.line(each), seen, index) }
-    }
-
-    invariant every done in 0..number {
-      if faces_shown(body, shape.surface.edges[done]) == faces_in_front {
-        is_complete(lines, shape.line(shape.surface.edges[done]), seen, index)
-      }
-    }
-
+  for edge in body.solid().surface.edges {
     if faces_shown(body, edge) == faces_in_front {
-      lines.append(visible_edge(seen, index, edge, shadows))
+      lines.push(lengthened(body.solid().line(edge), overshoot))
     }
   }
 
   lines
 }
 
-fn visible_edge(seen: Scene, index: Int, edge: Edge, shadows: [Frozen<Shadow>]) -> List<Line> {
-  proved require 0 <= index < seen.bodies.size
-  spec shape = seen.bodies[index].solid()
-  proved require seen.is_matched_by(shadows, index, shape.corners)
-  claim every drawn in result { is_unhidden(drawn, shape.line(edge), seen, index) }
-  claim is_complete(result, shape.line(edge), seen, index)
+fn ends_of(lines: [Line]) -> List<Vec> { lines.flat_map(line => [line.from, line.to]) }
 
-  line = seen.bodies[index].solid().line(edge)
+fn visible_lines(seen: Scene, index: Int, lines: [Line]) -> List<Line> {
+  claim every drawn in result {
+    any line in lines { is_unhidden(drawn, line, seen, index) }
+  }
+
+  claim every line in lines { is_complete(result, line, seen, index) }
+
+  // An overshoot can run behind a crystal that hides nothing of the body itself.
+  ends = ends_of(lines)
+  shadows = seen.shadows(seen.neighbors(index, ends))
+  prove seen.is_matched_by(shadows, index, ends)
+  var pieces = List<Line>()
+  for number, line in lines {
+    invariant every drawn in pieces {
+      any each in lines { is_unhidden(drawn, each, seen, index) }
+    }
+
+    invariant every done in 0..number { is_complete(pieces, lines[done], seen, index) }
+
+    pieces.append(visible_line(seen, index, line, ends, shadows))
+  }
+
+  pieces
+}
+
+fn visible_line(
+  seen: Scene,
+  index: Int,
+  line: Line,
+  ends: [Vec],
+  shadows: [Frozen<Shadow>],
+) -> List<Line> {
+  proved require seen.is_matched_by(shadows, index, ends)
+  proved require any end in ends { identical(end, line.from) }
+  proved require any end in ends { identical(end, line.to) }
+  claim every drawn in result { is_unhidden(drawn, line, seen, index) }
+  claim is_complete(result, line, seen, index)
+
   pieces = scene.visible(line, shadows)
-  proof shadow.line_is_among(shape.corners, line)
+  proof shadow.line_is_among(ends, line)
   pieces
 }
 

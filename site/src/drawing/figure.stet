@@ -5,6 +5,7 @@ import ../minerals/crystal { Crystal }
 import ./light { Light }
 import ./edges
 import ./hatching { Patch, Style }
+import ./overshoot { Overshoot }
 import ./path_data { of_dots, of_lines, of_polygons }
 import ./scene { Scene }
 import ./wash
@@ -27,14 +28,14 @@ pub data Tint { key face: Int, color: wash.Color, data: Text }
 pub data Figure { tints: List<Tint>, inks: List<Ink> }
 
 // This is most of the page's work, so it's exported to run as Wasm.
-export fn draw(crystals: [Crystal], turn: Quat<F64>, light: Light, style: Style) -> List<Figure> {
+export fn draw(crystals: [Crystal], turn: Quat<F64>, light: Light, style: Style, overshoot: Overshoot = 0) -> List<Figure> {
   seen = Scene(crystals, turn, light)
-  List.filled_by(seen.bodies.size, index => draw_body(seen, index, style))
+  List.filled_by(seen.bodies.size, index => draw_body(seen, index, style, overshoot))
 }
 
-fn draw_body(seen: Scene, index: Int, style: Style) -> Figure {
+fn draw_body(seen: Scene, index: Int, style: Style, overshoot: Overshoot) -> Figure {
   patches = hatching.patches(seen, index)
-  inks = trace_body(seen, index, patches, style).map(traced => Ink {
+  inks = trace_body(seen, index, patches, style, overshoot).map(traced => Ink {
     nib: traced.nib,
     data: if traced.nib == :stipple { of_dots(traced.lines) } else { of_lines(traced.lines) },
   })
@@ -54,7 +55,7 @@ fn draw_body(seen: Scene, index: Int, style: Style) -> Figure {
 pub data Tracing { nib: Nib, lines: List<Line> }
 
 // All of a body's lines that show, for the sheet or for a print.
-pub fn trace_body(seen: Scene, index: Int, patches: [Patch], chosen: Style) -> List<Tracing> {
+pub fn trace_body(seen: Scene, index: Int, patches: [Patch], chosen: Style, overshoot: Overshoot) -> List<Tracing> {
   // Dots make rock look rough beside the crystals.
   is_rough = seen.bodies[index].crystal.habit.mineral == :rock and chosen != :bare
   style: Style = if is_rough { :stippled } else { chosen }
@@ -63,8 +64,8 @@ pub fn trace_body(seen: Scene, index: Int, patches: [Patch], chosen: Style) -> L
       nib: if style == :stippled { :stipple } else { :hatching },
       lines: patches.flat_map(patch => patch.tone(style) + patch.shade(style)),
     },
-    Tracing { nib: :creases, lines: edges.creases(seen, index) },
+    Tracing { nib: :creases, lines: edges.creases(seen, index, overshoot) },
     Tracing { nib: :seams, lines: patches.flat_map(patch => edges.seams(seen, index, patch.face)) },
-    Tracing { nib: :outline, lines: edges.outline(seen, index) },
+    Tracing { nib: :outline, lines: edges.outline(seen, index, overshoot) },
   ]
 }

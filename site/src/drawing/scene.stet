@@ -103,11 +103,10 @@ pub spec fn Scene.is_matched_by(
   }
 }
 
-// The numbers of the other bodies that may hide some of this one.
-pub fn Scene.neighbors(self, index: Int) -> List<Int> {
-  claim @lists_hiders(result, index, @bodies[index].solid().corners)
+// The numbers of the other bodies that may hide anything among these corners.
+pub fn Scene.neighbors(self, index: Int, corners: [Vec]) -> List<Int> {
+  claim @lists_hiders(result, index, corners)
 
-  corners = @bodies[index].solid().corners
   var found = List<Int>()
   for other, body in @bodies {
     if other != index and body.hidden.may_reach(corners) { found.push(other) }
@@ -146,7 +145,7 @@ pub fn Scene.shadows_on(self, index: Int) -> List<Frozen<Shadow>> {
 pub fn Scene.front_faces(self, index: Int) -> List<Face> {
   claim every face in result { @lists_hiders(face.covered_by, index, face.polygon) }
 
-  (body, neighbors) = (@bodies[index], @neighbors(index))
+  (body, neighbors) = (@bodies[index], @neighbors(index, @bodies[index].solid().corners))
   var faces = List<Face>()
   for number, plane in body.solid().planes {
     if not body.shows(number) { continue }

@@ -50,7 +50,7 @@ export fn make(
       tints.append(patches.map(patch => tint(body, patch, placed)))
     }
 
-    for traced in figure.trace_body(seen, index, patches, style) {
+    for traced in figure.trace_body(seen, index, patches, style, 0) {
       groups[Int(traced.nib)].append(segments(traced, placed))
     }
 
