@@ -16,6 +16,15 @@ pub fn creases(seen: Scene, index: Int, overshoot: Overshoot = 0) -> List<Line> 
   visible_edges(seen, index, 2, overshoot)
 }
 
+// Where the outline's edges end, and where the creases do, whether they're hidden or not.
+pub fn outline_ends(body: Body, overshoot: Overshoot) -> List<Vec> {
+  ends_of(whole_edges(body, 1, overshoot))
+}
+
+pub fn crease_ends(body: Body, overshoot: Overshoot) -> List<Vec> {
+  ends_of(whole_edges(body, 2, overshoot))
+}
+
 fn faces_shown(body: Body, edge: Edge) -> Int {
   [edge.left, edge.right].count(face => body.shows(face))
 }

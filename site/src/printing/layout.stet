@@ -1,18 +1,24 @@
 // Where a drawing goes on the paper.
 import vectors { vec2 }
+import ../drawing/figure { Nib }
 import ../geometry/shapes { Frame, Spot }
 import ./paper { Settings }
 
 // This many millimeters are kept clear inside each margin, for rounding and for a dot's dash.
 const clearance = 0.002
 
-// `scale` is in millimeters to a unit. The drawing's `middle` goes at the paper's `center`.
+// A crease is narrower than the outline, so its end can be this many pens nearer to the margin.
+const crease_leeway = (Nib.outline.pens - Nib.creases.pens) / 2.0
+
+// `scale` is in millimeters to a unit. The drawing's `middle` goes at `center` on the paper.
 pub type Layout { pub readonly scale: F64, middle: Spot, center: Spot }
 
-// Centers a frame, and makes it as large as it can be. The widest lines are two pens wide, so they
-// reach a pen beyond it.
-pub fn fit(frame: Frame, settings: Settings) -> Layout {
+// Centers a drawing's ink, and makes it as large as it can be. `frame` is round the outline, whose
+// lines are two pens wide, and so reach a pen beyond it. `whole` takes in the creases too, which
+// can overshoot further.
+pub fn fit(frame: Frame, whole: Frame, settings: Settings) -> Layout {
   require is_modest(frame.corner.x, frame.size.x), is_modest(frame.corner.y, frame.size.y)
+  require is_modest(whole.corner.x, whole.size.x), is_modest(whole.corner.y, whole.size.y)
   spec inset = settings.margin + settings.pen
   claim every spot: Spot {
     if is_in(frame, spot) {
@@ -21,25 +27,59 @@ pub fn fit(frame: Frame, settings: Settings) -> Layout {
     }
   }
 
-  border = settings.margin + settings.pen
+  spec crease_inset = settings.margin + 0.7 * settings.pen
+  claim every spot: Spot {
+    if is_in(whole, spot) {
+      is_clear(result.place(spot).x, settings.width, crease_inset)
+        and is_clear(result.place(spot).y, settings.height, crease_inset)
+    }
+  }
+
+  (border, leeway) = (settings.margin + settings.pen, crease_leeway * settings.pen)
+  across = extent(frame.corner.x, frame.size.x, whole.corner.x, whole.size.x)
+  down = extent(frame.corner.y, frame.size.y, whole.corner.y, whole.size.y)
   scale = min(
-    filling(frame.size.x, settings.width, border),
-    filling(frame.size.y, settings.height, border),
+    across.filling(settings.width, border, leeway),
+    down.filling(settings.height, border, leeway),
   )
-  proof stays_clear(frame.corner.x, frame.size.x, settings.width, border, scale)
-  proof stays_clear(frame.corner.y, frame.size.y, settings.height, border, scale)
   Layout {
     scale,
     middle: frame.corner + frame.size / 2.0,
-    center: vec2(settings.width, settings.height) / 2.0,
+    center: vec2(
+      across.center(settings.width, scale, leeway),
+      down.center(settings.height, scale, leeway),
+    ),
   }
 }
 
 // In millimeters from the paper's top left corner.
 pub fn Layout.place(self, spot: Spot) -> Spot { (spot - @middle) * @scale + @center }
 
-// The scale at which a size reaches from one border of the paper to the other.
-fn filling(size: F64, side: F64, border: F64) -> F64 { (side - 2.0 * (border + clearance)) / size }
+// The outline's size along one side of the paper, and how far creases stick out at either end.
+data Extent { size: F64, before: F64, after: F64 }
+
+fn extent(start: F64, size: F64, whole_start: F64, whole_size: F64) -> Extent {
+  Extent {
+    size,
+    before: max(start - whole_start, 0.0),
+    after: max((whole_start + whole_size) - (start + size), 0.0),
+  }
+}
+
+// The scale at which the ink reaches from one margin to the other. At each end, either the outline
+// or a crease gets there first.
+fn Extent.filling(self, side: F64, border: F64, leeway: F64) -> F64 {
+  room = side - 2.0 * (border + clearance)
+  min(
+    min(room / @size, (room + 2.0 * leeway) / (@size + @before + @after)),
+    min((room + leeway) / (@size + @before), (room + leeway) / (@size + @after)),
+  )
+}
+
+// Where the outline's middle goes, for the ink to be as far from one margin as from the other.
+fn Extent.center(self, side: F64, scale: F64, leeway: F64) -> F64 {
+  (side + max(@before * scale - leeway, 0.0) - max(@after * scale - leeway, 0.0)) / 2.0
+}
 
 // The proof follows rounding errors, so it needs limits. These are far beyond any cluster's.
 fn is_modest(start: F64, size: F64) -> Bool { start.abs() <= 1e5 and 0.01 <= size <= 1e5 }
@@ -53,18 +93,17 @@ spec fn is_clear(placed: F64, side: F64, inset: F64) -> Bool {
   inset + 0.0015 <= placed <= side - inset - 0.0015
 }
 
-proof fn stays_clear(start: F64, size: F64, side: F64, border: F64, scale: F64) {
-  require is_modest(start, size), 30.0 <= side <= 420.0, 0.0 <= border <= 52.0
-  require side - 2.0 * border >= 17.0, 0.0 <= scale <= filling(size, side, border)
-  claim every at: F64 {
-    if start <= at <= start + size {
-      is_clear((at - (start + size / 2.0)) * scale + side / 2.0, side, border)
-    }
-  }
-}
-
 test "a wide frame fills the width, less the margins and a pen, and is centered down the paper" {
-  placed = fit(Frame { corner: vec2(-50.0, 7.0), size: vec2(359.0, 100.0) }, Settings {})
+  frame = Frame { corner: vec2(-50.0, 7.0), size: vec2(359.0, 100.0) }
+  placed = fit(frame, frame, Settings {})
   expect placed.scale.round_to(3) == 0.5
   expect placed.place(vec2(-50.0, 7.0)).map(each => each.round_to(2)) == vec2(15.25, 123.5)
+}
+
+test "a crease that sticks out comes as near to the margin as its own width allows" {
+  frame = Frame { corner: vec2(0.0, 0.0), size: vec2(346.6, 100.0) }
+  whole = Frame { corner: vec2(-10.0, 0.0), size: vec2(356.6, 100.0) }
+  placed = fit(frame, whole, Settings { pen: 1.0 })
+  expect placed.place(whole.corner).x.round_to(2) == 15.7
+  expect placed.place(frame.size).x.round_to(2) == 194.0
 }

@@ -3,13 +3,15 @@
 import markup
 import extra/space { Quat }
 import ../drawing/caption
+import ../drawing/edges
 import ../drawing/figure { Ink, Nib, Tint, Tracing }
 import ../drawing/hatching { Patch, Style }
 import ../drawing/light { Light }
+import ../drawing/overshoot { Overshoot }
 import ../drawing/scene { Body, Scene }
 import ../drawing/svg_file
 import ../drawing/wash
-import ../geometry/shapes { Vec }
+import ../geometry/shapes { Frame, Vec }
 import ../minerals/crystal { Crystal }
 import ./layout { Layout }
 import ./paper { Settings }
@@ -40,9 +42,10 @@ export fn make(
   light: Light,
   style: Style,
   settings: Settings,
+  overshoot: Overshoot = 0,
 ) -> Print? {
   seen = Scene(crystals, turn, light)
-  placed = layout.fit(shapes.frame(seen.corners()) else panic("a print has crystals"), settings)
+  placed = lay_out(seen, overshoot, settings)
   var tints = List<Tint>(), groups = Nib.all.map(_ => List<Segment>())
   for index, body in seen.bodies {
     patches = hatching.patches(seen, index).map(patch => patch.for_pen(settings.pen / placed.scale))
@@ -50,7 +53,7 @@ export fn make(
       tints.append(patches.map(patch => tint(body, patch, placed)))
     }
 
-    for traced in figure.trace_body(seen, index, patches, style, 0) {
+    for traced in figure.trace_body(seen, index, patches, style, overshoot) {
       groups[Int(traced.nib)].append(segments(traced, placed))
     }
 
@@ -72,6 +75,15 @@ export fn make(
   if count > most_strokes { return none }
   Print { title: caption.of(crystals), settings, tints, inks, count, ink }
 }
+
+// Nothing can hide an end that's beyond every corner, so the ink reaches the sides of both frames.
+fn lay_out(seen: Scene, overshoot: Overshoot, settings: Settings) -> Layout {
+  outline = seen.corners() + seen.bodies.flat_map(body => edges.outline_ends(body, overshoot))
+  whole = outline + seen.bodies.flat_map(body => edges.crease_ends(body, overshoot))
+  layout.fit(frame_of(outline), frame_of(whole), settings)
+}
+
+fn frame_of(points: [Vec]) -> Frame { shapes.frame(points) else panic("a print has crystals") }
 
 fn point_of(point: Vec, placed: Layout) -> Point {
   strokes.nearest_point(placed.place(shapes.on_paper(point)))

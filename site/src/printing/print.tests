@@ -2,7 +2,7 @@ import vectors { vec2, vec3 }
 import ../drawing/awkward { Pose }
 import ../drawing/edges
 import ../drawing/ray_casting
-import ../geometry/shapes { Spot }
+import ../geometry/shapes { Line, Spot }
 import ../minerals/catalog { Mineral }
 import ../minerals/habit
 import ../minerals/specimen
@@ -38,16 +38,30 @@ test "ink reaches the margins and never crosses them, on any paper" (
   seed: Int,
   style: Style,
   paper: Settings,
+  overshoot: Overshoot,
 ) {
   (crystals, turn) = awkward.cluster(pose, seed)
 
   // A fine pen on a large paper would only be slow, and has tests of its own.
   settings = Settings { ..paper, pen: max(paper.pen, min(paper.width, paper.height) / 420.0) }
-  drawn = make(crystals, turn, Light {}, style, settings) else panic("it isn't too fine")
-  (low, high) = ink_box(drawn.svg())
+  drawn = make(crystals, turn, Light {}, style, settings, overshoot) else panic("it isn't too fine")
+  expect_centered_and_filling(drawn.svg(), settings)
+}
+
+fn expect_centered_and_filling(file: Str, settings: Settings) {
+  (low, high) = ink_box(file)
   far = vec2(settings.width, settings.height) - high
   expect [low.x, low.y, far.x, far.y].all(clear => clear >= settings.margin)
   expect (low - far).length() < 0.005 and min(low.x, low.y) < settings.margin + 0.005
+}
+
+test "so it does with the longest overshoot on the smallest crystal, whichever line is outermost" {
+  speck = Crystal { ..specimen.grow(each(Mineral.all), 2)[7], length: 16.0 }
+  settings = Settings { margin: each(0.0, 15.0), pen: 1.0 }
+  for yaw in [0.0, 50.0, 100.0, 150.0] {
+    drawn = make([speck], Camera { yaw }.turn(), Light {}, :bare, settings, 12)
+    expect_centered_and_filling((drawn else panic("it's bare")).svg(), settings)
+  }
 }
 
 test "the count and the length of ink are the file's, and the lifted pen travels little" {
@@ -115,6 +129,15 @@ fn measured(file: Str, seen: Scene) -> Measured {
 fn Measured.on_print(self, point: Vec) -> Spot { shapes.on_paper(point) * @scale + @origin }
 fn Measured.in_scene(self, spot: Spot) -> Spot { shapes.under((spot - @origin) / @scale, 0.0).xy() }
 
+// Overshoot takes the ink beyond the corners, so this goes by the ends of the sheet's own edges.
+fn measured_by_edges(file: Str, lines: [Line]) -> Measured {
+  frame = shapes.frame(lines.flat_map(line => [line.from, line.to])) else panic("it has edges")
+  ends = ["creases", "outline"].flat_map(nib => group(file, nib).strokes.flat_map(each => each))
+  inked = shapes.frame(ends.map(end => shapes.under(end, 0.0))) else panic("it has ink")
+  scale = inked.size.max_abs_component() / frame.size.max_abs_component()
+  Measured { scale, origin: inked.corner - frame.corner * scale }
+}
+
 // Each line of the sheet is once on the print, and any that's left over on either is a speck.
 fn expect_same_lines(sheet: [(Spot, Spot)], take left: List<(Spot, Spot)>) {
   for (from, to) in sheet {
@@ -155,6 +178,26 @@ test "at any scale, a print has just the edges and seams that show on the sheet"
     ("seams", seams),
     ("outline", numbers.flat_map(n => edges.outline(seen, n))),
   ] {
+    sheet = lines.map(line => (size.on_print(line.from), size.on_print(line.to)))
+    expect_same_lines(sheet, group(file, nib).lines())
+  }
+}
+
+test "a print's overshoot is the sheet's, scaled with the drawing and hidden in the same places" (
+  pose: Pose,
+  seed: Int,
+  paper: Settings,
+  overshoot: Overshoot,
+) {
+  (crystals, turn) = awkward.cluster(pose, seed)
+  file = (make(crystals, turn, Light {}, :bare, paper, overshoot) else panic("it's bare")).svg()
+  seen = Scene(crystals, turn)
+  numbers = List.filled_by(crystals.size, index => index)
+  creases = numbers.flat_map(n => edges.creases(seen, n, overshoot))
+  outline = numbers.flat_map(n => edges.outline(seen, n, overshoot))
+  seams = numbers.flat_map(n => seen.front_faces(n).flat_map(face => edges.seams(seen, n, face)))
+  size = measured_by_edges(file, creases + outline)
+  for (nib, lines) in [("creases", creases), ("seams", seams), ("outline", outline)] {
     sheet = lines.map(line => (size.on_print(line.from), size.on_print(line.to)))
     expect_same_lines(sheet, group(file, nib).lines())
   }
