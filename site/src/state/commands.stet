@@ -81,6 +81,7 @@ pub fn run(command: Command) {
       viewpoint.go_to(drawn.camera)
       choices.move_lamp(drawn.light)
       choices.choose_style(drawn.style)
+      choices.set_overshoot(drawn.overshoot else 0)
       if drawn.paper is some(settings) { printer.remember(settings) }
     }
     :let_go => {

@@ -67,6 +67,50 @@ test "a print brings back its settings too, and saves again to the same bytes" {
   expect earlier_captions(other).last() == "Beryl, 1 crystal"
 }
 
+test "the first specimen's files are as they were before overshoot, and open with it at 0" {
+  set_time_limit(120s)
+
+  // These are the sizes and checksums of the files that the page saved before it had the slider.
+  (choice, size, checksum) = each(
+    (line_art, 160522, "91ab76a2"),
+    ("Tinted plate (SVG)", 190374, "c1f61d00"),
+    ("For print", 126074, "4cdfdbce"),
+  )
+  tab = open_tab("/")
+  expect tab.value("Overshoot") == "0"
+  file = saved_by(tab, choice)
+  expect file.size == size and file.ends_with("<!-- crc32 {checksum} -->\n</svg>\n")
+  tab.type("Overshoot", "7")
+  expect saved_by(tab, choice).size != size
+  open_in(tab, file)
+  expect tab.value("Overshoot") == "0" and saved_by(tab, choice) == file
+}
+
+fn saved_by(tab: BrowserTab, choice: Str) -> Text {
+  if choice != "For print" { return saved_as(tab, choice) }
+  set_up_print(tab)
+  saved_print(tab)
+}
+
+test "a file brings back its overshoot, and one that's been changed to 13 is refused" {
+  set_time_limit(120s)
+  choice = each(line_art, "Tinted plate (SVG)", "For print")
+  tab = blank_tab()
+  drag(tab, [(0.0, 150.0), (0.0, -150.0)])
+  tab.type("Overshoot", "8")
+  file = saved_by(tab, choice)
+  other = open_tab("/", browser: "other")
+  other.type("Overshoot", "3")
+  open_in(other, file.replace(`"overshoot":8`, `"overshoot":13`))
+  reason = "Its overshoot isn't a whole number from 0 to 12."
+  expect other.is_visible("drawing.svg wasn't opened. {reason}") and other.value("Overshoot") == "3"
+  wait(11s)
+  open_in(other, file)
+  expect other.value("Overshoot") == "8" and saved_by(other, choice) == file
+  other.click("Undo")
+  expect other.value("Overshoot") == "8"
+}
+
 test "a full sheet opens, and saves again to the same bytes" {
   set_time_limit(120s)
   crystals = awkward.crowded(1).bodies.map(body => body.crystal)

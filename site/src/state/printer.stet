@@ -19,8 +19,9 @@ pub type Outcome = made(Print, Record) | refused(Text)
 
 // A fine print takes a second or two, so it's made in a worker, and the page goes on answering.
 pub fn prepare(drawn: Record, chosen: Settings) -> Outcome {
+  overshoot = drawn.overshoot else 0
   answer = await worker.run(
-    () => print.make(drawn.crystals, drawn.camera.turn(), drawn.light, drawn.style, chosen)
+    () => print.make(drawn.crystals, drawn.camera.turn(), drawn.light, drawn.style, chosen, overshoot)
   )
   match take answer {
     some(some(made)) => :made(made, Record { ..drawn, paper: chosen })

@@ -4,23 +4,34 @@ import crc
 import json { Json }
 import ../drawing/hatching { Style }
 import ../drawing/light { Light }
+import ../drawing/overshoot { Overshoot }
 import ../minerals/crystal { Crystal }
 import ../printing/paper { Settings }
 import ../sketching/camera { Camera }
 import ./portfolio { most_crystals }
 
-// Only a print has `paper`.
+// Only a print has `paper`. An overshoot of 0 is left out, as it is in files from before there was
+// any.
 pub data Record {
   crystals: List<Crystal>,
   camera: Camera,
   light: Light,
   style: Style,
   paper: Settings? = none,
+  overshoot: Overshoot? = none,
 } where 1 <= crystals.size <= most_crystals and camera.shift.length().is_finite()
 
 pub Record is Json { is_saved = true }
 
-pub type Refusal = empty | unreadable | foreign | older | damaged | beyond_limits | changed
+pub type Refusal =
+  | empty
+  | unreadable
+  | foreign
+  | older
+  | damaged
+  | beyond_limits
+  | bad_overshoot
+  | changed
 
 pub table reason(refusal: Refusal) -> Str {
   :empty         => "It's empty."
@@ -29,6 +40,7 @@ pub table reason(refusal: Refusal) -> Str {
   :older         => "It's an older save, which has no record of its crystals."
   :damaged       => "Its record of the crystals is damaged."
   :beyond_limits => "It's beyond the sheet's limits on the number, size or place of crystals."
+  :bad_overshoot => "Its overshoot isn't a whole number from 0 to 12."
   :changed       => "It has been changed or damaged since it was saved."
 }
 
@@ -70,6 +82,7 @@ pub fn read(file: [u8]) -> Record {
   (_, some(rest)) = file.cut_bytes(record_start) else fail Refusal.damaged
   (text, some(_)) = rest.cut_bytes(record_end) else fail Refusal.damaged
   record = json.decode<Record>(text) catch error {
+    if error.path == "overshoot" { fail Refusal.bad_overshoot }
     is_out_of_range =
       error.cause == :invalid and not (error.has_wrong_form() or text.contains("null"))
     fail if is_out_of_range { Refusal.beyond_limits } else { Refusal.damaged }

@@ -11,7 +11,7 @@ import ../geometry/shapes { Vec }
 fn line_art(record: Record) -> Text {
   turn = record.camera.turn()
   frame = shapes.frame(Scene(record.crystals, turn).corners()) else panic("it has crystals")
-  figures = figure.draw(record.crystals, turn, record.light, :bare)
+  figures = figure.draw(record.crystals, turn, record.light, :bare, record.overshoot else 0)
   svg_file.write(caption.of(record.crystals), figures, frame, false)
 }
 
@@ -35,10 +35,11 @@ test "a record reads back exactly, and leaves the drawing as it was" (
   zoom: camera.Zoom,
   light: Light,
   style: Style,
+  overshoot: Overshoot?,
 ) {
   crystals = awkward.cluster(pose, seed).0
   place = Camera { yaw, zoom, shift: crystals[0].center().xy() }
-  record = Record { crystals, camera: place, light, style }
+  record = Record { crystals, camera: place, light, style, overshoot }
   file = saved(record)
   expect read(file) == record and saved(read(file)) == file
   drawing = file.lines().filter(line => not line.starts_with("<metadata") and not line.has('!'))
@@ -74,6 +75,15 @@ test "a record that's been changed is refused" {
     ("<g ", "<script>alert(1)</script><g ", Refusal.changed),
   )
   expect read(saved(record_of([:topaz])).replace(from, to)) fails refusal
+}
+
+test "an overshoot that the slider doesn't have is refused, even with the right checksum" {
+  file = saved(Record { ..record_of([:topaz]), overshoot: 8 })
+  changed = file.replace(`"overshoot":8`, `"overshoot":` + each("13", "-1", "7.5", `"8"`))
+  body = changed[..changed.size - ending("").size]
+  expect read(changed) fails Refusal.bad_overshoot
+  expect read(body + ending(body)) fails Refusal.bad_overshoot
+  expect read(file.replace(`"overshoot":8`, `"overshoot":9`)) fails Refusal.changed
 }
 
 test "a file that's cut short, or has any byte changed, is refused" {

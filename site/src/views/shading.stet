@@ -1,7 +1,8 @@
-// The controls for the hatching and the light.
+// The controls for the hatching, the light and the overshoot.
 import vectors { vec2 }
 import ../drawing/hatching { Style }
 import ../drawing/light { Light }
+import ../drawing/overshoot
 import ../geometry/shapes
 import ../state/choices
 import ./slider { Slider }
@@ -54,6 +55,15 @@ pub view Shading() {
         on.interrupt={set_height(value)}
       />
     </div>
+    <Slider
+      label="Overshoot"
+      reading={choices.overshoot}
+      unit=""
+      least={0}
+      most={overshoot.most}
+      on.slide={choices.set_overshoot(value)}
+      on.interrupt={choices.set_overshoot(value)}
+    />
   </section>
 }
 

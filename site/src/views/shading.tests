@@ -84,3 +84,43 @@ test "scrolling a phone's page from a slider leaves the light where it was" {
   tab.finger_up()
   expect tab.texts(css(".lamp output")) == ["305°", "38°"]
 }
+
+test "overshoot is set by the keyboard, and outlasts Blank sheet, Undo and a reload" {
+  tab = test_tabs.open_tab("/")
+  plain = ink(tab, 7, "outline")
+  for _ in 0..5 { tab.press_in("Overshoot", "right") }
+  longer = ink(tab, 7, "outline")
+  expect tab.value("Overshoot") == "5" and longer != plain
+  for button in ["Blank sheet", "Undo"] {
+    tab.click(button)
+    expect tab.value("Overshoot") == "5"
+  }
+
+  tab.reload()
+  expect tab.value("Overshoot") == "5" and ink(tab, 7, "outline") == longer
+  for _ in 0..9 { tab.press_in("Overshoot", "right") }
+  expect tab.value("Overshoot") == "12"
+  for _ in 0..14 { tab.press_in("Overshoot", "left") }
+  expect tab.value("Overshoot") == "0" and ink(tab, 7, "outline") == plain
+}
+
+test "on a phone a tap sets the overshoot, and scrolling from its slider doesn't" {
+  tab = test_tabs.open_tab("/")
+  tab.resize(390, 740)
+  tab.tap("Overshoot")
+  box = tab.bounding_box("Overshoot")
+  expect tab.value("Overshoot") == "6" and box.x >= 0.0 and box.x + box.width <= 390.0
+  expect not tab.overflows_horizontally(css("html"))
+  tab.finger_down("Overshoot", 20.0, 8.0)
+  expect tab.value("Overshoot") != "6"
+  tab.finger_move("Overshoot", 20.0, -150.0)
+  tab.finger_up()
+  expect tab.value("Overshoot") == "6"
+}
+
+test "choices that were kept before there was an overshoot still hold, with it at 0" {
+  tab = test_tabs.open_blank_tab()
+  tab.store(:local, "choices", `{"mineral":"beryl","style":"ruled","is_tinted":false}`)
+  tab.visit("/")
+  expect tab.value("Overshoot") == "0" and not tab.is_checked("Tint")
+}
