@@ -15,13 +15,15 @@ pub const nothing_to_save = "There's nothing to save yet."
 // What the pointer can touch.
 pub live seen = Scene(cluster.crystals, viewpoint.turn)
 
-pub live figures = figure.draw(cluster.shown, viewpoint.turn, choices.lamp, choices.style, choices.overshoot)
+pub live figures =
+  figure.draw(cluster.shown, viewpoint.turn, choices.lamp, choices.style, choices.overshoot)
 
 // A crystal that's still growing is saved at its full size.
 pub fn save(is_tinted: Bool) {
   drawn = current_record() else return toasts.show(nothing_to_save)
   frame = shapes.frame(@seen.corners()) else panic("a crystal has corners")
-  finished = figure.draw(cluster.crystals, viewpoint.turn, choices.lamp, choices.style, choices.overshoot)
+  finished =
+    figure.draw(cluster.crystals, viewpoint.turn, choices.lamp, choices.style, choices.overshoot)
   text = svg_file.write(caption.of(cluster.crystals), finished, frame, is_tinted)
   name = if is_tinted { "crystal-cluster-tinted.svg" } else { "crystal-cluster.svg" }
   download(name, text, drawn)

@@ -1,5 +1,6 @@
-import test_tabs { css, open_tab, wait }
+import test_tabs { BrowserTab, css, open_tab, wait }
 import ../hands { blank_tab, drag, extent, hold, ink, points_of, saved_as }
+import ../printing/ruler { group }
 
 with test_tabs
 
@@ -58,4 +59,90 @@ test "choosing from the menu by the arrow keys doesn't turn what's saved" {
   tab.press("down")
   tab.press("enter")
   expect tab.downloads().size == 1 and tab.downloads()[0].text().contains(outline) and outline != ""
+}
+
+// A selected quartz of Size 400, which points to the right.
+fn tab_with_quartz() -> BrowserTab {
+  tab = blank_tab()
+  drag(tab, [(-200.0, 0.0), (200.0, 0.0)])
+  tab.press("n")
+  tab.type("Size", "400")
+  tab
+}
+
+fn saved_at(tab: BrowserTab, overshoot: Str, choice: Str = "Line art (SVG)") -> Text {
+  tab.type("Overshoot", overshoot)
+  saved_as(tab, choice)
+}
+
+test "in the line art each edge keeps its middle and its direction, however far it's turned" {
+  set_time_limit(120s)
+  tab = tab_with_quartz()
+  tab.click("Bare")
+
+  // It comes round until it points almost at the viewer.
+  for turns in [0, 5, 2, 1] {
+    for _ in 0..turns { tab.press("left") }
+    (plain, longer) = (saved_at(tab, "0"), saved_at(tab, "8"))
+    for nib in ["creases", "outline"] {
+      (before, after) = (group(plain, nib), group(longer, nib))
+      expect after.width == before.width and after.lines().size == before.lines().size > 0
+      for at, (from, to) in before.lines() {
+        ((start, end), length) = (after.lines()[at], (to - from).length())
+        expected = if length < 32.0 { 1.5 * length } else { length + 16.0 }
+        expect (start.mix(end, 0.5) - from.mix(to, 0.5)).length() < 0.05
+        expect ((end - start) - (to - from) * (expected / length)).length() < 0.05
+      }
+    }
+  }
+}
+
+test "the longest overshoot is on the sheet as it's saved, and within the file's border" {
+  tab = open_tab("/")
+  file = saved_at(tab, "12")
+  expect file.contains(ink(tab, 7, "outline")) and file.contains(ink(tab, 7, "creases"))
+  [(left, top), (width, height)] =
+    points_of((file.cut_text("viewBox=\"").1 else "").cut('"').0) else panic("it has a box")
+  for nib in ["creases", "outline"] {
+    expect group(file, nib).strokes.all(stroke => stroke.all(end => {
+      left + 10.0 < end.x < left + width - 10.0 and top + 10.0 < end.y < top + height - 10.0
+    }))
+  }
+}
+
+fn small_pictures(tab: BrowserTab) -> List<Text?> {
+  paths = [".diagram .far", ".diagram .far + path", ".tray button:first-child .outline"]
+  paths.map(path => tab.attribute(css(path), "d"))
+}
+
+test "overshoot leaves the shading, the card and the palette alone, and can't be clicked" {
+  set_time_limit(120s)
+  tab = tab_with_quartz()
+  plain = saved_at(tab, "0", choice: "Tinted plate (SVG)")
+  (pictures, card) = (small_pictures(tab), tab.texts(css(".label-card")))
+  longer = saved_at(tab, "12", choice: "Tinted plate (SVG)")
+  for layer in ["hatching", "tints"] {
+    expect group(longer, layer) == group(plain, layer) and group(plain, layer).strokes.size > 2
+  }
+
+  expect small_pictures(tab) == pictures and tab.texts(css(".label-card")) == card
+  expect record.read(longer).crystals == record.read(plain).crystals
+  ends = group(longer, "outline").strokes.flat_map(stroke => stroke)
+  tip = ends.max_by(end => end.x) else panic("it has an outline")
+  expect tab.count(css(".highlight")) == 1
+  drag(tab, [(tip.x, tip.y)])
+  expect tab.count(css(".highlight")) == 0
+}
+
+test "a stroke's preview has no overshoot, and its crystal grows where it would have anyway" {
+  set_time_limit(120s)
+  tab = tab_with_quartz()
+  tab.type("Overshoot", "12")
+  hold(tab, [(0.0, 150.0), (0.0, -150.0)])
+  ghost = points_of(tab.attribute(css(".preview .outline"), "d") else "")
+  tab.pointer_up()
+  wait(600ms)
+  expect ghost.size >= 8 and not ghost.any(corner => points_of(ink(tab, 2, "outline")).has(corner))
+  tab.type("Overshoot", "0")
+  expect ghost.all(corner => points_of(ink(tab, 2, "outline")).has(corner))
 }

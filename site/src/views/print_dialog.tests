@@ -25,6 +25,7 @@ fn drawing_of(file: Str) -> Text { file.cut_text("</metadata>").1?.cut_text("<!-
 test "the first settings are A4 upright, and the preview is the file" {
   tab = open_tab("/")
   tab.click("Ruled")
+  tab.type("Overshoot", each("0", "12"))
   set_up_print(tab)
   expect entered(tab) == ["210", "297", "15", "0.25"] and not tab.is_checked("Tints")
   expect tab.texts(css("dialog [aria-pressed=true]")) == ["A4", "Upright"]
@@ -43,15 +44,16 @@ test "the first settings are A4 upright, and the preview is the file" {
   expect (words[4].to_float() else 0.0).is_near(nibs.sum(nib => group(file, nib).ink()), 0.05)
 }
 
-test "a print follows the side, the light and the shading, and not the zoom or the slide" {
+test "a print follows the side, the light, the shading and the overshoot, and not the zoom or the slide" {
   set_time_limit(120s)
   tab = printing_tab()
   first = drawing_of(saved_print(tab))
-  change = each("zoom", "turn", "light", "shading")
+  change = each("zoom", "turn", "light", "overshoot", "shading")
   match change {
     "zoom" => for key in ["=", "f", "="] { tab.press(key) }
     "turn" => tab.press("left")
     "light" => tab.type("Direction", "80")
+    "overshoot" => tab.type("Overshoot", "4")
     else => tab.click("Ruled")
   }
 
