@@ -64,6 +64,17 @@ fn visible_edges(seen: Scene, index: Int, faces_in_front: Int, overshoot: Oversh
 }
 
 fn whole_edges(body: Body, faces_in_front: Int, overshoot: Overshoot) -> List<Line> {
+  spec shape = body.solid()
+  claim every line in result {
+    any edge in shape.surface.edges { identical(line, lengthened(shape.line(edge), overshoot)) }
+  }
+
+  claim every edge in shape.surface.edges {
+    if faces_shown(body, edge) == faces_in_front {
+      any line in result { identical(line, lengthened(shape.line(edge), overshoot)) }
+    }
+  }
+
   var lines = List<Line>()
   for edge in body.solid().surface.edges {
     if faces_shown(body, edge) == faces_in_front {

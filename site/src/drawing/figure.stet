@@ -28,7 +28,13 @@ pub data Tint { key face: Int, color: wash.Color, data: Text }
 pub data Figure { tints: List<Tint>, inks: List<Ink> }
 
 // This is most of the page's work, so it's exported to run as Wasm.
-export fn draw(crystals: [Crystal], turn: Quat<F64>, light: Light, style: Style, overshoot: Overshoot = 0) -> List<Figure> {
+export fn draw(
+  crystals: [Crystal],
+  turn: Quat<F64>,
+  light: Light,
+  style: Style,
+  overshoot: Overshoot = 0,
+) -> List<Figure> {
   seen = Scene(crystals, turn, light)
   List.filled_by(seen.bodies.size, index => draw_body(seen, index, style, overshoot))
 }
@@ -55,7 +61,13 @@ fn draw_body(seen: Scene, index: Int, style: Style, overshoot: Overshoot) -> Fig
 pub data Tracing { nib: Nib, lines: List<Line> }
 
 // All of a body's lines that show, for the sheet or for a print.
-pub fn trace_body(seen: Scene, index: Int, patches: [Patch], chosen: Style, overshoot: Overshoot) -> List<Tracing> {
+pub fn trace_body(
+  seen: Scene,
+  index: Int,
+  patches: [Patch],
+  chosen: Style,
+  overshoot: Overshoot,
+) -> List<Tracing> {
   // Dots make rock look rough beside the crystals.
   is_rough = seen.bodies[index].crystal.habit.mineral == :rock and chosen != :bare
   style: Style = if is_rough { :stippled } else { chosen }

@@ -18,5 +18,9 @@ pub fn lengthened(edge: Line, overshoot: Overshoot) -> Line {
 
 // The part of an edge's length on paper that's added at each end. That length may be nothing.
 fn share(length: F64, overshoot: Overshoot) -> F64 {
+  claim if 0.0 <= length <= 1e6 and overshoot > 0 {
+    0.0 < result <= 0.25 and (result * length - min(F64(overshoot), length / 4.0)).abs() <= 1e-9
+  }
+
   if length <= 4.0 * F64(overshoot) { 0.25 } else { F64(overshoot) / length }
 }

@@ -4,6 +4,8 @@ import ../drawing/figure { Nib }
 import ../geometry/shapes { Frame, Spot }
 import ./paper { Settings }
 
+part proofs/layout
+
 // This many millimeters are kept clear inside each margin, for rounding and for a dot's dash.
 const clearance = 0.002
 
@@ -21,18 +23,12 @@ pub fn fit(frame: Frame, whole: Frame, settings: Settings) -> Layout {
   require is_modest(whole.corner.x, whole.size.x), is_modest(whole.corner.y, whole.size.y)
   spec inset = settings.margin + settings.pen
   claim every spot: Spot {
-    if is_in(frame, spot) {
-      is_clear(result.place(spot).x, settings.width, inset)
-        and is_clear(result.place(spot).y, settings.height, inset)
-    }
+    if is_in(frame, spot) { is_inside(result.place(spot), settings, inset) }
   }
 
   spec crease_inset = settings.margin + 0.7 * settings.pen
   claim every spot: Spot {
-    if is_in(whole, spot) {
-      is_clear(result.place(spot).x, settings.width, crease_inset)
-        and is_clear(result.place(spot).y, settings.height, crease_inset)
-    }
+    if is_in(whole, spot) { is_inside(result.place(spot), settings, crease_inset) }
   }
 
   (border, leeway) = (settings.margin + settings.pen, crease_leeway * settings.pen)
@@ -42,7 +38,7 @@ pub fn fit(frame: Frame, whole: Frame, settings: Settings) -> Layout {
     across.filling(settings.width, border, leeway),
     down.filling(settings.height, border, leeway),
   )
-  Layout {
+  placed = Layout {
     scale,
     middle: frame.corner + frame.size / 2.0,
     center: vec2(
@@ -50,6 +46,20 @@ pub fn fit(frame: Frame, whole: Frame, settings: Settings) -> Layout {
       down.center(settings.height, scale, leeway),
     ),
   }
+
+  proof is_measured(frame.corner.x, frame.size.x, whole.corner.x, whole.size.x)
+  proof is_measured(frame.corner.y, frame.size.y, whole.corner.y, whole.size.y)
+  proof can_fill(across, settings.width, border, leeway)
+  proof can_fill(down, settings.height, border, leeway)
+  prove every spot: Spot {
+    (if is_in(frame, spot) { is_inside(placed.place(spot), settings, inset) })
+      and (if is_in(whole, spot) { is_inside(placed.place(spot), settings, crease_inset) })
+  } by {
+    stays_clear(spot.x, frame.corner.x, across, settings.width, settings, scale)
+    stays_clear(spot.y, frame.corner.y, down, settings.height, settings, scale)
+  }
+
+  placed
 }
 
 // In millimeters from the paper's top left corner.
@@ -87,6 +97,10 @@ fn is_modest(start: F64, size: F64) -> Bool { start.abs() <= 1e5 and 0.01 <= siz
 spec fn is_in(frame: Frame, spot: Spot) -> Bool {
   frame.corner.x <= spot.x <= frame.corner.x + frame.size.x
     and frame.corner.y <= spot.y <= frame.corner.y + frame.size.y
+}
+
+spec fn is_inside(placed: Spot, settings: Settings, inset: F64) -> Bool {
+  is_clear(placed.x, settings.width, inset) and is_clear(placed.y, settings.height, inset)
 }
 
 spec fn is_clear(placed: F64, side: F64, inset: F64) -> Bool {

@@ -21,7 +21,14 @@ pub type Outcome = made(Print, Record) | refused(Text)
 pub fn prepare(drawn: Record, chosen: Settings) -> Outcome {
   overshoot = drawn.overshoot else 0
   answer = await worker.run(
-    () => print.make(drawn.crystals, drawn.camera.turn(), drawn.light, drawn.style, chosen, overshoot)
+    () => print.make(
+      drawn.crystals,
+      drawn.camera.turn(),
+      drawn.light,
+      drawn.style,
+      chosen,
+      overshoot,
+    )
   )
   match take answer {
     some(some(made)) => :made(made, Record { ..drawn, paper: chosen })
