@@ -48,10 +48,11 @@ def specks():
 
 
 class LargestPrints(unittest.TestCase):
-    def print_of(self, crystals, style, pen):
+    def print_of(self, crystals, style, pen, overshoot=0):
         """Returns the number of strokes and dots, or none if the print is refused."""
         stored = {"cluster": {"crystals": crystals},
-                  "choices": {"style": style, "lamp": {"direction": 305, "height": 5}},
+                  "choices": {"style": style, "lamp": {"direction": 305, "height": 5},
+                              "overshoot": overshoot},
                   "print": {"width": 420, "height": 420, "margin": 0, "pen": pen, "is_tinted": True}}
         tab.call("Page.navigate", url=f"{address}/icon.svg")
         tab.run(f"for (const [key, value] of Object.entries({json.dumps(stored)}))"
@@ -66,13 +67,14 @@ class LargestPrints(unittest.TestCase):
         words = tab.wait_for("document.querySelector('dialog .alert, dialog footer p')?.innerText")
         tab.call("Page.captureScreenshot")  # This waits for the preview to be painted.
         seconds = time.monotonic() - start
-        print(f"{seconds:.1f} s, {style} with a pen of {pen}: {words}")
+        print(f"{seconds:.1f} s, {style} with a pen of {pen} and overshoot {overshoot}: {words}")
         self.assertLess(seconds, 10)
         return None if words == TOO_FINE else int(words.split()[0].replace(",", ""))
 
     def test_hard_sheets_are_shown_in_time(self):
         for crystals in [heap("garnet", 100), stack(), lattice(), specks()]:
-            self.assertIsNotNone(self.print_of(crystals, "feathered", 0.1))
+            for overshoot in [0, 12]:
+                self.assertIsNotNone(self.print_of(crystals, "feathered", 0.1, overshoot))
 
     def test_the_finest_stipple_is_refused_in_time(self):
         for crystals in [heap("garnet", 100), heap("garnet", 100, count=1)]:
