@@ -79,8 +79,9 @@ The slider goes from 0 to 12 in whole units. It's 0 at first, and the browser re
 - Hatching is one pen wide, creases and seams 1.4, and the outline and dots 2.
 - The gaps between lines and between dots go by the pen alone, and not by the size of the paper or
   the crystal. The lines of one set on a face are at least three pens apart, middle to middle.
-- Within a group, edges and seams that meet end to end are one stroke. Strokes and dots are ordered
-  and reversed so that the lifted pen travels little, which adds, drops and repeats no line.
+- Within a group, edges and seams that meet end to end are one stroke. Edges that overshoot cross
+  instead, so each is its own. Strokes and dots are ordered and reversed so that the lifted pen
+  travels little, which adds, drops and repeats no line.
 - Places are rounded to a ten-thousandth of a millimeter, and ends meet if they round to the same
   one. A dot is a dash that's a thousandth long.
 - A print of more than 200,000 strokes and dots is refused. Any print is shown or refused within ten
@@ -120,11 +121,11 @@ the outline. These are proved:
 
 - No crystal on the sheet is left out of the scene, and each one's shadow is cast from the lamp.
 - No point of an edge is drawn if it's inside or behind any other crystal on the sheet. Of the edges
-  on a crystal's front, every point that's in view past all the others is drawn
-  ([edges.stet](site/src/drawing/edges.stet)).
-- The neighbors that are picked for a crystal, and for each of its faces, include every crystal that
-  hides any of it. Those that are picked to shade a crystal include every one that keeps light from
-  it ([scene.stet](site/src/drawing/scene.stet)).
+  on a crystal's front, every point that's in view past all the others is drawn. Both go for an
+  edge's overshoot too ([edges.stet](site/src/drawing/edges.stet)).
+- The neighbors that are picked for a crystal's edges, and for each of its faces, include every
+  crystal that hides any of them. Those that are picked to shade a crystal include every one that
+  keeps light from it ([scene.stet](site/src/drawing/scene.stet)).
 - A seam loses whatever a third crystal among its face's neighbors hides, and keeps what's in view.
 - The trimmed shadows that a face's hatching is cut by hide all that other crystals hide of that
   face, and nothing that's in view ([hatching.stet](site/src/drawing/hatching.stet)).
@@ -144,6 +145,12 @@ time. Edges and seams are also tried on a full sheet of 80.
 All of that is about the crystals as they're drawn. To break ties between faces in one plane, each
 is first swollen a little, which is tested to be by under a tenth of a unit. Paths are rounded to a
 hundredth. The blue preview of a stroke isn't a crystal yet, and shows through everything.
+
+**An edge runs past each corner by the overshoot, or by a quarter of itself if that's less.** It's
+proved that at 0 an edge is exactly itself, and that otherwise the share to be added comes to that
+length ([overshoot.stet](site/src/drawing/overshoot.stet)). Measuring the edge on paper and adding
+that share at each end are only tested, as is that overshoot is only ink. So is that files at 0 are
+unchanged, by the sizes and checksums that the first specimen's three files had before.
 
 **Changing a crystal's size never changes the angles between its faces.** It's proved that at any
 two sizes a crystal has the same faces, with exactly the same angle between the planes of each pair
@@ -179,11 +186,13 @@ own means, look for a point that's inside both, and shoot rays at either side of
 
 **On a print, no ink crosses the margin, and no two lines of one set on a face are closer than three
 pens.** It's proved that just the settings in the table above are accepted
-([paper.stet](site/src/printing/paper.stet)), and that every point in the frame round the cluster is
-placed more than a pen inside the margins ([layout.stet](site/src/printing/layout.stet)). It's also
-proved that every gap that's chosen for the sheet's rows of shading is over three of its pens. That
-the ink stays in that frame, is centered and fills the paper, and that the rows are ruled at those
-gaps in proportion to the print's pen, are only tested, by measuring the saved file
+([paper.stet](site/src/printing/paper.stet)), and that every point in the frame round the outline is
+placed more than a pen inside the margins. A crease can overshoot beyond that frame, and every point
+in the frame that takes in the creases too is proved to be more than half a crease's width inside
+([layout.stet](site/src/printing/layout.stet)). It's also proved that every gap that's chosen for
+the sheet's rows of shading is over three of its pens. That the lines stay in those frames, that the
+ink is centered and fills the paper, and that the rows are ruled at those gaps in proportion to the
+print's pen, are only tested, by measuring the saved file, at any overshoot for the first two
 ([print.tests](site/src/printing/print.tests)).
 
 **On a print too, at any scale, a line is hidden wherever it lies inside or behind another crystal.**
