@@ -192,7 +192,7 @@ in the frame that takes in the creases too is proved to be more than half a crea
 ([layout.stet](site/src/printing/layout.stet)). It's also proved that every gap that's chosen for
 the sheet's rows of shading is over three of its pens. That the lines stay in those frames, that the
 ink is centered and fills the paper, and that the rows are ruled at those gaps in proportion to the
-print's pen, are only tested, by measuring the saved file, at any overshoot for the first two
+print's pen, are only tested, by measuring the saved file
 ([print.tests](site/src/printing/print.tests)).
 
 **On a print too, at any scale, a line is hidden wherever it lies inside or behind another crystal.**
