@@ -51,8 +51,8 @@ The slider goes from 0 to 12 in whole units. It's 0 at first, and the browser re
 - At each end it's at most a quarter of the edge's own length on paper, corner to corner, even if
   some of the edge is hidden.
 - The longer line is hidden like any other, wherever it lies inside or behind another crystal. So an
-  edge still stops dead where it goes out of sight, and the overshoot of a corner that's only just
-  hidden can peep out.
+  edge still stops dead where it goes out of sight, and the overshoot of a hidden corner can peep out
+  as a stray dash. If the edge points nearly at you, that corner can be deep inside a neighbor.
 - Seams, shading and tints get none. Nor do the pictures in the palette and on the card, or the blue
   preview of a stroke.
 - It shows on the sheet, in all three saves and in the print's preview. A print shrinks to keep it
@@ -106,64 +106,60 @@ The slider goes from 0 to 12 in whole units. It's 0 at first, and the browser re
 
 ## The rules
 
-**Every crystal is closed, and its corners − edges + faces = 2.** This is checked each time a solid
-is built: each side of each face is exactly one edge, each edge has two different faces, the corners
-that are counted are just those that the faces have, and the count comes to two. It's proved that no
-solid can exist without passing that check ([surface.stet](site/src/geometry/surface.stet)). That the
-check never refuses a crystal is tested, by building every mineral at every thickness and variation
-that the page allows.
+Each rule says what's proved of it, what's checked as the page runs, and what's only tested. The
+proofs allow for rounding. They need sizes and places to be within limits, and turning not to warp a
+crystal, and both are checked as the page runs. It's tested that the shortest and longest crystals
+pass, in any corner of the paper and from any side. No proof covers the last step, from a line that
+has been worked out to the ink on the screen or in a file.
 
-**A line is hidden wherever it lies inside or behind another crystal.** The proofs allow for
-rounding, and hold to a ten-thousandth of a unit. They go by the crystals' own faces, and not by the
-shadows that the code works out ([shadow.stet](site/src/geometry/shadow.stet)). A point is *in view*
-past a crystal if it's above one of the faces in front, or its line of sight goes round an edge of
-the outline. These are proved:
+**Every crystal is closed, and its corners − edges + faces = 2.** This is checked each time a crystal
+is built: every edge joins two different faces, there's no hole or stray corner, and the count comes
+to two. It's proved that no crystal can skip that check
+([surface.stet](site/src/geometry/surface.stet)). It's tested that every mineral passes it, at every
+thickness and variation that the page allows.
 
-- No crystal on the sheet is left out of the scene, and each one's shadow is cast from the lamp.
-- No point of an edge is drawn if it's inside or behind any other crystal on the sheet. Of the edges
-  on a crystal's front, every point that's in view past all the others is drawn. Both go for an
-  edge's overshoot too ([edges.stet](site/src/drawing/edges.stet)).
-- The neighbors that are picked for a crystal's edges, and for each of its faces, include every
-  crystal that hides any of them. Those that are picked to shade a crystal include every one that
-  keeps light from it ([scene.stet](site/src/drawing/scene.stet)).
-- A seam loses whatever a third crystal among its face's neighbors hides, and keeps what's in view.
-- The trimmed shadows that a face's hatching is cut by hide all that other crystals hide of that
-  face, and nothing that's in view ([hatching.stet](site/src/drawing/hatching.stet)).
+**A line is hidden wherever it lies inside or behind another crystal.** These are proved, to a
+ten-thousandth of a unit ([shadow.stet](site/src/geometry/shadow.stet)):
 
-The proofs stop there, and these are only tested:
+- An edge, with its overshoot, loses every point that's inside or behind another crystal. If it's on
+  its crystal's front, it keeps every point that's in view
+  ([edges.stet](site/src/drawing/edges.stet)).
+- A seam that has been found loses what a third crystal hides, and keeps what's in view.
+- No crystal is overlooked in finding those that hide an edge or a face, or that keep the light from
+  it ([scene.stet](site/src/drawing/scene.stet)).
+- The part of a face that's marked as hidden, for its hatching, is just what other crystals hide
+  ([hatching.stet](site/src/drawing/hatching.stet)).
 
-- That each solid is where its crystal is, and which of its faces and edges are on its front.
-- That a crystal hides its own back, and a point that isn't hidden is in view in one of those ways.
+These are only tested:
+
+- That each crystal is drawn in its place, with its front showing and its own back hidden.
+- That whatever isn't hidden counts as "in view" in those proofs. There, it means that the point is
+  in front of a crystal's near side, or beside its outline.
 - That every seam is found, and that seams and hatching lie on their faces.
-- The cutting of hatching and tints, and gathering it all into paths.
+- That hatching and tints are left off the hidden parts of a face.
 
 Most of those tests shoot rays, from the viewer and from the lamp, and compare. They try loose
 tangles, parallel growth, faces seen edge on, the largest crystal beside the smallest, and the far
 corners of the paper ([awkward.tests](site/src/drawing/awkward.tests)), with five crystals at a
 time. Edges and seams are also tried on a full sheet of 80.
 
-All of that is about the crystals as they're drawn. To break ties between faces in one plane, each
-is first swollen a little, which is tested to be by under a tenth of a unit. Paths are rounded to a
-hundredth. The blue preview of a stroke isn't a crystal yet, and shows through everything.
+So that two faces in one plane don't both show, each crystal is drawn a little swollen, which is
+tested to be by under a tenth of a unit. Lines are then rounded to a hundredth. The blue preview of a
+stroke isn't a crystal yet, and shows through everything.
 
 **An edge runs past each corner by the overshoot, or by a quarter of itself if that's less.** It's
-proved that at 0 an edge is exactly itself, and that otherwise the share to be added comes to that
-length ([overshoot.stet](site/src/drawing/overshoot.stet)). Measuring the edge on paper and adding
-that share at each end are only tested, as is that overshoot is only ink. So is that files at 0 are
-unchanged, by the sizes and checksums that the first specimen's three files had before.
+proved that at 0 an edge is unchanged, and that the formula for how much to add is right
+([overshoot.stet](site/src/drawing/overshoot.stet)). That an edge really grows by that much on paper
+is only tested. So is that overshoot is only ink, and that at 0 the first specimen's three files are
+as they were before there was a slider.
 
 **Changing a crystal's size never changes the angles between its faces.** It's proved that at any
-two sizes a crystal has the same faces, with exactly the same angle between the planes of each pair
-([crystal.stet](site/src/minerals/crystal.stet)). In every solid, each face's corners lie on its
-plane and no corner is above it, to a thousandth of a unit. That's checked when the solid is carved,
-and proved to last as it's sized, turned and moved ([solid.stet](site/src/geometry/solid.stet)).
-It's tested that the corners which are drawn give those angles too, at any thickness, and that 19 of
-the angles are within two minutes of arc of the usual handbook figures. Those figures and the unit
-cells were written from memory.
-
-These proofs need sizes, places and the rounding so far to be within limits, and each turn to be a
-true rotation. That's checked as the page runs. It's tested that the shortest and longest crystals
-pass, in any corner of the paper and from any side.
+two sizes a crystal has the same faces, with exactly the same angle between each pair
+([crystal.stet](site/src/minerals/crystal.stet)). Its corners lie on those faces, to a thousandth of
+a unit. That's checked when it's built, and proved to last as it's sized, turned and moved
+([solid.stet](site/src/geometry/solid.stet)). It's only tested that the corners which are drawn give
+those angles at any thickness, and that 19 of the angles are within two minutes of arc of the usual
+handbook figures. Those figures and the unit cells were written from memory.
 
 **A new crystal grows into the first crystal or rock that its axis lies over on paper.** Follow the
 axis from root to tip, and where several overlap at the first such place, take the one in front. The
@@ -185,21 +181,23 @@ own means, look for a point that's inside both, and shoot rays at either side of
 ([hardening.tests](site/src/sketching/hardening.tests)).
 
 **On a print, no ink crosses the margin, and no two lines of one set on a face are closer than three
-pens.** It's proved that just the settings in the table above are accepted
-([paper.stet](site/src/printing/paper.stet)), and that every point in the frame round the outline is
-placed more than a pen inside the margins. A crease can overshoot beyond that frame, and every point
-in the frame that takes in the creases too is proved to be more than half a crease's width inside
-([layout.stet](site/src/printing/layout.stet)). It's also proved that every gap that's chosen for
-the sheet's rows of shading is over three of its pens. That the lines stay in those frames, that the
-ink is centered and fills the paper, and that the rows are ruled at those gaps in proportion to the
-print's pen, are only tested, by measuring the saved file
-([print.tests](site/src/printing/print.tests)).
+pens.** For the finished print this is only tested, by measuring the saved file, as is that its ink
+is centered and fills the paper ([print.tests](site/src/printing/print.tests)). These parts are
+proved:
+
+- A paper, a margin and a pen are accepted just when they're within the ranges in the table above
+  ([paper.stet](site/src/printing/paper.stet)).
+- The box round the drawing is placed inside the margins, with room for the width of the outline and
+  of any crease that overshoots it ([layout.stet](site/src/printing/layout.stet)). That every line is
+  in that box, and no wider than it should be, is only tested.
+- The gap that's chosen for shading is over three pens, for the pen that the sheet is drawn with.
+  Scaling it to a print's pen, and ruling the lines at that gap, are only tested.
 
 **On a print too, at any scale, a line is hidden wherever it lies inside or behind another crystal.**
-A print's lines are cut by the same code as the sheet's, before they're scaled. It's proved that a
-joined stroke only ever goes along the lines that it was given, and so bridges no gap
-([strokes.stet](site/src/printing/strokes.stet)). It's only tested that joining and ordering drop and
-repeat nothing, and that the file has just the sheet's edges and seams.
+A print's lines are hidden by the same code as the sheet's, before they're scaled. Joining them into
+strokes never bridges a gap: that's checked at every join, and it's proved that no join skips the
+check ([strokes.stet](site/src/printing/strokes.stet)). It's only tested that joining and ordering
+drop and repeat nothing, and that the file has just the sheet's edges and seams.
 
 **Opening a saved file, and saving it the same way, gives the same file.** This is tested, and not
 proved, for all three kinds of file and for a full sheet. The sheet's limits and the checksum are
