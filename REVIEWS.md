@@ -61,3 +61,57 @@ Two bugs were found, both in the page's controls. None was found in the geometry
 - In tests that weren't committed, 72,000 random strokes, and 600 sheets of up to 30 strokes between
   the points of a grid, so that many tie. None panicked. Nine on the grid met no crystal, and each
   lay over one for under the thousandth of a unit that README.md allows.
+
+## 2027-01-08, at 94c4ec1
+
+This second review looked where the first didn't: at strokes made at a hand's real speed, at the
+saved lines, and at other displays. It found one bug. The two above haven't been fixed yet.
+
+### Bug
+
+**3. On a busy sheet, a quick stroke that follows another hardens too short or too thin.**
+
+- **Input.** At 1280 by 900, add 55 quartz strokes to the first specimen, and slow the processor four
+  times in Chromium's DevTools, to stand for a slower device. Draw any stroke, and 0.15 s later draw
+  one of these, as 30 mouse moves that are 8 ms apart. Places are in the window's pixels.
+  - An outline: once round an oval that's 60 high, from (450, 150) out to (750, 150) and back.
+  - A wobble: from (450, 150) to (750, 150), in two full waves that go 40 to either side.
+- **The right answer.** The same crystal as after a pause, apart from its chance lean and twist.
+  SPEC.md has the illustrator make "a quick stroke for each crystal", whose length sets the size and
+  whose wobble sets the thickness. After a pause of 2 s, the outline gave a crystal 353 units long on
+  paper, and the wobble gave a thickness of 37%.
+- **What it did.** In six tries, the outline gave lengths of 266, 64, 233, 266, 93 and 233, and the
+  wobble gave thicknesses of 17, 37, 34, 28, 30 and 37%. There was no warning. The browser had all 30
+  places each time, as its coalesced events showed.
+- With only 40 on the sheet, the wobble gave 24 to 32%, and the outline as little as 296. With 78 and
+  no slowing it's slight: as little as 32%, and 338. The mouse was emulated, and no real slow device
+  was tried.
+
+### For the owner to decide
+
+- **A stroke can harden into a crystal that doesn't show at all.** README.md says only that a tip can
+  stay buried. On a first visit at 1280 by 900, drag from (475, 387) to (552, 391). The caption goes
+  to 18 crystals, but the new one has no ink, and nothing says why. It did that every time, though
+  only 2 of 1,420 random strokes on that specimen did. Should the page say so, or select it?
+- **In a dark high-contrast theme, the line art is all but invisible.** With Chromium's emulated
+  forced colors, the paper turns black and the ink stays rgb(36, 29, 43). That loses the card's
+  picture, and the whole drawing if Tint is off. Ordinary dark mode is fine.
+- **Earlier sheets can't be told apart.** Three different drawings of one quartz are all listed as
+  "Quartz, 1 crystal", with no picture or time.
+- **On a phone 320 pixels wide, the page scrolls sideways,** and Reset the view is partly off the
+  screen. It fits at 344.
+
+### What was tried, and held
+
+- The line art that the built page saved for 665 sheets of 2 to 80 crystals, against a ray caster
+  that was written apart from the program and took only each habit's planes from it. They were loose
+  tangles, twins, parallel growth, crystals on a grid and ones in a far corner. In about 226,000
+  samples, no edge or seam was missing or showed where it's hidden, and no hatching left its face,
+  once the swelling that README.md describes was allowed for.
+- About 2,900 random presses, moves, touches, scrolls and keys, which often broke into one another's
+  drags. None panicked, and the drawing and the view were the same after each of 117 reloads.
+- A slider that's dragged back to its start, or broken off by a key, and then another tab clearing
+  the sheet. The light dropped outside its ball. Undo on a Russian keyboard, and after Remove.
+- A print with no connection, which is refused with the reason, and works once that's back.
+- An arrow key held for 2 s. The page kept up with 80 ordinary crystals, and ran 4 s behind with 80
+  of the largest garnets, spread out. Spinning for 100 s didn't grow the page's heap.
