@@ -1,6 +1,6 @@
 import random
 import test_tabs { BrowserTab, css, open_blank_tab, open_tab }
-import ../hands { blank_tab, caption, drag, earlier_captions, extent, hold, ink }
+import ../hands { blank_tab, caption, drag, earlier_captions, extent, hold, ink, open_in, saved_as }
 
 with test_tabs
 
@@ -220,4 +220,52 @@ test "a drawing that's brought back and turned is set aside from its new side" {
   tab.click("Blank sheet")
   bring_back_oldest(tab)
   expect picture(tab) == turned
+}
+
+test "comparing specimens doesn't push a drawing out of the earlier sheets" {
+  set_time_limit(120s)
+  tab = blank_tab()
+  drag(tab, first)
+  drag(tab, second)
+  for button in ["Bare", "Surprise me"] { tab.click(button) }
+  for _ in 0..10 {
+    for button in ["Surprise me", "Undo", "Surprise me"] { tab.click(button) }
+  }
+
+  tab.reload()
+  expect earlier_captions(tab) == ["Quartz, 2 crystals"]
+}
+
+// Takes steps from a first visit. Any that isn't named here is a button.
+fn tab_after(steps: [Str]) -> BrowserTab {
+  tab = open_tab("/")
+  tab.set_frame_rate(4)
+  for step in steps {
+    match step {
+      "stroke" => drag(tab, [(-200.0, -300.0), (150.0, -300.0)])
+      "reload" => tab.reload()
+      "save and open" => open_in(tab, saved_as(tab, "Line art (SVG)"))
+      else => tab.click(step)
+    }
+  }
+
+  tab
+}
+
+test "a specimen that comes back by Undo or Redo is still untouched" {
+  steps: List<List<Str>> = [
+    ["Blank sheet", "Undo", "Blank sheet"],
+    ["Surprise me", "Undo", "Redo", "Surprise me"],
+    ["Surprise me", "Undo", "reload", "Surprise me"],
+    ["stroke", "Undo", "Surprise me"],
+  ]
+  expect tab_after(steps[each(0..4)]).is_disabled("Earlier sheets")
+}
+
+test "a drawing that comes back by Undo or Redo is still work, even if it was only opened" {
+  set_time_limit(120s)
+  (first_step, second_step, third_step, count) =
+    each(("stroke", "Undo", "Redo", 18), ("save and open", "stroke", "Undo", 17))
+  tab = tab_after([first_step, second_step, third_step, "Surprise me"])
+  expect earlier_captions(tab) == ["Quartz with pyrite on rock, {count} crystals"]
 }
