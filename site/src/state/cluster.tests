@@ -1,3 +1,4 @@
+import json
 import random
 import test_tabs { BrowserTab, css, open_blank_tab, open_tab }
 import ../hands { blank_tab, caption, drag, earlier_captions, extent, hold, ink, open_in, saved_as }
@@ -268,4 +269,78 @@ test "a drawing that comes back by Undo or Redo is still work, even if it was on
     each(("stroke", "Undo", "Redo", 18), ("save and open", "stroke", "Undo", 17))
   tab = tab_after([first_step, second_step, third_step, "Surprise me"])
   expect earlier_captions(tab) == ["Quartz with pyrite on rock, {count} crystals"]
+}
+
+// A plain account of the sheet: every version that Undo and Redo can reach, and which are work.
+data Told { crystals: List<Crystal>, is_work: Bool }
+data Account { past: List<Told>, now: Told, future: List<Told>, kept: List<List<Crystal>> }
+
+fn Account.go_on_to(edit self, crystals: [Crystal], is_work: Bool, is_step: Bool) {
+  if is_step {
+    @past.push(@now)
+    @future = []
+  }
+
+  @now = Told { crystals, is_work }
+}
+
+fn Account.put_on_top(edit self, crystals: [Crystal]) {
+  @kept.retain(other => other != crystals)
+  @kept.insert(0, crystals)
+  @kept.truncate(10)
+}
+
+type Deed = edit_one | blank | surprise | open | bring_back | undo | redo | reload
+
+// `shown` is what's on the sheet afterward.
+fn Account.follow(edit self, deed: Deed, shown: [Crystal]) {
+  before = copy @now
+  if deed == :bring_back { @put_on_top(shown) }
+  if deed is :blank | :surprise | :open | :bring_back and before.is_work {
+    if not before.crystals.is_empty() { @put_on_top(before.crystals) }
+  }
+
+  is_changed = shown != before.crystals
+  match deed {
+    :edit_one => if is_changed { @go_on_to(shown, true, true) }
+    :blank | :surprise => @go_on_to(shown, false, is_changed)
+    :open => @go_on_to(shown, true, true)
+    :bring_back => @go_on_to(shown, true, is_changed)
+    :undo => if @past.pop() is some(told) { @future.push(replace(edit @now, told)) }
+    :redo => if @future.pop() is some(told) { @past.push(replace(edit @now, told)) }
+    :reload => (@past, @future) = ([], [])
+  }
+}
+
+fn carry_out(tab: BrowserTab, deed: Deed, file: Str) {
+  match deed {
+    :edit_one => for key in ["n", "delete"] { tab.press(key) }
+    :blank => tab.click("Blank sheet")
+    :surprise => tab.click("Surprise me")
+    :open => open_in(tab, file)
+    :bring_back => bring_back_oldest(tab)
+    :undo => tab.press("ctrl+z")
+    :redo => tab.press("ctrl+y")
+    :reload => tab.reload()
+  }
+}
+
+test "whatever is done, the earlier sheets are all the work that was replaced, and nothing else" {
+  set_time_limit(120s)
+  var chance = random.new(each(0..8))
+  tab = open_tab("/")
+  tab.click("Bare")
+  file = saved_as(tab, "Line art (SVG)")
+  opening = Told { crystals: specimen.grow(:quartz, 1), is_work: false }
+  var account = Account { past: [], now: opening, future: [], kept: [] }
+  deeds = Deed.all[..] + [Deed.undo, :undo, :redo, :surprise]
+  for _ in 0..30 {
+    deed = deeds[chance.below(deeds.size)]
+    if deed == :bring_back and account.kept.is_empty() { continue }
+    carry_out(tab, deed, file)
+    stored = json.decode<Saved>(tab.stored(:local, "cluster") else continue)
+    account.follow(deed, stored.crystals)
+    expect stored.crystals == account.now.crystals
+    expect stored.earlier.map(sheet => sheet.crystals) == account.kept
+  }
 }
