@@ -25,6 +25,7 @@ in Chromium. `stet run` serves it, and `stet release` builds it.
 - **Surprise me** grows a whole specimen. The keyboard button lists the shortcuts.
 - **Earlier sheets**, the folder button, brings back any of the last ten drawings that were replaced,
   from the side that you last saw. A specimen isn't kept there unless you changed its crystals.
+  Undo and Redo bring each sheet back as what it was then: an untouched specimen, or your work.
 
 Some choices that the brief left open:
 

@@ -21,7 +21,14 @@ live saved = storage.slot(
   on.outside_change: follow_other_tab(),
 )
 
-var history = undo.History<List<Crystal>>.new(200)
+// What Undo and Redo bring back. A specimen isn't worth keeping until it's worked on, or a few
+// surprises would push out every drawing.
+data Version { crystals: List<Crystal>, is_worked_on: Bool }
+
+fn work(take drawn: List<Crystal>) -> Version { Version { crystals: drawn, is_worked_on: true } }
+
+var history = undo.History<Version>.new(200)
+live version = Version { crystals: @crystals, is_worked_on: @saved.value.is_worked_on }
 
 pub live crystals = @saved.value.crystals
 pub live earlier_sheets = @saved.value.earlier
@@ -56,7 +63,7 @@ pub fn add(newest: Crystal) {
     return
   }
 
-  change_to(@crystals + [newest])
+  change_to(work(@crystals + [newest]))
   if not Window.matches_media("(prefers-reduced-motion: reduce)") { grow_newest() }
 }
 
@@ -92,7 +99,8 @@ pub fn adjust(make_change: fn(edit Crystal)) {
 // A held key's repeats join the step that its press began, or they would soon use up the history.
 pub fn keep_adjustment(is_repeat: Bool = false) {
   if @draft is none { return }
-  if is_repeat { keep(@shown) } else { change_to(@shown) }
+  if @shown == @crystals { return drop_adjustment() }
+  if is_repeat { keep(work(@shown)) } else { change_to(work(@shown)) }
 }
 
 pub fn drop_adjustment() { @draft = none }
@@ -100,31 +108,28 @@ pub fn drop_adjustment() { @draft = none }
 pub fn remove_selected() {
   var others = @crystals
   _ = others.remove(@selection else return)
-  change_to(others)
+  change_to(work(others))
 }
 
-// A specimen isn't worth keeping until it's changed, or a few surprises would push out every
-// drawing.
 pub fn start_over(take fresh: List<Crystal>, left_at: Camera) {
-  replace_all(fresh, left_at)
-  @saved.set(Saved { ..@saved.value, is_worked_on: false })
+  replace_all(Version { crystals: fresh, is_worked_on: false }, left_at)
 }
 
 // It moves up the earlier sheets first, so that the one it replaces can't push it out.
 pub fn bring_back(sheet: Sheet, left_at: Camera) {
   set_aside(sheet)
-  replace_all(sheet.crystals, left_at)
+  replace_all(work(sheet.crystals), left_at)
 }
 
 // This is a step even if the crystals are the same, or the next Undo would take one of them away.
 pub fn open(take opened: List<Crystal>, left_at: Camera) {
-  if opened == @crystals { @history.record(@crystals) }
-  replace_all(opened, left_at)
+  if opened == @crystals { @history.record(@version) }
+  replace_all(work(opened), left_at)
 }
 
 // Undo won't outlast this tab, so any work is set aside too.
-fn replace_all(take fresh: List<Crystal>, left_at: Camera) {
-  if @saved.value.is_worked_on and not @crystals.is_empty() {
+fn replace_all(take fresh: Version, left_at: Camera) {
+  if @version.is_worked_on and not @crystals.is_empty() {
     set_aside(Sheet { crystals: @crystals, camera: left_at })
   }
 
@@ -137,24 +142,28 @@ fn set_aside(sheet: Sheet) {
 }
 
 // Makes one step that can be undone.
-fn change_to(take changed: List<Crystal>) {
-  if changed != @crystals { @history.record(@crystals) }
+fn change_to(take changed: Version) {
+  if changed.crystals != @crystals { @history.record(@version) }
   keep(changed)
 }
 
 pub fn step_back() {
-  var earlier = @crystals
+  var earlier = @version
   if @history.undo(edit earlier) { keep(earlier) }
 }
 
 pub fn step_forward() {
-  var later = @crystals
+  var later = @version
   if @history.redo(edit later) { keep(later) }
 }
 
-fn keep(take changed: List<Crystal>) {
-  select(if changed.size == @crystals.size { @selection } else { none })
-  @saved.set(Saved { crystals: changed, is_worked_on: true, earlier: @earlier_sheets })
+fn keep(take changed: Version) {
+  select(if changed.crystals.size == @crystals.size { @selection } else { none })
+  @saved.set(Saved {
+    crystals: changed.crystals,
+    is_worked_on: changed.is_worked_on,
+    earlier: @earlier_sheets,
+  })
 }
 
 // The history goes, or Undo would erase what the other tab has drawn.

@@ -344,3 +344,14 @@ test "whatever is done, the earlier sheets are all the work that was replaced, a
     expect stored.earlier.map(sheet => sheet.crystals) == account.kept
   }
 }
+
+test "a drag that can't move its crystal leaves a specimen untouched" {
+  tab = open_tab("/")
+  for key in List.filled(11, "-") + ["m"] { tab.press(key) }
+
+  // At this zoom, one move would take the root off the paper.
+  drag(tab, [(0.0, 0.0), (450.0, 0.0)])
+  expect tab.is_visible("Remove") and tab.is_disabled("Undo")
+  tab.click("Blank sheet")
+  expect tab.is_disabled("Earlier sheets")
+}
