@@ -39,11 +39,15 @@ class Tab:
     def close(self):
         self.process.communicate()  # Chromium quits once its pipe is closed.
 
-    def call(self, method, **params):
+    def post(self, method, **params):
+        """Sends a command without waiting for the page to get round to it."""
         self.last_id += 1
         command = {"id": self.last_id, "method": method, "params": params, **self.session}
         self.process.stdin.write(json.dumps(command).encode() + b"\0")
         self.process.stdin.flush()
+
+    def call(self, method, **params):
+        self.post(method, **params)
         while (reply := self.receive()).get("id") != self.last_id:
             pass
         assert "error" not in reply, reply
@@ -67,6 +71,56 @@ class Tab:
             assert time.monotonic() < deadline, f"It never came true: {script}"
             time.sleep(0.05)
         return value
+
+    def visit(self, address, **stored):
+        """Opens the page at 1280 by 900, in a browser that has kept only what's given."""
+        self.call("Emulation.setDeviceMetricsOverride", width=1280, height=900,
+                  deviceScaleFactor=1, mobile=False)
+        self.call("Page.navigate", url=f"{address}/icon.svg")
+        self.run(f"localStorage.clear(); for (const [key, value] of Object.entries({json.dumps(stored)}))"
+                 "localStorage[key] = JSON.stringify(value)")
+        self.call("Page.navigate", url=address)
+        self.wait_for("!!document.querySelector('.paper')")
+        self.call("Page.captureScreenshot")  # Until it's painted, the page takes no input.
+
+    def box(self, selector):
+        return self.run(f"document.querySelector({selector!r}).getBoundingClientRect().toJSON()")
+
+    def stored(self, key):
+        return json.loads(self.run(f"localStorage.{key} ?? 'null'"))
+
+
+class Pointer:
+    """A mouse, a pen or a finger. Like a real one, it can go on while the page is busy."""
+
+    def __init__(self, tab, kind, waits=True):
+        self.kind, self.send = kind, tab.call if waits else tab.post
+
+    def down(self, place):
+        self.act("touchStart", "mousePressed", place)
+
+    def move(self, place):
+        self.act("touchMove", "mouseMoved", place)
+
+    def up(self):
+        self.act("touchEnd", "mouseReleased", self.place)
+
+    def drag(self, places, pause=0):
+        self.down(places[0])
+        for place in places[1:]:
+            time.sleep(pause)
+            self.move(place)
+        self.up()
+
+    def act(self, touch_type, mouse_type, place):
+        x, y = self.place = place
+        is_down = touch_type != "touchEnd"
+        if self.kind == "finger":
+            self.send("Input.dispatchTouchEvent", type=touch_type,
+                      touchPoints=[{"x": x, "y": y}] if is_down else [])
+        else:
+            self.send("Input.dispatchMouseEvent", type=mouse_type, x=x, y=y, button="left",
+                      buttons=int(is_down), clickCount=1, pointerType=self.kind)
 
 
 @contextlib.contextmanager
