@@ -1,6 +1,8 @@
 #!/usr/bin/env python3
 """Draws on the built page while it's busy. A page test can't, since each step waits for the last."""
 import math
+import random
+import re
 import sys
 import time
 import unittest
@@ -13,6 +15,13 @@ SHARES = [step / 30 for step in range(31)]
 OVAL = [(600 - 150 * math.cos(2 * math.pi * s), 150 - 30 * math.sin(2 * math.pi * s)) for s in SHARES]
 WAVES = [(450 + 300 * s, 150 + 40 * math.sin(4 * math.pi * s)) for s in SHARES]
 
+# Gives each visit's first stroke the same lean and twist.
+SAME_LUCK = """{
+  let seed = 1
+  const next = () => seed = seed * 48271 % 2147483647
+  crypto.getRandomValues = numbers => (numbers.forEach((_, at) => numbers[at] = next()), numbers)
+}"""
+
 
 def length_on_paper(crystal):
     """As it's seen in the first view, which is tipped by 12 degrees."""
@@ -22,8 +31,43 @@ def length_on_paper(crystal):
 
 
 def newest_of(count):
-    tab.wait_for(f"JSON.parse(localStorage.cluster).crystals.length == {count}")
+    tab.wait_for(f"JSON.parse(localStorage.cluster ?? null)?.crystals.length == {count}")
     return tab.stored("cluster")["crystals"][-1]
+
+
+def scribble(chance):
+    """Leaps and nudges over the first specimen, which half the time end where they began."""
+    places = [(chance.randrange(400, 800), chance.randrange(200, 700))]
+    for _ in range(chance.randrange(3, 12)):
+        (x, y), step = places[-1], chance.choice([2, 40])
+        places.append((x + chance.choice([-step, step]), y + chance.randint(-step, step)))
+    return places + [(300, 150)] + chance.choice([[], places[:1]])
+
+
+def stroke_with_stall(kind, places, stall_at):
+    """Gives the crystal and the pencil's trail, with the page stuck from one of the places on."""
+    tab.visit(address)
+    tab.run(SAME_LUCK)
+    pointer = Pointer(tab, kind)
+    for index, place in enumerate(places):
+        if index == stall_at:
+            tab.post("Runtime.evaluate",
+                     expression="for (const end = Date.now() + 500; Date.now() < end;);")
+            time.sleep(0.05)
+            pointer.send = tab.post
+        (pointer.move if index else pointer.down)(place)
+    pointer.up()
+    crystal = newest_of(24)
+    return crystal, tab.run("document.querySelector('.trail').getAttribute('d')")
+
+
+def in_window(trail):
+    """The trail's places in the window's pixels, each of them once."""
+    sheet = tab.box(".paper")
+    pixels = min(sheet["width"], sheet["height"]) / 800
+    return {(round(sheet["x"] + sheet["width"] / 2 + float(x) * pixels),
+             round(sheet["y"] + sheet["height"] / 2 + float(y) * pixels))
+            for x, y in re.findall(r"[ML]([-.\d]+) ([-.\d]+)", trail)}
 
 
 class BusyStrokes(unittest.TestCase):
@@ -45,6 +89,17 @@ class BusyStrokes(unittest.TestCase):
             tab.call("Emulation.setCPUThrottlingRate", rate=1)
             self.assertAlmostEqual(length_on_paper(crystal), 353, delta=1)
             self.assertIn(crystal["habit"]["thickness"], thicknesses)
+
+    def test_any_stroke_counts_every_place_and_gives_one_crystal_however_busy_the_page(self):
+        chance = random.Random(1)
+        for kind in ["mouse", "pen", "finger"] * 4:
+            places = scribble(chance)
+            stall_at = chance.randrange(len(places) - 2)
+            with self.subTest(kind=kind, places=places, stall_at=stall_at):
+                at_ease, _ = stroke_with_stall(kind, places, None)
+                crystal, trail = stroke_with_stall(kind, places, stall_at)
+                self.assertEqual(crystal, at_ease)
+                self.assertEqual(in_window(trail), set(places))
 
 
 with chromium.session() as (tab, address):
