@@ -30,6 +30,10 @@ in Chromium. `stet run` serves it, and `stet release` builds it.
 Some choices that the brief left open:
 
 - A crystal leans toward you, and has a twist, partly by chance. On paper its axis is your stroke.
+- Every place that the browser saw the pen, mouse or finger pass counts toward a stroke, however busy
+  the page is. Some browsers don't tell a page all of those, such as Safari before 18.2, and others
+  do so only over HTTPS or on localhost. There, a quick stroke on a busy sheet can come out short or
+  thin, or be taken for a click.
 - Each mineral has its own range of thickness, so pyrite stays blocky however straight the stroke.
 - A crystal is 16 to 1,200 units long, where the sheet is 800 across. A longer one stops short.
 - A crystal's root stays within 4,000 units of the middle. A stroke that starts beyond that is

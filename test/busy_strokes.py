@@ -57,8 +57,11 @@ def stroke_with_stall(kind, places, stall_at):
             pointer.send = tab.post
         (pointer.move if index else pointer.down)(place)
     pointer.up()
-    crystal = newest_of(24)
-    return crystal, tab.run("document.querySelector('.trail').getAttribute('d')")
+    return newest_of(24), pencil_trail()
+
+
+def pencil_trail():
+    return tab.run("document.querySelector('.trail').getAttribute('d')")
 
 
 def in_window(trail):
@@ -100,6 +103,17 @@ class BusyStrokes(unittest.TestCase):
                 crystal, trail = stroke_with_stall(kind, places, stall_at)
                 self.assertEqual(crystal, at_ease)
                 self.assertEqual(in_window(trail), set(places))
+
+    def test_a_browser_that_tells_less_still_draws_up_to_where_the_pen_is_lifted(self):
+        tab.visit(address)
+        tab.run("delete PointerEvent.prototype.getCoalescedEvents")
+        pen = Pointer(tab, "pen")
+        pen.down((450, 150))
+        pen.move((600, 190))
+        pen.place = (750, 150)
+        pen.up()
+        self.assertAlmostEqual(length_on_paper(newest_of(24)), 353, delta=1)
+        self.assertEqual(in_window(pencil_trail()), {(450, 150), (600, 190), (750, 150)})
 
 
 with chromium.session() as (tab, address):

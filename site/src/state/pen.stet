@@ -1,4 +1,5 @@
 // What the pointer does on the sheet.
+import browser
 import vectors { vec2 }
 import extra/gestures
 import widgets/toasts
@@ -99,14 +100,37 @@ fn begin(event: PointerEvent) -> Gesture {
 fn select_under(event: PointerEvent) { cluster.select(picture.seen.touch(in_drawing(event))?.body) }
 
 pub fn move(event: PointerEvent) {
+  if @is_drawing { return extend_stroke(event) }
   motion = @pointers.move(event) else return
   match @gesture {
-    :idle => {}
-    :drawing(_) => @trail.push(in_drawing(event))
+    :idle | :drawing(_) => {}
     :turning => viewpoint.turn_by(motion.dx * degrees_a_pixel, motion.dy * degrees_a_pixel)
     :moving => carry(vec2(motion.dx, motion.dy) * units_a_pixel(event))
     :panning => pan_and_zoom(motion, event)
   }
+}
+
+fn extend_stroke(event: PointerEvent) {
+  if not @presses.any(held => held.id == event.id) { return }
+  for passed in places_passed(event) {
+    // Otherwise a stroke that came back to its start could be taken for a click.
+    _ = @pointers.move(passed)
+    @trail.push(in_drawing(passed))
+  }
+}
+
+// A busy page gets one event for several moves. Not every browser says what they were.
+fn places_passed(event: PointerEvent) -> List<PointerEvent> {
+  whole = browser.event_of(event.handle)?.as<browser.PointerEvent>() else return [event]
+  moves = if whole.supports("getCoalescedEvents") { whole.get_coalesced_events() } else { [] }
+  if moves.is_empty() { return [event] }
+  moves.map(each => PointerEvent {
+    ..event,
+    x: event.x + each.client_x - event.client_x,
+    y: event.y + each.client_y - event.client_y,
+    client_x: each.client_x,
+    client_y: each.client_y,
+  })
 }
 
 // Moves the selected crystal across the sheet, at the depth that it's at.
@@ -133,6 +157,7 @@ fn end_press(event: PointerEvent) -> Bool {
 }
 
 pub fn lift(event: PointerEvent) {
+  if @is_drawing { extend_stroke(event) }
   if not end_press(event) { return }
   if @pointers.lift(event) {
     abandon()
