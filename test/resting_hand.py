@@ -1,6 +1,8 @@
 #!/usr/bin/env python3
 """Rests a hand on the built page beside a pen, which a page test has no step for."""
 import itertools
+import json
+import math
 import sys
 import time
 import unittest
@@ -10,6 +12,28 @@ import chromium
 from chromium import Pointer
 
 BALL = "document.querySelector('.ball')"
+CONTROLS = "button, input, label, .ball, .paper, .print"
+
+# All that a control could change. The pencil's trail is left out, since a pen drops a finger's.
+SHOWN = """[
+  window.taps, document.querySelector('.drawing').innerHTML, document.querySelector('.lens').getAttribute('transform'),
+  document.querySelector('.print')?.getBoundingClientRect().toJSON(),
+  [...document.querySelectorAll('[aria-pressed=true], [role=menuitem], h2, output')]
+    .filter(each => each.checkVisibility()).map(each => each.innerText),
+  [...document.querySelectorAll('input')].map(each => [each.value, each.checked]),
+]"""
+
+# How a touch can overlap a press of the pen, which goes from "press" to "release".
+OVERLAPS = [
+    "press touch lift release",
+    "press touch release slide lift",
+    "touch press release lift",
+    "touch slide press slide lift release",
+    "touch slide press cancel release",
+]
+
+CLUSTER = {"crystals": [{"habit": {"mineral": "quartz", "thickness": 30}, "length": 600,
+                         "root": {"x": -200, "y": 0, "z": 0}, "bearing": 0}]}
 
 
 def named(name):
@@ -22,11 +46,28 @@ def place_on(element, across=0.75):
     return box["x"] + box["width"] * across, box["y"] + box["height"] / 2
 
 
-def texts(selector):
+def read(script):
     """Reads the page once it has dealt with every touch so far."""
     tab.call("Runtime.evaluate", awaitPromise=True,
              expression="new Promise(done => requestAnimationFrame(() => setTimeout(done)))")
-    return tab.run(f"[...document.querySelectorAll({selector!r})].map(each => each.innerText.trim())")
+    return tab.run(script)
+
+
+def texts(selector):
+    return read(f"[...document.querySelectorAll({selector!r})].map(each => each.innerText.trim())")
+
+
+def click(*names):
+    for name in names:
+        tab.wait_for(f"!!{named(name)}")
+        Pointer(tab, "mouse").drag([place_on(named(name))])
+
+
+def select_a_crystal():
+    tab.visit(address, cluster=CLUSTER)
+    tab.run("window.taps = 0; addEventListener('click', event => taps += event.pointerType == 'touch')")
+    Pointer(tab, "mouse").drag([place_on("document.querySelector('.paper')", across=0.5)])
+    tab.wait_for(f"!!{named('Remove')}")
 
 
 class RestingHand(unittest.TestCase):
@@ -73,6 +114,93 @@ class RestingHand(unittest.TestCase):
         Pointer(tab, "finger").drag([(450, 150), (600, 150), (750, 150)])
         pen.up()
         self.assertEqual(texts("figcaption strong"), ["Quartz with pyrite on rock, 17 crystals"])
+
+    def expect_ignored(self, place, idle_place):
+        """From when a pen is pressed where it does nothing, a touch at a place changes nothing."""
+        for overlap, kind in zip(OVERLAPS, itertools.cycle(["pen", "mouse"])):
+            pen, finger = Pointer(tab, kind), Pointer(tab, "finger")
+            steps = {"press": lambda: pen.down(idle_place), "release": pen.up,
+                     "touch": lambda: finger.down(place), "lift": finger.up,
+                     "slide": lambda: finger.move((finger.place[0] - 25, place[1])),
+                     "cancel": lambda: tab.call("Input.dispatchTouchEvent", type="touchCancel", touchPoints=[])}
+            for step in overlap.split():
+                if step == "press":
+                    before = read(SHOWN)
+                steps[step]()
+            self.assertTrue(read(SHOWN) == before, f"{overlap}, at {place}, changed the page")
+
+    def expect_all_ignored(self, within, idle):
+        places = tab.run(f"""[...document.querySelectorAll('{within} :is({CONTROLS})')]
+            .map(each => each.getBoundingClientRect()).filter(box => box.width > 1)
+            .map(box => [box.x + box.width * 0.6, box.y + box.height / 2])""")
+        self.assertGreater(len(places), 10)
+        for place in places:
+            self.expect_ignored(place, place_on(f"document.querySelector('{idle}')"))
+
+    def test_no_touch_beside_a_pen_works_any_control(self):
+        select_a_crystal()
+        self.expect_all_ignored("main", idle="h1")
+
+    def test_no_touch_beside_a_pen_works_the_sheet_with_any_tool(self):
+        for tool in ["Draw", "Turn", "Move"]:
+            select_a_crystal()
+            click(tool)
+            self.expect_ignored((640, 440), place_on("document.querySelector('h1')"))
+
+    def test_no_touch_beside_a_pen_works_the_print_or_closes_it(self):
+        select_a_crystal()
+        click("Save", "For print")
+        tab.wait_for("!!document.querySelector('.print')")
+        click("Zoom in")
+        time.sleep(0.5)
+        self.expect_all_ignored("dialog", idle="dialog h2")
+        self.expect_ignored((100, 100), place_on("document.querySelector('dialog h2')"))
+
+    def test_a_touch_doesnt_close_the_menu_that_the_pen_is_in(self):
+        select_a_crystal()
+        click("Save")
+        tab.wait_for(f"!!{named('For print')}")
+        pen = Pointer(tab, "pen")
+        pen.down(place_on(named("For print")))
+        Pointer(tab, "finger").drag([(640, 700)])
+        pen.up()
+        tab.wait_for("!!document.querySelector('dialog')")
+
+    def test_what_a_finger_had_changed_outlasts_the_stroke(self):
+        for control, tool in [(named("Size"), "Draw"), ("document.querySelector('.paper')", "Move")]:
+            select_a_crystal()
+            click(tool)
+            pen, finger = Pointer(tab, "pen"), Pointer(tab, "finger")
+            finger.down(place_on(control, across=0.5))
+            finger.move(place_on(control, across=0.8))
+            changed = read("document.querySelector('.drawing .outline').outerHTML")
+            pen.drag([(450, 150), (750, 150)])
+            finger.up()
+            self.assertNotEqual(tab.stored("cluster")["crystals"][0]["length" if tool == "Draw" else "root"],
+                                CLUSTER["crystals"][0]["length" if tool == "Draw" else "root"])
+            self.assertEqual(read("document.querySelector('.drawing .outline').outerHTML"), changed)
+
+    def test_a_hand_doesnt_scroll_the_paper_from_under_the_pen(self):
+        for overlap in ["press touch", "touch press", "touch slide slide press"]:
+            with self.subTest(overlap):
+                tab.visit(address, cluster={"crystals": []})
+                tab.call("Emulation.setDeviceMetricsOverride", width=700, height=1000,
+                         deviceScaleFactor=1, mobile=False)
+                pen, finger = Pointer(tab, "pen"), Pointer(tab, "finger")
+                steps = {"press": lambda: pen.down((200, 400)), "touch": lambda: finger.down((350, 930)),
+                         "slide": lambda: finger.move((350, finger.place[1] - 30))}
+                for step in f"{overlap} slide slide slide".split():
+                    steps[step]()
+                    read("0")
+                pen.move((500, 400))
+                pen.up()
+                finger.up()
+                crystal = json.loads(tab.wait_for("localStorage.cluster.includes('quartz') && localStorage.cluster"))["crystals"][0]
+                self.assertEqual(crystal["habit"]["thickness"], 12)
+                # It's level on paper, in a view that's tipped by 12 degrees.
+                rise = math.sin(math.radians(crystal["bearing"])) / math.tan(math.radians(crystal["lean"]))
+                self.assertAlmostEqual(rise, math.tan(math.radians(12)), delta=0.001)
+                self.assertEqual(read("scrollY") > 0, overlap.startswith("touch slide"))
 
 
 with chromium.session() as (tab, address):
