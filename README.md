@@ -12,7 +12,12 @@ in Chromium. `stet run` serves it, and `stet release` builds it.
 - **Draw.** Choose one of nine minerals, or rock, and drag from a crystal's root to its tip. The
   direction sets the axis, the length the size, and the sideways wobble the thickness. The new
   crystal grows into the first crystal or rock that it lies over. Escape drops a stroke, as does any
-  other shortcut. While a pen or a mouse is down, touches are ignored, so you can rest your hand.
+  other shortcut.
+- **Rest your hand.** While a pen or a mouse is down, no touch works the sheet or any control, and
+  that touch stays ignored until it's lifted. A hand that lands before the pen can't be told from a
+  finger, so what it has done by then stands, and it does nothing more. A stroke that it had begun
+  is dropped. If it had begun to scroll, the page and its side panels are held still only while the
+  pen is down, and a narrow window's row of minerals isn't.
 - **Turn** with that tool, with Shift or the right button held, or with the arrow keys, and go on
   drawing from the new side. Scroll or pinch to zoom, and drag with the middle button to slide.
 - **Click a crystal** to resize, thicken, twist or remove it, and **Move** drags it through its

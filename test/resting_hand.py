@@ -1,8 +1,6 @@
 #!/usr/bin/env python3
 """Rests a hand on the built page beside a pen, which a page test has no step for."""
 import itertools
-import json
-import math
 import sys
 import time
 import unittest
@@ -37,7 +35,7 @@ CLUSTER = {"crystals": [{"habit": {"mineral": "quartz", "thickness": 30}, "lengt
 
 
 def named(name):
-    return ("[...document.querySelectorAll('button, input')]"
+    return ("[...document.querySelectorAll('button, input, label')]"
             f".find(each => (each.ariaLabel ?? each.innerText.trim()) == '{name}')")
 
 
@@ -183,24 +181,104 @@ class RestingHand(unittest.TestCase):
     def test_a_hand_doesnt_scroll_the_paper_from_under_the_pen(self):
         for overlap in ["press touch", "touch press", "touch slide slide press"]:
             with self.subTest(overlap):
-                tab.visit(address, cluster={"crystals": []})
+                tab.visit(address, cluster=CLUSTER)
                 tab.call("Emulation.setDeviceMetricsOverride", width=700, height=1000,
                          deviceScaleFactor=1, mobile=False)
                 pen, finger = Pointer(tab, "pen"), Pointer(tab, "finger")
-                steps = {"press": lambda: pen.down((200, 400)), "touch": lambda: finger.down((350, 930)),
+                steps = {"press": lambda: pen.down((200, 400)),
+                         "touch": lambda: finger.down((350, 930)),
                          "slide": lambda: finger.move((350, finger.place[1] - 30))}
                 for step in f"{overlap} slide slide slide".split():
+                    if step == "press":
+                        before = tab.box(".paper")
                     steps[step]()
                     read("0")
+                self.assertEqual(tab.box(".paper"), before)
+                self.assertEqual(tab.run("scrollY") > 0, "slide" in overlap)
+
+                # A busy page may not stop the scrolling at once, and still the stroke is level.
+                tab.run("scrollBy(0, 40)")
                 pen.move((500, 400))
                 pen.up()
                 finger.up()
-                crystal = json.loads(tab.wait_for("localStorage.cluster.includes('quartz') && localStorage.cluster"))["crystals"][0]
-                self.assertEqual(crystal["habit"]["thickness"], 12)
-                # It's level on paper, in a view that's tipped by 12 degrees.
-                rise = math.sin(math.radians(crystal["bearing"])) / math.tan(math.radians(crystal["lean"]))
-                self.assertAlmostEqual(rise, math.tan(math.radians(12)), delta=0.001)
-                self.assertEqual(read("scrollY") > 0, overlap.startswith("touch slide"))
+                trail = read("document.querySelector('.trail').getAttribute('d')")
+                self.assertEqual(len({place.split()[1] for place in trail.split("L")}), 1, trail)
+                self.assertEqual(read("getComputedStyle(document.documentElement).overflowY"), "visible")
+
+    def test_a_hand_stops_scrolling_the_controls(self):
+        tab.visit(address, cluster=CLUSTER)
+        tab.call("Emulation.setDeviceMetricsOverride", width=1280, height=400,
+                 deviceScaleFactor=1, mobile=False)
+        pen, finger, scrolled = Pointer(tab, "pen"), Pointer(tab, "finger"), []
+        finger.down((1100, 370))
+        for y in [340, 310, 280, 250]:
+            finger.move((1100, y))
+            scrolled.append(read("document.querySelector('.settings').scrollTop"))
+            if y == 310:
+                pen.down((450, 150))
+                read("0")
+        pen.up()
+        finger.up()
+        self.assertTrue(0 < scrolled[1] == scrolled[3], scrolled)
+
+    def test_the_sheet_lets_go_of_a_finger_even_if_what_it_landed_on_has_gone(self):
+        tab.visit(address, cluster=CLUSTER)
+        finger = Pointer(tab, "finger")
+        finger.down((640, 440))
+        tab.run(f"{named('Tint')}.click()")
+        self.assertEqual(texts(".drawing .tints"), [])
+        Pointer(tab, "pen").drag([place_on(BALL)])
+        finger.up()
+        finger.drag([(450, 150), (600, 150), (750, 150)])
+        self.assertEqual(texts("figcaption strong"), ["Quartz, 2 crystals"])
+
+    def test_a_finger_on_a_menu_that_the_pen_closes_taps_nothing_under_it(self):
+        select_a_crystal()
+        click("Save")
+        tab.wait_for(f"!!{named('For print')}")
+        finger = Pointer(tab, "finger")
+        finger.down(place_on(named("Tinted plate (SVG)"), across=0.5))
+        Pointer(tab, "pen").drag([place_on("document.querySelector('h1')", across=0.1)])
+        tab.wait_for(f"!{named('For print')}")
+        finger.up()
+        self.assertEqual(read("taps"), 0)
+
+    def test_fingers_work_again_when_the_page_never_hears_the_mouse_let_go(self):
+        for button, buttons in [("right", 2), ("left", 1)]:
+            tab.visit(address)
+            x, y = place_on("document.querySelector('h1')")
+            tab.call("Input.dispatchMouseEvent", type="mousePressed", x=x, y=y, button=button, buttons=buttons, clickCount=1)
+            if button == "left":
+                tab.call("Input.dispatchMouseEvent", type="mouseMoved", x=x + 9, y=y)
+            Pointer(tab, "finger").drag([place_on(named("Pyrite"))])
+            tab.wait_for(f"{named('Pyrite')}.ariaPressed == 'true'")
+
+    def test_the_light_doesnt_follow_a_pen_that_only_hovers_after_a_finger_held_it(self):
+        tab.visit(address)
+        finger = Pointer(tab, "finger")
+        finger.down(place_on(BALL))
+        moved = texts(".lamp output")
+        x, y = place_on(BALL, across=0.2)
+        Pointer(tab, "pen").drag([(450, 150), (750, 150)])
+        finger.up()
+        tab.call("Input.dispatchMouseEvent", type="mouseMoved", x=x, y=y, pointerType="pen")
+        self.assertEqual(texts(".lamp output"), moved)
+
+    def test_a_pen_takes_over_the_control_that_a_finger_is_on(self):
+        for control, readings in [(BALL, ".lamp output"), (named("Overshoot"), ".shading > .slider output")]:
+            found = []
+            for has_finger in [False, True]:
+                tab.visit(address, cluster=CLUSTER)
+                pen, finger = Pointer(tab, "pen"), Pointer(tab, "finger")
+                if has_finger:
+                    finger.down(place_on(control, across=0.9))
+                pen.down(place_on(control, across=0.6))
+                if has_finger:
+                    finger.up()
+                pen.move(place_on(control, across=0.3))
+                pen.up()
+                found.append(texts(readings))
+            self.assertEqual(*found)
 
 
 with chromium.session() as (tab, address):

@@ -4,6 +4,7 @@ import widgets/shortcuts
 import widgets/toasts
 import widgets/tooltips
 import ./state/commands
+import ./state/palm
 import ./state/printer
 import ./views/bar { Bar }
 import ./views/card { Card }
@@ -19,6 +20,8 @@ view Page() {
 
   <main
     class="studio light"
+    class.held-still={palm.held_width is not none}
+    style.width={if palm.held_width is some(width) { "{width}px" } else { none }}
     on.keydown={
       if @keys.press(event, commands.keyed + commands.aliases) is some(command) {
         commands.run(command)

@@ -22,7 +22,6 @@ pub table Tool | title: Str | hint: Str {
   move         | "Move"     | "Drag a crystal through its neighbors, or drag the paper to slide it."
 }
 
-data Press { id: Int, is_finger: Bool }
 type Gesture = idle | drawing(Luck) | turning | moving | panning
 
 pub var tool = Tool.draw
@@ -30,7 +29,7 @@ var pointers = gestures.Pointers.new()
 var gesture = Gesture.idle
 
 // The presses that make up the gesture: one pen or mouse, or else any number of fingers.
-var presses: List<Press> = []
+var presses: List<PointerEvent> = []
 
 // The stroke that's being drawn. It stays after the pen is lifted, to fade as its crystal grows.
 pub var trail: List<Spot> = []
@@ -66,15 +65,13 @@ fn try_luck() -> Luck {
   }
 }
 
-// A touch beside a pen is the hand that holds it, whichever of them came down first.
 pub fn press(event: PointerEvent) {
   if not event.touch {
     @pointers = gestures.Pointers.new()
     @presses = []
   }
 
-  if not @presses.all(held => held.is_finger) { return }
-  @presses.push(Press { id: event.id, is_finger: event.touch })
+  @presses.push(event)
   @pointers.press(event)
   abandon()
   viewpoint.set_spinning(false)
@@ -110,9 +107,13 @@ pub fn move(event: PointerEvent) {
   }
 }
 
+// Places are measured from the press, so a hand that's still scrolling the page can't bend them.
 fn extend_stroke(event: PointerEvent) {
-  if not @presses.any(held => held.id == event.id) { return }
-  for passed in places_passed(event) {
+  start = @presses.first_where(held => held.id == event.id) else return
+  for (client_x, client_y) in places_passed(event) {
+    (x, y) = (start.x + client_x - start.client_x, start.y + client_y - start.client_y)
+    passed = PointerEvent { ..start, x, y, client_x, client_y }
+
     // Otherwise a stroke that came back to its start could be taken for a click.
     _ = @pointers.move(passed)
     @trail.push(in_drawing(passed))
@@ -120,17 +121,11 @@ fn extend_stroke(event: PointerEvent) {
 }
 
 // A busy page gets one event for several moves. Not every browser says what they were.
-fn places_passed(event: PointerEvent) -> List<PointerEvent> {
-  whole = browser.event_of(event.handle)?.as<browser.PointerEvent>() else return [event]
+fn places_passed(event: PointerEvent) -> List<(F64, F64)> {
+  whole = browser.event_of(event.handle)?.as<browser.PointerEvent>() else panic("it's a pointer's")
   moves = if whole.supports("getCoalescedEvents") { whole.get_coalesced_events() } else { [] }
-  if moves.is_empty() { return [event] }
-  moves.map(each => PointerEvent {
-    ..event,
-    x: event.x + each.client_x - event.client_x,
-    y: event.y + each.client_y - event.client_y,
-    client_x: each.client_x,
-    client_y: each.client_y,
-  })
+  if moves.is_empty() { return [(event.client_x, event.client_y)] }
+  moves.map(each => (each.client_x, each.client_y))
 }
 
 // Moves the selected crystal across the sheet, at the depth that it's at.
