@@ -87,6 +87,25 @@ class HighContrast(unittest.TestCase):
                 click("Blank sheet")
                 self.expect_clear(words, inks)
 
+    def test_every_word_and_every_line_drawing_stands_out_from_what_is_behind_it(self):
+        inks = "[role=img] :is(.outline, .creases, .seams, .hatching), .diagram path:not(.far)"
+        for scheme in ["dark", "light"]:
+            with self.subTest(scheme):
+                visit_in(scheme)
+                self.expect_clear("main *", inks)
+                tab.call("Input.dispatchKeyEvent", type="keyDown", key="n")
+                tab.wait_for("!!document.querySelector('.chosen')")
+                click("Turn")
+                self.expect_clear("main *", inks)
+                click("Save")
+                click("For print")
+                tab.wait_for("!!document.querySelector('.print')")
+                self.expect_clear("dialog *", ".print g[fill=none] path")
+                click("Close")
+                click("Blank sheet")
+                click("Pyrite")
+                self.expect_clear("main *", inks)
+
 
 with chromium.session() as (tab, address):
     unittest.main()
