@@ -48,6 +48,8 @@ Some choices that the brief left open:
 - The browser keeps the drawing, and its tabs share it.
 - Undo covers the last 200 changes to the crystals, but not the view, the light or the overshoot. It
   starts afresh after a reload or a change in another tab.
+- In a high-contrast theme, the sheet and the card's picture keep their usual ink on light paper. The
+  caption and the buttons take the theme's colors.
 - Drawing a crystal, moving one and sliding the paper need a pointer. The keyboard does the rest.
 
 ### Overshoot

@@ -13,3 +13,8 @@ hgroup p, .advice { color: var(--muted-foreground); font-size: 0.85rem }
 
 .angles :global(:is(th, td)) { height: auto; padding: 0.2rem 0.4rem; background: none }
 .angles :global(td:first-child) { font: italic 1rem var(--font-heading) }
+
+/* A high-contrast theme would recolor the paper and not the ink. The shadow is the paper's margin. */
+@media (forced-colors: active) {
+  .diagram { forced-color-adjust: none; background: var(--paper); box-shadow: 0 0 0 0.3rem var(--paper) }
+}

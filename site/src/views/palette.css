@@ -25,3 +25,8 @@
   .tray svg { width: 2.4rem }
   legend, .key { display: none }
 }
+
+/* The chosen mineral keeps its paper in a high-contrast theme, so it has to keep its ink too. */
+@media (forced-colors: active) {
+  .tray button[aria-pressed="true"] { color: var(--ink) }
+}

@@ -41,3 +41,10 @@ figcaption strong {
 .preview { --ink: var(--pencil); opacity: 0.6 }
 .trail { fill: none; stroke: var(--pencil); stroke-width: 2.5; stroke-linecap: round; stroke-linejoin: round; vector-effect: non-scaling-stroke }
 .trail.spent { opacity: 0; transition: opacity 0.5s }
+
+/* A high-contrast theme would recolor the paper and not the ink. The caption keeps the theme's colors. */
+@media (forced-colors: active) {
+  .paper, .invitation { forced-color-adjust: none }
+  .paper { background: var(--paper); outline: 1px solid CanvasText }
+  .invitation { color: var(--ink) }
+}

@@ -6,3 +6,8 @@
 @media (max-width: 30rem) {
   .segmented :global(svg) { display: none }
 }
+
+/* A high-contrast theme's buttons and focus rings need its own background round them. */
+@media (forced-colors: active) {
+  .tools > div { margin: -5px; border: 5px solid Canvas }
+}
