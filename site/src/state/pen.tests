@@ -1,5 +1,5 @@
-import test_tabs { BrowserTab, css, wait }
-import ../hands { blank_tab, caption, drag, extent, hold, sheet }
+import test_tabs { BrowserTab, css, open_tab, wait }
+import ../hands { blank_tab, caption, drag, extent, hold, ink, sheet }
 
 with test_tabs
 
@@ -55,4 +55,51 @@ test "with any tool, a drag does the same whenever and however a touch comes and
 
   // A new crystal's lean and twist are left to chance, which moves its point a little.
   expect found.0 == alone.0 and found.1 == alone.1 and found.2.is_near(alone.2, 3.0)
+}
+
+const hidden_message =
+  "That crystal is hidden by the others. It's selected, so you can resize or remove it."
+
+// Whether a crystal is selected, and whether the page says that it's hidden.
+fn notices(tab: BrowserTab) -> (Bool, Bool) {
+  (tab.is_visible("Remove"), tab.is_visible(hidden_message))
+}
+
+// This leaves the overshoot at 0, since overshoot doesn't count as showing.
+fn newest_has_ink(tab: BrowserTab) -> Bool {
+  tab.type("Overshoot", "0")
+  tab.count(css(".drawing .inks g:last-child path")) > 0
+}
+
+// The places are in the window's pixels.
+fn drag_in_window(tab: BrowserTab, places: [(F64, F64)]) {
+  box = tab.bounding_box(sheet)
+  units = sheet_size / min(box.width, box.height)
+  (middle_x, middle_y) = (box.x + box.width / 2.0, box.y + box.height / 2.0)
+  drag(tab, places.map(((x, y)) => ((x - middle_x) * units, (y - middle_y) * units)))
+}
+
+test "a crystal that grows out of sight is selected and explained, and one step takes it away" {
+  set_time_limit(120s)
+  (overshoot, way_back) = each(("0", "Undo"), ("12", "Remove"))
+  tab = open_tab("/")
+  tab.set_frame_rate(2)
+  tab.resize(1280, 900)
+  tab.click("Bare")
+  var hidden_count = 0
+  for _ in 0..4 {
+    tab.type("Overshoot", overshoot)
+    drag_in_window(tab, [(475.0, 387.0), (552.0, 391.0)])
+    expect caption(tab) == "Quartz with pyrite on rock, 18 crystals"
+    is_hidden = not newest_has_ink(tab)
+    expect notices(tab) == (is_hidden, is_hidden)
+    if is_hidden { hidden_count += 1 }
+    tab.click(if is_hidden { way_back } else { "Undo" })
+    expect caption(tab) == "Quartz with pyrite on rock, 17 crystals"
+      and ink(tab, 23, "outline") != ""
+    wait(6s)
+  }
+
+  drag_in_window(tab, [(450.0, 150.0), (750.0, 150.0)])
+  expect notices(tab) == (false, false) and hidden_count > 0
 }
