@@ -1,5 +1,7 @@
-import test_tabs { BrowserTab, css, open_tab, wait }
-import ../hands { blank_tab, caption, drag, extent, hold, ink, sheet }
+import json
+import random
+import test_tabs { BrowserTab, css, open_blank_tab, open_tab, wait }
+import ../hands { blank_tab, caption, drag, extent, hold, ink, points_of, sheet }
 
 with test_tabs
 
@@ -102,4 +104,37 @@ test "a crystal that grows out of sight is selected and explained, and one step 
 
   drag_in_window(tab, [(450.0, 150.0), (750.0, 150.0)])
   expect notices(tab) == (false, false) and hidden_count > 0
+}
+
+// A stroke that starts on the far cube, and runs over the near one, grows behind that.
+const far_and_near = `{"crystals":[`
+  + `{"habit":{"mineral":"pyrite","thickness":100},"length":900,"root":{"x":-450,"y":0,"z":-800},"bearing":0},`
+  + `{"habit":{"mineral":"pyrite","thickness":100},"length":200,"root":{"x":-100,"y":0,"z":0},"bearing":0}]}`
+
+test "from any side, a stroke's crystal either shows, or else is selected and explained" {
+  set_time_limit(120s)
+  (yaw, pitch) = each((0, 12), (15, -10), (-12, 15))
+  var chance = random.new(yaw), outcomes = Set<Bool>()
+  tab = open_blank_tab()
+  tab.store(:local, "cluster", far_and_near)
+  tab.store(:local, "camera", json.fill(`{"yaw":?,"pitch":?}`, yaw, pitch))
+  tab.visit("/")
+  tab.set_frame_rate(2)
+  for button in ["Bare", "Tourmaline"] { tab.click(button) }
+  for _ in 0..8 {
+    // It starts a little outside the near cube's outline, and ends over it.
+    rim = points_of(ink(tab, 2, "outline"))
+    (x, y) = rim[chance.below(rim.size)]
+    outward = 1.01 + 0.25 * chance.float().pow(2.0)
+    tab.type("Overshoot", "{12 * chance.below(2)}")
+    drag(tab, [(x * outward, y * outward), (x * -0.6, y * -0.6)])
+    is_hidden = not newest_has_ink(tab)
+    expect caption(tab) == "Pyrite with tourmaline, 3 crystals"
+      and notices(tab) == (is_hidden, is_hidden)
+    outcomes.add(is_hidden)
+    tab.click("Undo")
+    wait(6s)
+  }
+
+  expect outcomes.size == 2
 }
