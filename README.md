@@ -185,6 +185,9 @@ zoom, lean or twist. On paper the axis is still your stroke, and the other cryst
 - A tip that ends over a crystal shows where it can. For that the new crystal leans further, up to
   45° but never so far that it gets shorter on paper, and then comes forward, for as long as it stays
   about a unit deep in the first one along the stroke. If that isn't enough, the tip stays buried.
+- If no part of a new crystal shows from the side that you drew it from, it stays where it grew. It's
+  selected, so that you can resize or remove it, and a message says that the others hide it.
+  Overshoot doesn't count as showing.
 - A crystal that starts on bare paper is set so that its seam faces you, though a third may cover
   that. Showing its tip comes first, and can leave the seam round the back.
 

@@ -66,6 +66,9 @@ pub fn patches(seen: Scene, index: Int) -> List<Patch> {
   found
 }
 
+// This goes by the faces and not the ink, so neither the shading nor the overshoot comes into it.
+pub fn is_wholly_hidden(seen: Scene, index: Int) -> Bool { patches(seen, index).is_empty() }
+
 // As much of the other bodies' shadows as may keep some of a body's face from the viewer.
 fn shadows_over(seen: Scene, index: Int, face: Face) -> List<Frozen<Shadow>> {
   proved require seen.lists_hiders(face.covered_by, index, face.polygon)

@@ -1,5 +1,7 @@
+import random
 import extra/space { Quat }
 import ../geometry/blocks { block }
+import ../minerals/crystal { Crystal }
 import ./awkward { Pose, posed, spots_on }
 import ./light { Light }
 import ./ray_casting { face_at, from_the_front, hit, is_in_view, tangle }
@@ -160,4 +162,31 @@ test "half the pen has half the gaps, and so four times the dots" {
 
   expect (F64(fine.tone(:stippled).size) / F64(wide.tone(:stippled).size)).is_near(4.0, 0.1)
   expect (F64(fine.shade(:stippled).size) / F64(wide.shade(:stippled).size)).is_near(4.0, 0.1)
+}
+
+test "a crystal is wholly hidden just when no ray from the viewer reaches it" {
+  var chance = random.new(1), reached = 0
+  for seed in 0..200 {
+    others = tangle(seed).bodies.map(body => body.crystal)
+    root = vec3(chance.normal(), chance.normal(), chance.normal()) * 20.0
+    small = Crystal { ..others[chance.below(5)], root, length: 16.0 + 30.0 * chance.float() }
+    seen = Scene(others + [small], Quat.identity())
+
+    // The rays go at its corners, between them, and at whatever is said to show.
+    corners = seen.bodies[5].solid().corners
+    aims = List.filled_by(
+      60,
+      _ => corners[chance.below(corners.size)].mix(
+        corners[chance.below(corners.size)],
+        chance.float(),
+      ),
+    )
+      + corners.map(corner => corner.mix(small.center(), 0.001))
+      + patches(seen, 5).flat_map(patch => patch.shown.map(piece => shapes.middle(piece)))
+    is_reached = aims.any(aim => hit(seen, aim.xy())?.body == 5)
+    expect is_wholly_hidden(seen, 5) == not is_reached
+    if is_reached { reached += 1 }
+  }
+
+  expect 40 < reached < 160
 }

@@ -57,14 +57,16 @@ fn under_way(take all: List<Crystal>) -> List<Crystal> {
   all
 }
 
-pub fn add(newest: Crystal) {
+// Returns false if there's no room for it.
+pub fn add(newest: Crystal) -> Bool {
   if @crystals.size >= most_crystals {
     toasts.show("A sheet holds {most_crystals} crystals and rocks. Remove one to draw another.")
-    return
+    return false
   }
 
   change_to(work(@crystals + [newest]))
   if not Window.matches_media("(prefers-reduced-motion: reduce)") { grow_newest() }
+  true
 }
 
 action grow_newest() {

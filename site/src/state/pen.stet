@@ -3,6 +3,7 @@ import browser
 import vectors { vec2 }
 import extra/gestures
 import widgets/toasts
+import ../drawing/hatching
 import ../geometry/shapes { Spot }
 import ../minerals/crystal { Crystal }
 import ../minerals/habit
@@ -166,12 +167,21 @@ pub fn lift(event: PointerEvent) {
 
 fn finish_stroke() {
   if @preview is some(newest) {
-    cluster.add(newest)
+    if cluster.add(newest) { point_out_if_hidden(cluster.crystals.size - 1) }
   } else if stroke.read(@trail) is none {
     toasts.show("That stroke was too short to harden. Try a longer one.")
   } else {
     toasts.show("That's off the edge of the paper. Draw nearer the middle.")
   }
+}
+
+// It can't be clicked, and its stroke would seem to have done nothing.
+fn point_out_if_hidden(index: Size) {
+  if not hatching.is_wholly_hidden(picture.seen, index) { return }
+  cluster.select(index)
+  toasts.show(
+    "That crystal is hidden by the others. It's selected, so you can resize or remove it."
+  )
 }
 
 pub fn cancel(event: PointerEvent) {

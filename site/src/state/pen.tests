@@ -64,7 +64,7 @@ const hidden_message =
 
 // Whether a crystal is selected, and whether the page says that it's hidden.
 fn notices(tab: BrowserTab) -> (Bool, Bool) {
-  (tab.is_visible("Remove"), tab.is_visible(hidden_message))
+  (tab.is_visible(css(".label-card.chosen")), tab.is_visible(hidden_message))
 }
 
 // This leaves the overshoot at 0, since overshoot doesn't count as showing.
@@ -137,4 +137,12 @@ test "from any side, a stroke's crystal either shows, or else is selected and ex
   }
 
   expect outcomes.size == 2
+}
+
+test "a stroke that a full sheet refuses selects nothing, though its last crystal is hidden" {
+  tab = blank_tab()
+  topaz = `{"habit":{"mineral":"topaz","thickness":30},"length":20,"root":{"x":0,"y":0,"z":-700},"bearing":0}`
+  tab.store(:local, "cluster", far_and_near.replace("]}", ",{topaz}".repeat(78) + "]}"))
+  drag(tab, [(-300.0, 200.0), (0.0, 200.0)])
+  expect caption(tab) == "Topaz with pyrite, 80 crystals" and notices(tab) == (false, false)
 }
