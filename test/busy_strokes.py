@@ -1,5 +1,5 @@
 #!/usr/bin/env python3
-"""Draws on the built page while it's busy. A page test can't, since each step waits for the last."""
+"""Draws on the built page while it's busy. A page test can't, since its steps wait for it."""
 import math
 import random
 import re
@@ -12,7 +12,8 @@ import chromium
 from chromium import Pointer
 
 SHARES = [step / 30 for step in range(31)]
-OVAL = [(600 - 150 * math.cos(2 * math.pi * s), 150 - 30 * math.sin(2 * math.pi * s)) for s in SHARES]
+OVAL = [(600 - 150 * math.cos(2 * math.pi * s), 150 - 30 * math.sin(2 * math.pi * s))
+        for s in SHARES]
 WAVES = [(450 + 300 * s, 150 + 40 * math.sin(4 * math.pi * s)) for s in SHARES]
 
 # Gives each visit's first stroke the same lean and twist.

@@ -16,6 +16,17 @@ CHROMIUM = (os.environ.get("CHROME_PATH") or os.environ.get("CHROME") or shutil.
             or shutil.which("chromium-browser") or "google-chrome")
 
 
+def first(selector):
+    """A script for an element."""
+    return f"document.querySelector({selector!r})"
+
+
+def named(name):
+    """A script for the control that has this name."""
+    return ("[...document.querySelectorAll('button, input, label')]"
+            f".find(each => (each.ariaLabel ?? each.innerText.trim()) == {name!r})")
+
+
 class QuietHandler(http.server.SimpleHTTPRequestHandler):
     def log_message(self, *_):
         pass
@@ -77,14 +88,34 @@ class Tab:
         self.call("Emulation.setDeviceMetricsOverride", width=1280, height=900,
                   deviceScaleFactor=1, mobile=False)
         self.call("Page.navigate", url=f"{address}/icon.svg")
-        self.run(f"localStorage.clear(); for (const [key, value] of Object.entries({json.dumps(stored)}))"
+        self.run("localStorage.clear();"
+                 f"for (const [key, value] of Object.entries({json.dumps(stored)}))"
                  "localStorage[key] = JSON.stringify(value)")
         self.call("Page.navigate", url=address)
         self.wait_for("!!document.querySelector('.paper')")
         self.call("Page.captureScreenshot")  # Until it's painted, the page takes no input.
 
     def box(self, selector):
-        return self.run(f"document.querySelector({selector!r}).getBoundingClientRect().toJSON()")
+        return self.run(f"{first(selector)}.getBoundingClientRect().toJSON()")
+
+    def place_on(self, element, across=0.75):
+        box = self.run(f"{element}.getBoundingClientRect().toJSON()")
+        return box["x"] + box["width"] * across, box["y"] + box["height"] / 2
+
+    def click(self, *names):
+        for name in names:
+            self.wait_for(f"!!{named(name)}")
+            Pointer(self, "mouse").drag([self.place_on(named(name))])
+
+    def read(self, script):
+        """Reads the page once it has dealt with all the input so far."""
+        self.call("Runtime.evaluate", awaitPromise=True,
+                  expression="new Promise(done => requestAnimationFrame(() => setTimeout(done)))")
+        return self.run(script)
+
+    def texts(self, selector):
+        return self.read(f"[...document.querySelectorAll({selector!r})]"
+                         ".map(each => each.innerText.trim())")
 
     def stored(self, key):
         return json.loads(self.run(f"localStorage.{key} ?? 'null'"))
@@ -104,6 +135,9 @@ class Pointer:
 
     def up(self):
         self.act("touchEnd", "mouseReleased", self.place)
+
+    def cancel(self):
+        self.send("Input.dispatchTouchEvent", type="touchCancel", touchPoints=[])
 
     def drag(self, places, pause=0):
         self.down(places[0])

@@ -58,12 +58,6 @@ def visit_in(scheme):
              mobile=False)
 
 
-def click(name):
-    tab.wait_for(f"""!![...document.querySelectorAll('button')]
-        .filter(each => (each.ariaLabel ?? each.innerText.trim()) == '{name}')
-        .map(each => each.click()).length""")
-
-
 class HighContrast(unittest.TestCase):
     def expect_clear(self, words, inks):
         time.sleep(0.5)  # Colors fade from one to another.
@@ -84,7 +78,7 @@ class HighContrast(unittest.TestCase):
             with self.subTest(scheme):
                 visit_in(scheme)
                 self.expect_clear(words, inks)
-                click("Blank sheet")
+                tab.click("Blank sheet")
                 self.expect_clear(words, inks)
 
     def test_every_word_and_every_line_drawing_stands_out_from_what_is_behind_it(self):
@@ -95,15 +89,15 @@ class HighContrast(unittest.TestCase):
                 self.expect_clear("main *", inks)
                 tab.call("Input.dispatchKeyEvent", type="keyDown", key="n")
                 tab.wait_for("!!document.querySelector('.chosen')")
-                click("Turn")
+                tab.click("Turn")
                 self.expect_clear("main *", inks)
-                click("Save")
-                click("For print")
+                tab.click("Save")
+                tab.click("For print")
                 tab.wait_for("!!document.querySelector('.print')")
                 self.expect_clear("dialog *", ".print g[fill=none] path")
-                click("Close")
-                click("Blank sheet")
-                click("Pyrite")
+                tab.click("Close")
+                tab.click("Blank sheet")
+                tab.click("Pyrite")
                 self.expect_clear("main *", inks)
 
 

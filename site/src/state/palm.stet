@@ -72,6 +72,7 @@ fn rest_fingers() {
   @touches.clear()
 }
 
+// An event is the only way to tell a ready-made part, such as the print's preview.
 action call_off(id: Int, held: EventTarget) {
   overlap if running
 
