@@ -219,9 +219,21 @@ proved, for all three kinds of file and for a full sheet. The sheet's limits and
 checked on every file that's opened ([record.stet](site/src/state/record.stet)).
 
 Everything else is only tested: reading a stroke, the shading and cast shadows, the camera, the
-saved file, the earlier sheets and the controls. A page test can't hold the right or the middle
-button, so [a script](test/mouse_buttons.py) does, which needs Python 3.10 and `stet test --scripts`.
-[Another](test/largest_prints.py) times the hardest prints in the built page.
+saved file, the earlier sheets and the controls. The earlier sheets are compared with a plain account
+after each of many random steps, and whether a new crystal is wholly hidden is compared with rays.
+
+What a page test can't do is tried on the built page by scripts, which need Python 3.10 and
+`stet test --scripts`. Their pen, touch, slow processor and themes are Chromium's emulations, and no
+real tablet has been tried.
+
+| Script | What it tries |
+|-|-|
+| [busy_strokes.py](test/busy_strokes.py) | A stroke gives the same crystal however busy the page is |
+| [resting_hand.py](test/resting_hand.py) | A hand that rests during a stroke, or lands before it |
+| [every_control.py](test/every_control.py) | No control answers a touch beside a pen or a mouse |
+| [high_contrast.py](test/high_contrast.py) | Ink has a contrast of 7 to 1 in those themes, and words 4.5 |
+| [mouse_buttons.py](test/mouse_buttons.py) | The right and middle buttons |
+| [largest_prints.py](test/largest_prints.py) | The time that the hardest prints take |
 
 ## The code
 
