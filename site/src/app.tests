@@ -1,5 +1,5 @@
 import test_tabs { css, open_tab, wait }
-import ./hands { blank_tab, caption, drag, extent, hold, ink, points_of, sheet }
+import ./page_helpers { blank_tab, caption, drag, extent, hold, ink, points_of, sheet }
 
 with test_tabs
 

@@ -1,7 +1,9 @@
 import json
 import random
 import test_tabs { BrowserTab, css, open_blank_tab, open_tab }
-import ../hands { blank_tab, caption, drag, earlier_captions, extent, hold, ink, open_in, saved_as }
+import ../page_helpers {
+  blank_tab, caption, drag, earlier_captions, extent, hold, ink, open_in, saved_as,
+}
 
 with test_tabs
 

@@ -1,7 +1,7 @@
 import json
 import random
 import test_tabs { BrowserTab, css, open_blank_tab, open_tab, wait }
-import ../hands { blank_tab, caption, drag, extent, hold, ink, points_of, sheet }
+import ../page_helpers { blank_tab, caption, drag, extent, hold, ink, points_of, sheet }
 
 with test_tabs
 

@@ -1,5 +1,5 @@
 import test_tabs { BrowserTab, css, open_tab, wait }
-import ../hands { blank_tab, drag, extent, hold, ink, points_of, saved_as }
+import ../page_helpers { blank_tab, drag, extent, hold, ink, points_of, saved_as }
 import ../printing/ruler { group }
 
 with test_tabs

@@ -1,5 +1,5 @@
 import test_tabs { BrowserTab, css }
-import ../hands { blank_tab, caption, drag, extent, hold, ink, sheet }
+import ../page_helpers { blank_tab, caption, drag, extent, hold, ink, sheet }
 
 with test_tabs
 

@@ -1,5 +1,5 @@
 import test_tabs { BrowserTab, css, open_tab, role, wait }
-import ../hands { caption, ink, saved_print, set_up_print }
+import ../page_helpers { caption, ink, saved_print, set_up_print }
 import ../printing/ruler { group, nibs, paper_size }
 
 with test_tabs

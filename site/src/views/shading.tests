@@ -1,5 +1,5 @@
 import test_tabs { BrowserTab, css }
-import ../hands { blank_tab, drag, ink, points_of }
+import ../page_helpers { blank_tab, drag, ink, points_of }
 
 with test_tabs
 

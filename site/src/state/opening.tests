@@ -1,9 +1,11 @@
+// Opening a file that the page saved, and refusing any other.
 import json
 import test_tabs { BrowserTab, css, open_blank_tab, open_tab, role, wait }
 import ../drawing/awkward
-import ../hands {
+import ../page_helpers {
   blank_tab, caption, drag, earlier_captions, ink, open_in, saved_as, saved_print, set_up_print,
 }
+import ./record
 
 with test_tabs
 
