@@ -1,10 +1,9 @@
 import test_tabs { css, open_tab, wait }
-import ./page_helpers { blank_tab, caption, drag, extent, hold, ink, points_of, sheet }
+import ./page_helpers {
+  blank_tab, caption, drag, extent, hold, ink, level, points_of, sheet, upright,
+}
 
 with test_tabs
-
-const upright = [(0.0, 150.0), (0.0, -150.0)]
-const level = [(-150.0, 0.0), (150.0, 0.0)]
 
 test "the page opens on a specimen, and a blank sheet says what to do" {
   tab = open_tab("/")

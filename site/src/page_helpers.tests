@@ -3,6 +3,10 @@ import test_tabs { BrowserTab, css, open_tab, wait }
 
 pub const sheet = css("svg.paper")
 
+// A stroke is the places that it passes, in the sheet's units from its middle.
+pub const upright = [(0.0, 150.0), (0.0, -150.0)]
+pub const level = [(-150.0, 0.0), (150.0, 0.0)]
+
 pub fn blank_tab() -> BrowserTab {
   tab = open_tab("/")
   tab.set_frame_rate(10)
@@ -22,6 +26,20 @@ pub fn drag(tab: BrowserTab, points: [(F64, F64)]) {
   hold(tab, points)
   tab.pointer_up()
   wait(600ms)
+}
+
+// A blank sheet on which each of these strokes has been drawn.
+pub fn tab_with(strokes: [List<(F64, F64)>]) -> BrowserTab {
+  tab = blank_tab()
+  for points in strokes { drag(tab, points) }
+  tab
+}
+
+// Selects the next crystal, and sets its Size.
+pub fn resize_next(tab: BrowserTab, size: Int) {
+  tab.press("n")
+  tab.type("Size", "{size}")
+  tab.press("enter")
 }
 
 pub fn caption(tab: BrowserTab) -> Text { tab.texts(css("figcaption strong")).join("") }

@@ -2,18 +2,16 @@ import json
 import random
 import test_tabs { BrowserTab, css, open_blank_tab, open_tab }
 import ../page_helpers {
-  blank_tab, caption, drag, earlier_captions, extent, hold, ink, open_in, saved_as,
+  blank_tab, caption, drag, earlier_captions, extent, hold, ink, open_in, resize_next, saved_as,
+  tab_with, upright,
 }
 
 with test_tabs
 
-const first = [(0.0, 150.0), (0.0, -150.0)]
-const second = [(200.0, 150.0), (200.0, 0.0)]
+const beside = [(200.0, 150.0), (200.0, 0.0)]
 
 test "each stroke is one step to undo and redo" {
-  tab = blank_tab()
-  drag(tab, first)
-  drag(tab, second)
+  tab = tab_with([upright, beside])
   drawn = ink(tab, 2, "outline")
   tab.press("ctrl+z")
   expect caption(tab) == "Quartz, 1 crystal"
@@ -22,9 +20,8 @@ test "each stroke is one step to undo and redo" {
 }
 
 test "undoing a crystal while it grows leaves the one before at its full size" {
-  tab = blank_tab()
-  drag(tab, first)
-  hold(tab, second)
+  tab = tab_with([upright])
+  hold(tab, beside)
   tab.pointer_up()
   tab.press("ctrl+z")
   expect extent(tab, 1).height().is_near(300.0, 3.0)
@@ -42,8 +39,7 @@ test "clearing twice is one step, and a surprise can be undone" {
 }
 
 test "the drawing is the same after a reload" {
-  tab = blank_tab()
-  drag(tab, first)
+  tab = tab_with([upright])
   drawn = ink(tab, 1, "hatching")
   tab.reload()
   expect ink(tab, 1, "hatching") == drawn and drawn != ""
@@ -75,8 +71,8 @@ test "a saved cluster that breaks the limits gives way to the first specimen" {
 test "a full sheet says so" {
   tab = blank_tab()
   tab.store(:local, "cluster", saved_text(79, 30))
-  drag(tab, first)
-  drag(tab, second)
+  drag(tab, upright)
+  drag(tab, beside)
   expect caption(tab) == "Topaz with quartz, 80 crystals"
   expect tab.is_visible("A sheet holds 80 crystals and rocks. Remove one to draw another.")
 }
@@ -84,20 +80,14 @@ test "a full sheet says so" {
 test "drawing goes on when the browser has no room to keep it" {
   tab = blank_tab()
   tab.set_storage_full(true)
-  drag(tab, first)
-  drag(tab, second)
+  drag(tab, upright)
+  drag(tab, beside)
   expect caption(tab) == "Quartz, 2 crystals"
 }
 
 // Enough of the drawing to tell one sheet from another, or from itself seen from another side.
 fn picture(tab: BrowserTab) -> Text {
   caption(tab) + List.filled_by(9, index => ink(tab, index + 1, "outline")).join("")
-}
-
-fn resize_one(tab: BrowserTab, size: Int) {
-  tab.press("n")
-  tab.type("Size", "{size}")
-  tab.press("enter")
 }
 
 // Each sheet that's brought back goes to the top of the menu, so this comes to them all in turn.
@@ -108,7 +98,7 @@ fn bring_back_oldest(tab: BrowserTab) {
 
 test "a drawing that was replaced can be brought back after a reload, seen from the same side" {
   tab = open_tab("/")
-  resize_one(tab, 500)
+  resize_next(tab, 500)
   tab.press("left")
   drawn = picture(tab)
   tab.click(each("Blank sheet", "Surprise me"))
@@ -120,7 +110,7 @@ test "a drawing that was replaced can be brought back after a reload, seen from 
 
 test "a drawing that another tab replaced can be brought back once that tab is closed" {
   tab = open_tab("/")
-  resize_one(tab, 500)
+  resize_next(tab, 500)
   drawn = picture(tab)
   other = open_tab("/")
   other.click("Blank sheet")
@@ -143,7 +133,7 @@ test "whatever is done, each drawing that was worked on and then replaced can be
     step = Step.all[chance.below(Step.all.size)]
     if step is :blank | :surprise and is_worked_on { replaced.push(picture(tab)) }
     match step {
-      :resize => if tab.is_disabled("Save") { continue } else { resize_one(tab, 400 + number) }
+      :resize => if tab.is_disabled("Save") { continue } else { resize_next(tab, 400 + number) }
       :remove => for key in ["n", "delete"] { tab.press(key) }
       :turn => tab.press("left")
       :blank => tab.click("Blank sheet")
@@ -203,7 +193,7 @@ test "a long caption in the earlier sheets fits a phone" {
   tab = open_tab("/")
   for mineral in ["Beryl", "Tourmaline", "Calcite", "Gypsum"] {
     tab.click(mineral)
-    drag(tab, second)
+    drag(tab, beside)
   }
 
   tab.resize(360, 740)
@@ -215,7 +205,7 @@ test "a long caption in the earlier sheets fits a phone" {
 
 test "a drawing that's brought back and turned is set aside from its new side" {
   tab = open_tab("/")
-  resize_one(tab, 500)
+  resize_next(tab, 500)
   tab.click("Blank sheet")
   bring_back_oldest(tab)
   tab.press("left")
@@ -227,9 +217,7 @@ test "a drawing that's brought back and turned is set aside from its new side" {
 
 test "comparing specimens doesn't push a drawing out of the earlier sheets" {
   set_time_limit(120s)
-  tab = blank_tab()
-  drag(tab, first)
-  drag(tab, second)
+  tab = tab_with([upright, beside])
   for button in ["Bare", "Surprise me"] { tab.click(button) }
   for _ in 0..10 {
     for button in ["Surprise me", "Undo", "Surprise me"] { tab.click(button) }
@@ -343,7 +331,7 @@ test "whatever is done, the earlier sheets are all the work that was replaced, a
     stored = json.decode<Saved>(tab.stored(:local, "cluster") else continue)
     account.follow(deed, stored.crystals)
     expect stored.crystals == account.now.crystals
-    expect stored.earlier.map(sheet => sheet.crystals) == account.kept
+    expect stored.earlier.map(each => each.crystals) == account.kept
   }
 }
 

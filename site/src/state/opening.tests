@@ -3,7 +3,8 @@ import json
 import test_tabs { BrowserTab, css, open_blank_tab, open_tab, role, wait }
 import ../drawing/awkward
 import ../page_helpers {
-  blank_tab, caption, drag, earlier_captions, ink, open_in, saved_as, saved_print, set_up_print,
+  caption, drag, earlier_captions, ink, level, open_in, saved_as, saved_print, set_up_print,
+  tab_with, upright,
 }
 import ./record
 
@@ -13,10 +14,7 @@ const line_art = "Line art (SVG)"
 
 // Three crystals, turned, zoomed, lit from the right and stippled.
 fn three_crystals() -> BrowserTab {
-  tab = blank_tab()
-  drag(tab, [(0.0, 150.0), (0.0, -150.0)])
-  drag(tab, [(-150.0, 0.0), (150.0, 0.0)])
-  drag(tab, [(-100.0, 100.0), (100.0, -100.0)])
+  tab = tab_with([upright, level, [(-100.0, 100.0), (100.0, -100.0)]])
   for key in ["left", "up", "-"] { tab.press(key) }
   tab.type("Direction", "80")
   tab.click("Stippled")
@@ -27,7 +25,7 @@ fn beryl_in_another_browser() -> BrowserTab {
   tab = open_tab("/", browser: "other")
   tab.set_frame_rate(10)
   for button in ["Blank sheet", "Beryl"] { tab.click(button) }
-  drag(tab, [(0.0, 150.0), (0.0, -150.0)])
+  drag(tab, upright)
   tab
 }
 
@@ -97,8 +95,7 @@ fn saved_by(tab: BrowserTab, choice: Str) -> Text {
 test "a file brings back its overshoot, and one that's been changed to 13 is refused" {
   set_time_limit(120s)
   choice = each(line_art, "Tinted plate (SVG)", "For print")
-  tab = blank_tab()
-  drag(tab, [(0.0, 150.0), (0.0, -150.0)])
+  tab = tab_with([upright])
   tab.type("Overshoot", "8")
   file = saved_by(tab, choice)
   other = open_tab("/", browser: "other")

@@ -1,7 +1,7 @@
 import json
 import random
 import test_tabs { BrowserTab, css, open_blank_tab, open_tab, wait }
-import ../page_helpers { blank_tab, caption, drag, extent, hold, ink, points_of, sheet }
+import ../page_helpers { blank_tab, caption, drag, extent, hold, ink, points_of, sheet, tab_with }
 
 with test_tabs
 
@@ -31,8 +31,7 @@ test "with any tool, a drag does the same whenever and however a touch comes and
   set_time_limit(120s)
   (title, lands_first) = (each("Draw", "Turn", "Move"), each(true, false))
   ending = Ending.all[each(0..Ending.all.size)]
-  tab = blank_tab()
-  drag(tab, [(-100.0, 0.0), (100.0, 0.0)])
+  tab = tab_with([[(-100.0, 0.0), (100.0, 0.0)]])
   tab.click(title)
   drag(tab, [(0.0, 0.0), (100.0, 0.0), (200.0, 0.0), (300.0, 0.0)])
   alone = outcome(tab)

@@ -1,13 +1,13 @@
 import test_tabs { BrowserTab, css, open_tab, wait }
-import ../page_helpers { blank_tab, drag, extent, hold, ink, points_of, saved_as }
+import ../page_helpers {
+  blank_tab, drag, extent, hold, ink, level, points_of, resize_next, saved_as, tab_with, upright,
+}
 import ../printing/ruler { group }
 
 with test_tabs
 
 test "the line art has the very lines that the sheet shows, and nothing else" {
-  tab = blank_tab()
-  drag(tab, [(0.0, 150.0), (0.0, -150.0)])
-  drag(tab, [(-150.0, 0.0), (150.0, 0.0)])
+  tab = tab_with([upright, level])
   tab.press("left")
   tab.click("Ruled")
   tab.type("Direction", "80")
@@ -61,14 +61,7 @@ test "choosing from the menu by the arrow keys doesn't turn what's saved" {
   expect tab.downloads().size == 1 and tab.downloads()[0].text().contains(outline) and outline != ""
 }
 
-// A selected quartz of Size 400, which points to the right.
-fn tab_with_quartz() -> BrowserTab {
-  tab = blank_tab()
-  drag(tab, [(-200.0, 0.0), (200.0, 0.0)])
-  tab.press("n")
-  tab.type("Size", "400")
-  tab
-}
+const wide = [(-200.0, 0.0), (200.0, 0.0)]
 
 fn saved_at(tab: BrowserTab, overshoot: Str, choice: Str = "Line art (SVG)") -> Text {
   tab.type("Overshoot", overshoot)
@@ -77,7 +70,8 @@ fn saved_at(tab: BrowserTab, overshoot: Str, choice: Str = "Line art (SVG)") -> 
 
 test "in the line art each edge keeps its middle and its direction, however far it's turned" {
   set_time_limit(120s)
-  tab = tab_with_quartz()
+  tab = tab_with([wide])
+  resize_next(tab, 400)
   tab.click("Bare")
 
   // It comes round until it points almost at the viewer.
@@ -117,7 +111,8 @@ fn small_pictures(tab: BrowserTab) -> List<Text?> {
 
 test "overshoot leaves the shading, the card and the palette alone, and can't be clicked" {
   set_time_limit(120s)
-  tab = tab_with_quartz()
+  tab = tab_with([wide])
+  resize_next(tab, 400)
   plain = saved_at(tab, "0", choice: "Tinted plate (SVG)")
   (pictures, card) = (small_pictures(tab), tab.texts(css(".label-card")))
   longer = saved_at(tab, "12", choice: "Tinted plate (SVG)")
@@ -136,9 +131,10 @@ test "overshoot leaves the shading, the card and the palette alone, and can't be
 
 test "a stroke's preview has no overshoot, and its crystal grows where it would have anyway" {
   set_time_limit(120s)
-  tab = tab_with_quartz()
+  tab = tab_with([wide])
+  resize_next(tab, 400)
   tab.type("Overshoot", "12")
-  hold(tab, [(0.0, 150.0), (0.0, -150.0)])
+  hold(tab, upright)
   ghost = points_of(tab.attribute(css(".preview .outline"), "d") else "")
   tab.pointer_up()
   wait(600ms)

@@ -1,15 +1,9 @@
 import test_tabs { BrowserTab, css, wait }
-import ../page_helpers { blank_tab, caption, drag, extent, hold, ink, sheet }
+import ../page_helpers { blank_tab, caption, drag, extent, hold, ink, sheet, tab_with }
 
 with test_tabs
 
-const level = [(-100.0, 0.0), (300.0, 0.0)]
-
-fn tab_with_crystal() -> BrowserTab {
-  tab = blank_tab()
-  drag(tab, level)
-  tab
-}
+const off_center = [(-100.0, 0.0), (300.0, 0.0)]
 
 // How wide the drawing is on the screen, in pixels.
 fn width(tab: BrowserTab) -> F64 { tab.bounding_box(css(".drawing .tints")).width }
@@ -19,7 +13,7 @@ fn middle(tab: BrowserTab) -> F64 {
 }
 
 test "a drag turns the cluster about its middle, with the Turn tool or with Shift" {
-  tab = tab_with_crystal()
+  tab = tab_with([off_center])
   before = middle(tab)
   if each(true, false) { tab.click("Turn") } else { tab.key_down("shift") }
 
@@ -30,7 +24,7 @@ test "a drag turns the cluster about its middle, with the Turn tool or with Shif
 }
 
 test "the arrow keys turn it, the turn outlasts a reload, and it can be reset" {
-  tab = tab_with_crystal()
+  tab = tab_with([off_center])
   before = ink(tab, 1, "outline")
   tab.press(each("left", "right", "up", "down"))
   turned = ink(tab, 1, "outline")
@@ -44,7 +38,7 @@ test "the arrow keys turn it, the turn outlasts a reload, and it can be reset" {
 test "a crystal lands under its stroke on a sheet that's turned and zoomed" {
   tab = blank_tab()
   for key in ["left", "left", "left", "down", "-"] { tab.press(key) }
-  hold(tab, level)
+  hold(tab, off_center)
   promised = tab.attribute(css(".preview .outline"), "d")
   tab.pointer_up()
   wait(600ms)
@@ -53,15 +47,15 @@ test "a crystal lands under its stroke on a sheet that's turned and zoomed" {
 }
 
 test "a blank sheet starts with the first view" {
-  tab = tab_with_crystal()
+  tab = tab_with([off_center])
   tab.press("-")
   tab.click("Blank sheet")
-  drag(tab, level)
+  drag(tab, off_center)
   expect extent(tab, 1).width().is_near(400.0, 3.0)
 }
 
 test "the cluster spins until the pen touches the sheet" {
-  tab = tab_with_crystal()
+  tab = tab_with([off_center])
   before = ink(tab, 1, "outline")
   tab.click("Spin")
   wait(1s)
@@ -72,7 +66,7 @@ test "the cluster spins until the pen touches the sheet" {
 }
 
 test "the wheel zooms, and Fit fills the sheet" {
-  tab = tab_with_crystal()
+  tab = tab_with([off_center])
   before = width(tab)
   tab.scroll_by(sheet, 0.0, 200.0)
   expect width(tab) < before * 0.9
@@ -81,7 +75,7 @@ test "the wheel zooms, and Fit fills the sheet" {
 }
 
 test "a second finger turns a stroke into a pinch" {
-  tab = tab_with_crystal()
+  tab = tab_with([off_center])
   before = width(tab)
   tab.finger_down(sheet, -150.0, 100.0)
   tab.finger_move(sheet, -50.0, 100.0)

@@ -1,12 +1,11 @@
 import test_tabs { BrowserTab, css }
-import ../page_helpers { blank_tab, caption, drag, extent, hold, ink, sheet }
+import ../page_helpers { blank_tab, caption, drag, extent, hold, ink, sheet, tab_with, upright }
 
 with test_tabs
 
 // An upright quartz on the left, and a level beryl on the right.
 fn tab_with_pair() -> BrowserTab {
-  tab = blank_tab()
-  drag(tab, [(-200.0, 150.0), (-200.0, -150.0)])
+  tab = tab_with([[(-200.0, 150.0), (-200.0, -150.0)]])
   tab.click("Beryl")
   drag(tab, [(0.0, 0.0), (300.0, 0.0)])
   tab
@@ -130,7 +129,7 @@ test "choosing a mineral shows its card" {
 test "a crystal follows the pointer on a sheet that's turned and zoomed" {
   tab = blank_tab()
   for key in ["left", "left", "left", "down", "-"] { tab.press(key) }
-  drag(tab, [(0.0, 150.0), (0.0, -150.0)])
+  drag(tab, upright)
   before = extent(tab, 1)
   tab.click("Move")
   drag(tab, [(0.0, 0.0), (160.0, -80.0)])

@@ -1,13 +1,9 @@
 import test_tabs { BrowserTab, css }
-import ../page_helpers { blank_tab, drag, ink, points_of }
+import ../page_helpers { ink, points_of, tab_with }
 
 with test_tabs
 
-fn tab_with_crystal() -> BrowserTab {
-  tab = blank_tab()
-  drag(tab, [(0.0, 200.0), (50.0, 50.0), (-50.0, -50.0), (0.0, -200.0)])
-  tab
-}
+const zigzag = [(0.0, 200.0), (50.0, 50.0), (-50.0, -50.0), (0.0, -200.0)]
 
 // The x of the hatching's center of mass.
 fn dark_side(tab: BrowserTab) -> F64 {
@@ -22,7 +18,7 @@ fn dark_side(tab: BrowserTab) -> F64 {
 }
 
 test "the hatching gathers on the side that's away from the light" {
-  tab = tab_with_crystal()
+  tab = tab_with([zigzag])
   tab.type("Direction", "270")
   expect dark_side(tab) > 15.0
   tab.point_at(css(".ball"), 0.0, 0.0)
@@ -34,7 +30,7 @@ test "the hatching gathers on the side that's away from the light" {
 }
 
 test "each style shades differently, and none changes the outline" {
-  tab = tab_with_crystal()
+  tab = tab_with([zigzag])
   (outline, feathered) = (ink(tab, 1, "outline"), ink(tab, 1, "hatching"))
   tab.click("Ruled")
   expect not ["", feathered].has(ink(tab, 1, "hatching"))
@@ -46,7 +42,7 @@ test "each style shades differently, and none changes the outline" {
 }
 
 test "the tint can be turned off, and stays off after a reload" {
-  tab = tab_with_crystal()
+  tab = tab_with([zigzag])
   expect tab.count(css(".drawing .tints")) == 1
   tab.click("Tint")
   tab.reload()
@@ -54,7 +50,7 @@ test "the tint can be turned off, and stays off after a reload" {
 }
 
 test "an arrow key on a slider moves it, and doesn't turn the cluster" {
-  tab = tab_with_crystal()
+  tab = tab_with([zigzag])
   outline = ink(tab, 1, "outline")
   tab.press_in("Height", "right")
   expect tab.value("Height") == "39" and ink(tab, 1, "outline") == outline
@@ -67,7 +63,7 @@ test "rock is stippled while crystals are hatched" {
 }
 
 test "quartz is tinted violet" {
-  tab = tab_with_crystal()
+  tab = tab_with([zigzag])
   fill = tab.attribute(css(".drawing .tints path:first-child"), "fill") else ""
   [red, green, blue] = fill[4..fill.size - 1].split(',').list().filter_map(part => part.to_int())
     else panic("it isn't rgb(…)")
