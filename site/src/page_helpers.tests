@@ -51,19 +51,37 @@ pub fn earlier_captions(tab: BrowserTab) -> List<Text> {
   captions
 }
 
-pub fn saved_as(tab: BrowserTab, choice: Str) -> Text {
-  tab.click("Save")
-  tab.click(choice)
-  tab.downloads().last()?.text() else ""
+// The items of the Save menu.
+pub table SaveKind | label: Str {
+  line_art         | "Line art (SVG)"
+  tinted_plate     | "Tinted plate (SVG)"
+  print            | "For print"
 }
 
-pub fn set_up_print(tab: BrowserTab) {
+fn choose_to_save(tab: BrowserTab, kind: SaveKind) {
   tab.click("Save")
-  tab.click("For print")
+  tab.click(kind.label)
+}
+
+// Saves the drawing, and returns the file.
+pub fn saved_as(tab: BrowserTab, kind: SaveKind) -> Text {
+  if kind == :print {
+    set_up_print(tab)
+    return finish_print(tab)
+  }
+
+  count = tab.downloads().size
+  choose_to_save(tab, kind)
+  tab.downloads()[count].text()
+}
+
+// These are the two halves of saving a print, for a test that has work to do in its dialog.
+pub fn set_up_print(tab: BrowserTab) {
+  choose_to_save(tab, :print)
   wait(1s)
 }
 
-pub fn saved_print(tab: BrowserTab) -> Text {
+pub fn finish_print(tab: BrowserTab) -> Text {
   count = tab.downloads().size
   tab.click("Save print")
   wait(2s)

@@ -235,7 +235,7 @@ fn tab_after(steps: [Str]) -> BrowserTab {
     match step {
       "stroke" => drag(tab, [(-200.0, -300.0), (150.0, -300.0)])
       "reload" => tab.reload()
-      "save and open" => open_in(tab, saved_as(tab, "Line art (SVG)"))
+      "save and open" => open_in(tab, saved_as(tab, :line_art))
       else => tab.click(step)
     }
   }
@@ -320,7 +320,7 @@ test "whatever is done, the earlier sheets are all the work that was replaced, a
   var chance = random.new(each(0..8))
   tab = open_tab("/")
   tab.click("Bare")
-  file = saved_as(tab, "Line art (SVG)")
+  file = saved_as(tab, :line_art)
   opening = Told { crystals: specimen.grow(:quartz, 1), is_work: false }
   var account = Account { past: [], now: opening, future: [], kept: [] }
   deeds = Deed.all[..] + [Deed.undo, :undo, :redo, :surprise]

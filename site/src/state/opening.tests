@@ -3,14 +3,12 @@ import json
 import test_tabs { BrowserTab, css, open_blank_tab, open_tab, role, wait }
 import ../drawing/awkward
 import ../page_helpers {
-  caption, drag, earlier_captions, ink, level, open_in, saved_as, saved_print, set_up_print,
-  tab_with, upright,
+  SaveKind, caption, drag, earlier_captions, finish_print, ink, level, open_in, saved_as,
+  set_up_print, tab_with, upright,
 }
 import ./record
 
 with test_tabs
-
-const line_art = "Line art (SVG)"
 
 // Three crystals, turned, zoomed, lit from the right and stippled.
 fn three_crystals() -> BrowserTab {
@@ -36,18 +34,18 @@ fn all_shown(tab: BrowserTab) -> List<Text> {
 
 test "a file opens in another browser as it was, and saves again to the same bytes" {
   set_time_limit(120s)
-  choice = each(line_art, "Tinted plate (SVG)")
+  kind = each(SaveKind.line_art, SaveKind.tinted_plate)
   tab = three_crystals()
-  file = saved_as(tab, choice)
+  file = saved_as(tab, kind)
   other = beryl_in_another_browser()
   open_in(other, file)
-  expect all_shown(other) == all_shown(tab) and saved_as(other, choice) == file
+  expect all_shown(other) == all_shown(tab) and saved_as(other, kind) == file
   expect earlier_captions(other) == ["Beryl, 1 crystal"]
   other.click("Undo")
   expect caption(other) == "Beryl, 1 crystal"
   other.click("Redo")
   other.reload()
-  expect saved_as(other, choice) == file
+  expect saved_as(other, kind) == file
 }
 
 test "a print brings back its settings too, and saves again to the same bytes" {
@@ -55,15 +53,16 @@ test "a print brings back its settings too, and saves again to the same bytes" {
   tab = three_crystals()
   set_up_print(tab)
   for control in ["A5", "Tints"] { tab.click(control) }
-  file = saved_print(tab)
+  file = finish_print(tab)
   other = beryl_in_another_browser()
   open_in(other, file)
   expect all_shown(other) == all_shown(tab)
 
   // Line art has no settings, and leaves them as they are.
-  open_in(other, saved_as(tab, line_art))
-  set_up_print(other)
-  expect saved_print(other) == file and file.contains(`width="148mm"`) and file.contains("rgb(")
+  open_in(other, saved_as(tab, :line_art))
+  expect saved_as(other, :print) == file
+    and file.contains(`width="148mm"`)
+    and file.contains("rgb(")
   expect earlier_captions(other).last() == "Beryl, 1 crystal"
 }
 
@@ -71,33 +70,27 @@ test "the first specimen's files are as they were before overshoot, and open wit
   set_time_limit(120s)
 
   // These are the sizes and checksums of the files that the page saved before it had the slider.
-  (choice, size, checksum) = each(
-    (line_art, 160522, "91ab76a2"),
-    ("Tinted plate (SVG)", 190374, "c1f61d00"),
-    ("For print", 126074, "4cdfdbce"),
+  (kind, size, checksum) = each(
+    (SaveKind.line_art, 160522, "91ab76a2"),
+    (SaveKind.tinted_plate, 190374, "c1f61d00"),
+    (SaveKind.print, 126074, "4cdfdbce"),
   )
   tab = open_tab("/")
   expect tab.value("Overshoot") == "0"
-  file = saved_by(tab, choice)
+  file = saved_as(tab, kind)
   expect file.size == size and file.ends_with("<!-- crc32 {checksum} -->\n</svg>\n")
   tab.type("Overshoot", "7")
-  expect saved_by(tab, choice).size != size
+  expect saved_as(tab, kind).size != size
   open_in(tab, file)
-  expect tab.value("Overshoot") == "0" and saved_by(tab, choice) == file
-}
-
-fn saved_by(tab: BrowserTab, choice: Str) -> Text {
-  if choice != "For print" { return saved_as(tab, choice) }
-  set_up_print(tab)
-  saved_print(tab)
+  expect tab.value("Overshoot") == "0" and saved_as(tab, kind) == file
 }
 
 test "a file brings back its overshoot, and one that's been changed to 13 is refused" {
   set_time_limit(120s)
-  choice = each(line_art, "Tinted plate (SVG)", "For print")
+  kind = SaveKind.all[each(0..SaveKind.all.size)]
   tab = tab_with([upright])
   tab.type("Overshoot", "8")
-  file = saved_by(tab, choice)
+  file = saved_as(tab, kind)
   other = open_tab("/", browser: "other")
   other.type("Overshoot", "3")
   open_in(other, file.replace(`"overshoot":8`, `"overshoot":13`))
@@ -105,7 +98,7 @@ test "a file brings back its overshoot, and one that's been changed to 13 is ref
   expect other.is_visible("drawing.svg wasn't opened. {reason}") and other.value("Overshoot") == "3"
   wait(11s)
   open_in(other, file)
-  expect other.value("Overshoot") == "8" and saved_by(other, choice) == file
+  expect other.value("Overshoot") == "8" and saved_as(other, kind) == file
   other.click("Undo")
   expect other.value("Overshoot") == "8"
 }
@@ -116,16 +109,16 @@ test "a full sheet opens, and saves again to the same bytes" {
   tab = open_blank_tab()
   tab.store(:local, "cluster", json.fill(`{"crystals":?}`, crystals))
   tab.visit("/")
-  file = saved_as(tab, line_art)
+  file = saved_as(tab, :line_art)
   other = open_tab("/", browser: "other")
   open_in(other, file)
-  expect record.read(file).crystals.size == 80 and saved_as(other, line_art) == file
+  expect record.read(file).crystals.size == 80 and saved_as(other, :line_art) == file
 }
 
 test "an opened drawing can be edited, and counts as work even if it's an untouched specimen" {
   set_time_limit(120s)
   tab = open_tab("/")
-  file = saved_as(tab, line_art)
+  file = saved_as(tab, :line_art)
   tab.click("Surprise me")
   open_in(tab, file)
   expect tab.is_disabled("Earlier sheets")
@@ -133,12 +126,12 @@ test "an opened drawing can be edited, and counts as work even if it's an untouc
   expect earlier_captions(tab) == ["Quartz with pyrite on rock, 17 crystals"]
   open_in(tab, file)
   for key in ["n", "delete"] { tab.press(key) }
-  expect record.read(saved_as(tab, line_art)).crystals == record.read(file).crystals[1..]
+  expect record.read(saved_as(tab, :line_art)).crystals == record.read(file).crystals[1..]
 }
 
 test "Undo takes no crystal away after opening the drawing that's already on the sheet" {
   tab = three_crystals()
-  open_in(tab, saved_as(tab, line_art))
+  open_in(tab, saved_as(tab, :line_art))
   tab.click("Undo")
   expect caption(tab) == "Quartz, 3 crystals"
 }
@@ -149,7 +142,7 @@ fn all_kept(tab: BrowserTab) -> List<(Text, Text?)> {
 
 test "any other file is refused with the reason, and nothing changes or runs" {
   set_time_limit(120s)
-  saved = saved_as(three_crystals(), line_art)
+  saved = saved_as(three_crystals(), :line_art)
   one = record.read(saved).crystals[0]
   script = `<svg xmlns="http://www.w3.org/2000/svg" onload="localStorage.ran = 1">`
     + `<script>localStorage.ran = 1</script><image href="/fetched.png"/></svg>`

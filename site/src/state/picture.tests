@@ -11,7 +11,7 @@ test "the line art has the very lines that the sheet shows, and nothing else" {
   tab.press("left")
   tab.click("Ruled")
   tab.type("Direction", "80")
-  file = saved_as(tab, "Line art (SVG)")
+  file = saved_as(tab, :line_art)
   for nib in ["hatching", "creases", "seams", "outline"] {
     layer = (file.cut_text("<g id=\"{nib}\"").1 else "").cut_text("</g>").0
     shown = [ink(tab, 1, nib), ink(tab, 2, nib)].filter(data => data != "")
@@ -28,7 +28,7 @@ test "the file is cropped to the full-grown drawing, wherever the sheet is zoome
   hold(tab, [(100.0, 300.0), (300.0, 0.0)])
   tab.pointer_up()
   tab.press("-")
-  file = saved_as(tab, "Line art (SVG)")
+  file = saved_as(tab, :line_art)
   wait(1s)
   drawn = extent(tab, 1)
   box = points_of((file.cut_text("viewBox=\"").1 else "").cut('"').0)
@@ -40,7 +40,7 @@ test "the file is cropped to the full-grown drawing, wherever the sheet is zoome
 
 test "the tinted plate has every tint too" {
   tab = open_tab("/")
-  file = saved_as(tab, "Tinted plate (SVG)")
+  file = saved_as(tab, :tinted_plate)
   expect file.split_text("fill=\"rgb(").list().size - 1 == tab.count(css(".drawing .tints path"))
   expect tab.downloads().map(each => each.name) == ["crystal-cluster-tinted.svg"]
 }
@@ -63,11 +63,6 @@ test "choosing from the menu by the arrow keys doesn't turn what's saved" {
 
 const wide = [(-200.0, 0.0), (200.0, 0.0)]
 
-fn saved_at(tab: BrowserTab, overshoot: Str, choice: Str = "Line art (SVG)") -> Text {
-  tab.type("Overshoot", overshoot)
-  saved_as(tab, choice)
-}
-
 test "in the line art each edge keeps its middle and its direction, however far it's turned" {
   set_time_limit(120s)
   tab = tab_with([wide])
@@ -77,7 +72,10 @@ test "in the line art each edge keeps its middle and its direction, however far 
   // It comes round until it points almost at the viewer.
   for turns in [0, 5, 2, 1] {
     for _ in 0..turns { tab.press("left") }
-    (plain, longer) = (saved_at(tab, "0"), saved_at(tab, "8"))
+    tab.type("Overshoot", "0")
+    plain = saved_as(tab, :line_art)
+    tab.type("Overshoot", "8")
+    longer = saved_as(tab, :line_art)
     for nib in ["creases", "outline"] {
       (before, after) = (group(plain, nib), group(longer, nib))
       expect after.width == before.width and after.lines().size == before.lines().size > 0
@@ -93,7 +91,8 @@ test "in the line art each edge keeps its middle and its direction, however far 
 
 test "the longest overshoot is on the sheet as it's saved, and within the file's border" {
   tab = open_tab("/")
-  file = saved_at(tab, "12")
+  tab.type("Overshoot", "12")
+  file = saved_as(tab, :line_art)
   expect file.contains(ink(tab, 7, "outline")) and file.contains(ink(tab, 7, "creases"))
   [(left, top), (width, height)] =
     points_of((file.cut_text("viewBox=\"").1 else "").cut('"').0) else panic("it has a box")
@@ -113,9 +112,11 @@ test "overshoot leaves the shading, the card and the palette alone, and can't be
   set_time_limit(120s)
   tab = tab_with([wide])
   resize_next(tab, 400)
-  plain = saved_at(tab, "0", choice: "Tinted plate (SVG)")
+  tab.type("Overshoot", "0")
+  plain = saved_as(tab, :tinted_plate)
   (pictures, card) = (small_pictures(tab), tab.texts(css(".label-card")))
-  longer = saved_at(tab, "12", choice: "Tinted plate (SVG)")
+  tab.type("Overshoot", "12")
+  longer = saved_as(tab, :tinted_plate)
   for layer in ["hatching", "tints"] {
     expect group(longer, layer) == group(plain, layer) and group(plain, layer).strokes.size > 2
   }

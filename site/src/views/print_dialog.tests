@@ -1,5 +1,5 @@
 import test_tabs { BrowserTab, css, open_tab, role, wait }
-import ../page_helpers { caption, ink, saved_print, set_up_print }
+import ../page_helpers { caption, finish_print, ink, saved_as, set_up_print }
 import ../printing/ruler { group, nibs, paper_size }
 
 with test_tabs
@@ -36,7 +36,7 @@ test "the first settings are A4 upright, and the preview is the file" {
 
   words =
     tab.texts(css("dialog footer p"))[0].replace(",", "").words().list().map(word => Text(word))
-  file = saved_print(tab)
+  file = finish_print(tab)
   expect tab.downloads()[0].name == "crystal-cluster-print.svg" and tab.count(css("dialog")) == 0
   expect paper_size(file) == "210mm, 297mm, 0 0 210 297"
   expect file.split_text("<path d=\"").list()[1..].map(rest => Text(rest.cut('"').0)) == paths
@@ -46,8 +46,8 @@ test "the first settings are A4 upright, and the preview is the file" {
 
 test "a print follows the side, the light, the shading and the overshoot, and not the zoom or the slide" {
   set_time_limit(120s)
-  tab = printing_tab()
-  first = drawing_of(saved_print(tab))
+  tab = open_tab("/")
+  first = drawing_of(saved_as(tab, :print))
   change = each("zoom", "turn", "light", "overshoot", "shading")
   match change {
     "zoom" => for key in ["=", "f", "="] { tab.press(key) }
@@ -57,15 +57,14 @@ test "a print follows the side, the light, the shading and the overshoot, and no
     else => tab.click("Ruled")
   }
 
-  set_up_print(tab)
-  expect first != "" and (drawing_of(saved_print(tab)) == first) == (change == "zoom")
+  expect first != "" and (drawing_of(saved_as(tab, :print)) == first) == (change == "zoom")
 }
 
 test "a bad setting is refused with the reason, and the last good ones outlast a reload" {
   set_time_limit(120s)
   tab = printing_tab()
   enter(tab, ["40", "40", "10", "0.25"])
-  expect paper_size(saved_print(tab)) == "40mm, 40mm, 0 0 40 40"
+  expect paper_size(finish_print(tab)) == "40mm, 40mm, 0 0 40 40"
   for (field, typed, reason) in [
     ("Margin (mm)", "11", "The margins have to leave at least 20 mm each way."),
     ("Pen (mm)", "0.05", "The pen has to be from 0.1 to 1 mm."),
@@ -94,13 +93,13 @@ test "US Letter sideways is remembered without being saved" {
   tab.reload()
   set_up_print(tab)
   expect tab.is_checked("Tints") and tab.count(css(".print path[fill]")) > 100
-  expect paper_size(saved_print(tab)) == "279.4mm, 215.9mm, 0 0 279.4 215.9"
+  expect paper_size(finish_print(tab)) == "279.4mm, 215.9mm, 0 0 279.4 215.9"
 }
 
 test "Save waits for the print of what has just been typed" {
   tab = printing_tab()
   tab.type("Pen (mm)", "0.5")
-  expect group(saved_print(tab), "hatching").width == 0.5
+  expect group(finish_print(tab), "hatching").width == 0.5
 }
 
 test "a print that's too fine is refused, and a wider pen mends it" {
@@ -112,7 +111,7 @@ test "a print that's too fine is refused, and a wider pen mends it" {
   expect tab.is_visible("That's more than 200,000 strokes and dots. Use a wider pen.")
   expect tab.is_disabled("Save print")
   enter(tab, ["420", "420", "0", "1"])
-  expect tab.count(css("dialog .alert")) == 0 and saved_print(tab) != ""
+  expect tab.count(css("dialog .alert")) == 0 and finish_print(tab) != ""
 }
 
 test "it all works by keyboard, whose keys don't reach the sheet" {
@@ -155,7 +154,7 @@ test "the preview follows what another tab does to the sheet" {
   other.click("Blank sheet")
   expect tab.is_visible("There's nothing to save yet.") and tab.is_disabled("Save print")
   for button in ["Garnet", "Surprise me"] { other.click(button) }
-  expect saved_print(tab).contains("<title>{caption(other)}</title>")
+  expect finish_print(tab).contains("<title>{caption(other)}</title>")
 }
 
 test "on a phone that's held sideways, the fields don't run into the buttons" {
@@ -163,7 +162,7 @@ test "on a phone that's held sideways, the fields don't run into the buttons" {
   tab = printing_tab()
   tab.resize(740, 300)
   expect not tab.bounding_box("Tints").overlaps(tab.bounding_box(css("dialog footer")))
-  expect saved_print(tab) != ""
+  expect finish_print(tab) != ""
 }
 
 test "it fits a phone" {
