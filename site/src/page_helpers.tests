@@ -1,4 +1,5 @@
 // What the page tests do to the sheet, and how they read it back.
+import json
 import test_tabs { BrowserTab, css, open_tab, wait }
 
 pub const sheet = css("svg.paper")
@@ -92,6 +93,27 @@ pub fn open_in(tab: BrowserTab, file: [u8]) {
   tab.add_file("drawing.svg", "image/svg+xml", file)
   tab.type(css("input[type=file]"), "drawing.svg")
   wait(1s)
+}
+
+// A crystal as the browser keeps it. It's written by hand, so it can break the page's limits.
+pub fn stored_crystal(mineral: Str, thickness: Int, length: Int, x: Int, z: Int) -> Text {
+  json.fill(
+    `{"habit":{"mineral":?,"thickness":?},"length":?,"root":{"x":?,"y":0,"z":?},"bearing":0}`,
+    mineral,
+    thickness,
+    length,
+    x,
+    z,
+  )
+}
+
+pub fn topazes(count: Size, thickness: Int = 30, z: Int = 0) -> List<Text> {
+  List.filled(count, stored_crystal("topaz", thickness, 20, 0, z))
+}
+
+// The page hears this as another tab's change.
+pub fn store_cluster(tab: BrowserTab, crystals: [Text]) {
+  tab.store(:local, "cluster", "\{\"crystals\":[{crystals.join(",")}]}")
 }
 
 // One of a crystal's paths, or nothing if it has none of that kind. Crystals count from 1.

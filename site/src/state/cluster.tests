@@ -3,7 +3,7 @@ import random
 import test_tabs { BrowserTab, css, open_blank_tab, open_tab }
 import ../page_helpers {
   blank_tab, caption, drag, earlier_captions, extent, hold, ink, open_in, resize_next, saved_as,
-  tab_with, upright,
+  store_cluster, tab_with, topazes, upright,
 }
 
 with test_tabs
@@ -53,24 +53,21 @@ test "Undo can't erase what another tab has drawn" {
   expect caption(tab) == "Pyrite with quartz on rock, 17 crystals" and tab.is_disabled("Undo")
 }
 
-fn saved_text(count: Size, thickness: Int) -> Text {
-  one = json.fill(
-    `{"habit":{"mineral":"topaz","thickness":?},"length":20,"root":{"x":0,"y":0,"z":0},"bearing":0}`,
-    thickness,
-  )
-  "\{\"crystals\":[{List.filled(count, one).join(",")}]}"
-}
-
 test "a saved cluster that breaks the limits gives way to the first specimen" {
   tab = open_blank_tab()
-  tab.store(:local, "cluster", each(saved_text(1, 5), saved_text(81, 30), "nonsense"))
+  match each("too slim", "too many", "unreadable") {
+    "too slim" => store_cluster(tab, topazes(1, thickness: 5))
+    "too many" => store_cluster(tab, topazes(81))
+    else => tab.store(:local, "cluster", "nonsense")
+  }
+
   tab.visit("/")
   expect caption(tab) == "Quartz with pyrite on rock, 17 crystals"
 }
 
 test "a full sheet says so" {
   tab = blank_tab()
-  tab.store(:local, "cluster", saved_text(79, 30))
+  store_cluster(tab, topazes(79))
   drag(tab, upright)
   drag(tab, beside)
   expect caption(tab) == "Topaz with quartz, 80 crystals"
@@ -165,7 +162,7 @@ test "blank sheets and untouched specimens aren't set aside, and no drawing is l
   tab.click("Blank sheet")
   tab.click("Blank sheet")
   expect tab.is_disabled("Earlier sheets")
-  tab.store(:local, "cluster", saved_text(2, 30))
+  store_cluster(tab, topazes(2))
   for button in ["Blank sheet", "Undo", "Surprise me", "Surprise me", "Blank sheet"] {
     tab.click(button)
   }
@@ -176,7 +173,7 @@ test "blank sheets and untouched specimens aren't set aside, and no drawing is l
 test "the last ten drawings are kept, and bringing back the oldest doesn't push it out" {
   set_time_limit(120s)
   tab = open_tab("/")
-  tab.store(:local, "cluster", saved_text(13, 30))
+  store_cluster(tab, topazes(13))
   for _ in 0..11 {
     for step in ["Blank sheet", "Undo"] { tab.click(step) }
     for key in ["n", "delete"] { tab.press(key) }

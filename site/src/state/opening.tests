@@ -4,7 +4,7 @@ import test_tabs { BrowserTab, css, open_blank_tab, open_tab, role, wait }
 import ../drawing/awkward
 import ../page_helpers {
   SaveKind, caption, drag, earlier_captions, finish_print, ink, level, open_in, saved_as,
-  set_up_print, tab_with, upright,
+  set_up_print, store_cluster, tab_with, upright,
 }
 import ./record
 
@@ -107,7 +107,7 @@ test "a full sheet opens, and saves again to the same bytes" {
   set_time_limit(120s)
   crystals = awkward.crowded(1).bodies.map(body => body.crystal)
   tab = open_blank_tab()
-  tab.store(:local, "cluster", json.fill(`{"crystals":?}`, crystals))
+  store_cluster(tab, crystals.map(each => json.encode(each)))
   tab.visit("/")
   file = saved_as(tab, :line_art)
   other = open_tab("/", browser: "other")

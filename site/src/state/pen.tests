@@ -1,7 +1,10 @@
 import json
 import random
 import test_tabs { BrowserTab, css, open_blank_tab, open_tab, wait }
-import ../page_helpers { blank_tab, caption, drag, extent, hold, ink, points_of, sheet, tab_with }
+import ../page_helpers {
+  blank_tab, caption, drag, extent, hold, ink, points_of, sheet, store_cluster, stored_crystal,
+  tab_with, topazes,
+}
 
 with test_tabs
 
@@ -106,16 +109,17 @@ test "a crystal that grows out of sight is selected and explained, and one step 
 }
 
 // A stroke that starts on the far cube, and runs over the near one, grows behind that.
-const far_and_near = `{"crystals":[`
-  + `{"habit":{"mineral":"pyrite","thickness":100},"length":900,"root":{"x":-450,"y":0,"z":-800},"bearing":0},`
-  + `{"habit":{"mineral":"pyrite","thickness":100},"length":200,"root":{"x":-100,"y":0,"z":0},"bearing":0}]}`
+const far_and_near: List<Text> = [
+  stored_crystal("pyrite", 100, 900, -450, -800),
+  stored_crystal("pyrite", 100, 200, -100, 0),
+]
 
 test "from any side, a stroke's crystal either shows, or else is selected and explained" {
   set_time_limit(120s)
   (yaw, pitch) = each((0, 12), (15, -10), (-12, 15))
   var chance = random.new(yaw), outcomes = Set<Bool>()
   tab = open_blank_tab()
-  tab.store(:local, "cluster", far_and_near)
+  store_cluster(tab, far_and_near)
   tab.store(:local, "camera", json.fill(`{"yaw":?,"pitch":?}`, yaw, pitch))
   tab.visit("/")
   tab.set_frame_rate(2)
@@ -140,8 +144,7 @@ test "from any side, a stroke's crystal either shows, or else is selected and ex
 
 test "a stroke that a full sheet refuses selects nothing, though its last crystal is hidden" {
   tab = blank_tab()
-  topaz = `{"habit":{"mineral":"topaz","thickness":30},"length":20,"root":{"x":0,"y":0,"z":-700},"bearing":0}`
-  tab.store(:local, "cluster", far_and_near.replace("]}", ",{topaz}".repeat(78) + "]}"))
+  store_cluster(tab, far_and_near + topazes(78, z: -700))
   drag(tab, [(-300.0, 200.0), (0.0, 200.0)])
   expect caption(tab) == "Topaz with pyrite, 80 crystals" and notices(tab) == (false, false)
 }

@@ -1,5 +1,7 @@
 import test_tabs { BrowserTab, css }
-import ../page_helpers { blank_tab, caption, drag, extent, hold, ink, sheet, tab_with, upright }
+import ../page_helpers {
+  blank_tab, caption, drag, extent, hold, ink, sheet, store_cluster, tab_with, topazes, upright,
+}
 
 with test_tabs
 
@@ -86,7 +88,7 @@ test "a move ends quietly if another tab clears the sheet" {
   tab = tab_with_pair()
   tab.press("m")
   hold(tab, [(150.0, 0.0), (0.0, 100.0)])
-  tab.store(:local, "cluster", `{"crystals":[]}`)
+  store_cluster(tab, [])
   tab.point_at(sheet, 50.0, 50.0)
   tab.pointer_up()
   expect caption(tab) == "A blank sheet" and tab.is_disabled("Undo")
@@ -216,8 +218,7 @@ test "however a slider is worked, what the sheet shows afterward is what's kept"
 test "holding an arrow key on a slider for seven seconds doesn't use up Undo" {
   set_time_limit(120s)
   tab = blank_tab()
-  topaz = `{"habit":{"mineral":"topaz","thickness":30},"length":20,"root":{"x":0,"y":0,"z":0},"bearing":0}`
-  tab.store(:local, "cluster", "\{\"crystals\":[{topaz},{topaz}]}")
+  store_cluster(tab, topazes(2))
   for key in ["n", "delete", "n"] { tab.press(key) }
   tab.focus("Size")
   tab.key_down("right")
