@@ -117,7 +117,34 @@ test "a drawing that another tab replaced can be brought back once that tab is c
   expect picture(tab) == drawn
 }
 
-type Step = resize | remove | turn | blank | surprise | undo | redo | reload | change_tabs
+type Step =
+  | stroke
+  | resize(Int)
+  | remove
+  | turn
+  | blank
+  | surprise
+  | open(file: Text)
+  | bring_back
+  | undo
+  | redo
+  | reload
+
+fn carry_out(tab: BrowserTab, step: Step) {
+  match step {
+    :stroke => drag(tab, [(-200.0, -300.0), (150.0, -300.0)])
+    :resize(size) => resize_next(tab, size)
+    :remove => for key in ["n", "delete"] { tab.press(key) }
+    :turn => tab.press("left")
+    :blank => tab.click("Blank sheet")
+    :surprise => tab.click("Surprise me")
+    :open(file) => open_in(tab, file)
+    :bring_back => bring_back_oldest(tab)
+    :undo => tab.press("ctrl+z")
+    :redo => tab.press("ctrl+y")
+    :reload => tab.reload()
+  }
+}
 
 test "whatever is done, each drawing that was worked on and then replaced can be brought back" {
   set_time_limit(120s)
@@ -127,22 +154,19 @@ test "whatever is done, each drawing that was worked on and then replaced can be
 
   // It takes two steps to work on a sheet and replace it, so these can't overfill the menu.
   for number in 0..18 {
-    step = Step.all[chance.below(Step.all.size)]
-    if step is :blank | :surprise and is_worked_on { replaced.push(picture(tab)) }
-    match step {
-      :resize => if tab.is_disabled("Save") { continue } else { resize_next(tab, 400 + number) }
-      :remove => for key in ["n", "delete"] { tab.press(key) }
-      :turn => tab.press("left")
-      :blank => tab.click("Blank sheet")
-      :surprise => tab.click("Surprise me")
-      :undo => tab.press("ctrl+z")
-      :redo => tab.press("ctrl+y")
-      :reload => tab.reload()
-      :change_tabs => (tab, other) = (other, tab)
+    steps = [Step.resize(400 + number), :remove, :turn, :blank, :surprise, :undo, :redo, :reload]
+
+    // There's one more choice, which is to go to the other tab.
+    step = steps.get(chance.below(steps.size + 1)) else {
+      (tab, other) = (other, tab)
+      continue
     }
 
+    if step is :resize(_) and tab.is_disabled("Save") { continue }
+    if step is :blank | :surprise and is_worked_on { replaced.push(picture(tab)) }
+    carry_out(tab, step)
     if step is :blank | :surprise | :undo | :redo { is_worked_on = false }
-    if step is :resize | :remove { is_worked_on = not tab.is_disabled("Save") }
+    if step is :resize(_) | :remove { is_worked_on = not tab.is_disabled("Save") }
   }
 
   tab.reload()
@@ -224,37 +248,37 @@ test "comparing specimens doesn't push a drawing out of the earlier sheets" {
   expect earlier_captions(tab) == ["Quartz, 2 crystals"]
 }
 
-// Takes steps from a first visit. Any that isn't named here is a button.
-fn tab_after(steps: [Str]) -> BrowserTab {
+test "a specimen that comes back by Undo or Redo is still untouched" {
+  stories: List<List<Step>> = [
+    [:blank, :undo, :blank],
+    [:surprise, :undo, :redo, :surprise],
+    [:surprise, :undo, :reload, :surprise],
+    [:stroke, :undo, :surprise],
+  ]
   tab = open_tab("/")
   tab.set_frame_rate(4)
-  for step in steps {
-    match step {
-      "stroke" => drag(tab, [(-200.0, -300.0), (150.0, -300.0)])
-      "reload" => tab.reload()
-      "save and open" => open_in(tab, saved_as(tab, :line_art))
-      else => tab.click(step)
-    }
+  for step in stories[each(0..stories.size)] {
+    before = picture(tab)
+    carry_out(tab, step)
+    expect (picture(tab) == before) == (step == :reload)
   }
 
-  tab
-}
-
-test "a specimen that comes back by Undo or Redo is still untouched" {
-  steps: List<List<Str>> = [
-    ["Blank sheet", "Undo", "Blank sheet"],
-    ["Surprise me", "Undo", "Redo", "Surprise me"],
-    ["Surprise me", "Undo", "reload", "Surprise me"],
-    ["stroke", "Undo", "Surprise me"],
-  ]
-  expect tab_after(steps[each(0..4)]).is_disabled("Earlier sheets")
+  expect tab.is_disabled("Earlier sheets")
 }
 
 test "a drawing that comes back by Undo or Redo is still work, even if it was only opened" {
   set_time_limit(120s)
-  (first_step, second_step, third_step, count) =
-    each(("stroke", "Undo", "Redo", 18), ("save and open", "stroke", "Undo", 17))
-  tab = tab_after([first_step, second_step, third_step, "Surprise me"])
+  tab = open_tab("/")
+  tab.set_frame_rate(4)
+  file = saved_as(tab, :line_art)
+  (steps, count) = each(([Step.stroke, :undo, :redo], 18), ([Step.open(file), :stroke, :undo], 17))
+  for step in steps {
+    before = caption(tab)
+    carry_out(tab, step)
+    expect (caption(tab) == before) == (step is :open(_))
+  }
+
+  carry_out(tab, :surprise)
   expect earlier_captions(tab) == ["Quartz with pyrite on rock, {count} crystals"]
 }
 
@@ -277,40 +301,30 @@ fn Account.put_on_top(edit self, crystals: [Crystal]) {
   @kept.truncate(10)
 }
 
-type Deed = edit_one | blank | surprise | open | bring_back | undo | redo | reload
-
 // `shown` is what's on the sheet afterward.
-fn Account.follow(edit self, deed: Deed, shown: [Crystal]) {
+fn Account.follow(edit self, step: Step, shown: [Crystal]) {
   before = copy @now
-  if deed == :bring_back { @put_on_top(shown) }
-  if deed is :blank | :surprise | :open | :bring_back and before.is_work {
+  if step == :bring_back { @put_on_top(shown) }
+  if step is :blank | :surprise | :open(_) | :bring_back and before.is_work {
     if not before.crystals.is_empty() { @put_on_top(before.crystals) }
   }
 
   is_changed = shown != before.crystals
-  match deed {
-    :edit_one => if is_changed { @go_on_to(shown, true, true) }
+  match step {
+    :stroke | :resize(_) | :remove => if is_changed { @go_on_to(shown, true, true) }
     :blank | :surprise => @go_on_to(shown, false, is_changed)
-    :open => @go_on_to(shown, true, true)
+    :open(_) => @go_on_to(shown, true, true)
     :bring_back => @go_on_to(shown, true, is_changed)
     :undo => if @past.pop() is some(told) { @future.push(replace(edit @now, told)) }
     :redo => if @future.pop() is some(told) { @past.push(replace(edit @now, told)) }
+    :turn => {}
     :reload => (@past, @future) = ([], [])
   }
 }
 
-fn carry_out(tab: BrowserTab, deed: Deed, file: Str) {
-  match deed {
-    :edit_one => for key in ["n", "delete"] { tab.press(key) }
-    :blank => tab.click("Blank sheet")
-    :surprise => tab.click("Surprise me")
-    :open => open_in(tab, file)
-    :bring_back => bring_back_oldest(tab)
-    :undo => tab.press("ctrl+z")
-    :redo => tab.press("ctrl+y")
-    :reload => tab.reload()
-  }
-}
+// The account reads the browser's storage by types of its own.
+data Stored is Json { crystals: List<Crystal>, earlier: List<StoredSheet> }
+data StoredSheet is Json { crystals: List<Crystal> }
 
 test "whatever is done, the earlier sheets are all the work that was replaced, and nothing else" {
   set_time_limit(120s)
@@ -320,13 +334,14 @@ test "whatever is done, the earlier sheets are all the work that was replaced, a
   file = saved_as(tab, :line_art)
   opening = Told { crystals: specimen.grow(:quartz, 1), is_work: false }
   var account = Account { past: [], now: opening, future: [], kept: [] }
-  deeds = Deed.all[..] + [Deed.undo, :undo, :redo, :surprise]
+  kinds: List<Step> = [:remove, :blank, :surprise, :open(file), :bring_back, :undo, :redo, :reload]
+  steps = kinds + [:undo, :undo, :redo, :surprise]
   for _ in 0..30 {
-    deed = deeds[chance.below(deeds.size)]
-    if deed == :bring_back and account.kept.is_empty() { continue }
-    carry_out(tab, deed, file)
-    stored = json.decode<Saved>(tab.stored(:local, "cluster") else continue)
-    account.follow(deed, stored.crystals)
+    step = steps[chance.below(steps.size)]
+    if step == :bring_back and account.kept.is_empty() { continue }
+    carry_out(tab, step)
+    stored = json.decode<Stored>(tab.stored(:local, "cluster") else continue)
+    account.follow(step, stored.crystals)
     expect stored.crystals == account.now.crystals
     expect stored.earlier.map(each => each.crystals) == account.kept
   }
