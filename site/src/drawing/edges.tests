@@ -13,7 +13,7 @@ import ./light { Light }
 import ./path_data
 import ./ray_casting { face_at, from_the_front, is_in_view, scatter, tangle }
 
-fn all_seams(seen: Scene, index: Int) -> List<Line> {
+pub fn all_seams(seen: Scene, index: Int) -> List<Line> {
   seen.front_faces(index).flat_map(face => seams(seen, index, face))
 }
 

@@ -118,25 +118,17 @@ test "a print is refused once it has more than 200,000 strokes and dots" {
 // Millimeters to a unit, and where the origin is on the paper, as measured from the file's ink.
 data Measured { scale: F64, origin: Spot }
 
-fn measured(file: Str, seen: Scene) -> Measured {
-  frame = shapes.frame(seen.corners()) else panic("it has crystals")
-  (low, high) = ink_box(file)
-  scale = ((high - low).max_abs_component() - group(file, "outline").width)
-    / frame.size.max_abs_component()
-  Measured { scale, origin: (low + high) / 2.0 - (frame.corner + frame.size / 2.0) * scale }
-}
-
-fn Measured.on_print(self, point: Vec) -> Spot { shapes.on_paper(point) * @scale + @origin }
-fn Measured.in_scene(self, spot: Spot) -> Spot { shapes.under((spot - @origin) / @scale, 0.0).xy() }
-
-// Overshoot takes the ink beyond the corners, so this goes by the ends of the sheet's own edges.
-fn measured_by_edges(file: Str, lines: [Line]) -> Measured {
-  frame = shapes.frame(lines.flat_map(line => [line.from, line.to])) else panic("it has edges")
+// `extremes` are the points of the drawing that its edges should reach, and not pass.
+fn measured(file: Str, extremes: [Vec]) -> Measured {
+  frame = shapes.frame(extremes) else panic("it has crystals")
   ends = ["creases", "outline"].flat_map(nib => group(file, nib).strokes.flat_map(each => each))
   inked = shapes.frame(ends.map(end => shapes.under(end, 0.0))) else panic("it has ink")
   scale = inked.size.max_abs_component() / frame.size.max_abs_component()
   Measured { scale, origin: inked.corner - frame.corner * scale }
 }
+
+fn Measured.on_print(self, point: Vec) -> Spot { shapes.on_paper(point) * @scale + @origin }
+fn Measured.in_scene(self, spot: Spot) -> Spot { shapes.under((spot - @origin) / @scale, 0.0).xy() }
 
 // Each line of the sheet is once on the print, and any that's left over on either is a speck.
 fn expect_same_lines(sheet: [(Spot, Spot)], take left: List<(Spot, Spot)>) {
@@ -157,10 +149,11 @@ fn expect_same_lines(sheet: [(Spot, Spot)], take left: List<(Spot, Spot)>) {
   expect left.all(((from, to)) => (to - from).length() < 0.001)
 }
 
-test "at any scale, a print has just the edges and seams that show on the sheet" (
+test "at any scale, a print has just the sheet's edges and seams, with overshoot or without" (
   pose: Pose,
   seed: Int,
   paper: Settings,
+  chosen: Overshoot,
   is_spread: Bool,
 ) {
   var (crystals, turn) = awkward.cluster(pose, seed)
@@ -168,38 +161,19 @@ test "at any scale, a print has just the edges and seams that show on the sheet"
     crystals.push(Crystal { ..pyrite(16.0), root: vec3(4000.0, -4000.0, 4000.0) })
   }
 
-  file = (make(crystals, turn, Light {}, :bare, paper) else panic("it's bare")).svg()
-  seen = Scene(crystals, turn)
-  size = measured(file, seen)
-  numbers = List.filled_by(crystals.size, index => index)
-  seams = numbers.flat_map(n => seen.front_faces(n).flat_map(face => edges.seams(seen, n, face)))
-  for (nib, lines) in [
-    ("creases", numbers.flat_map(n => edges.creases(seen, n))),
-    ("seams", seams),
-    ("outline", numbers.flat_map(n => edges.outline(seen, n))),
-  ] {
-    sheet = lines.map(line => (size.on_print(line.from), size.on_print(line.to)))
-    expect_same_lines(sheet, group(file, nib).lines())
-  }
-}
-
-test "a print's overshoot is the sheet's, scaled with the drawing and hidden in the same places" (
-  pose: Pose,
-  seed: Int,
-  paper: Settings,
-  overshoot: Overshoot,
-) {
-  (crystals, turn) = awkward.cluster(pose, seed)
-  file = (make(crystals, turn, Light {}, :bare, paper, overshoot) else panic("it's bare")).svg()
   seen = Scene(crystals, turn)
   numbers = List.filled_by(crystals.size, index => index)
-  creases = numbers.flat_map(n => edges.creases(seen, n, overshoot))
-  outline = numbers.flat_map(n => edges.outline(seen, n, overshoot))
-  seams = numbers.flat_map(n => seen.front_faces(n).flat_map(face => edges.seams(seen, n, face)))
-  size = measured_by_edges(file, creases + outline)
-  for (nib, lines) in [("creases", creases), ("seams", seams), ("outline", outline)] {
-    sheet = lines.map(line => (size.on_print(line.from), size.on_print(line.to)))
-    expect_same_lines(sheet, group(file, nib).lines())
+  seams = numbers.flat_map(n => edges.all_seams(seen, n))
+  for overshoot in [0, chosen] {
+    file = (make(crystals, turn, Light {}, :bare, paper, overshoot) else panic("it's bare")).svg()
+    creases = numbers.flat_map(n => edges.creases(seen, n, overshoot))
+    outline = numbers.flat_map(n => edges.outline(seen, n, overshoot))
+    ends = (creases + outline).flat_map(line => [line.from, line.to])
+    size = measured(file, if overshoot == 0 { seen.corners() } else { ends })
+    for (nib, lines) in [("creases", creases), ("seams", seams), ("outline", outline)] {
+      sheet = lines.map(line => (size.on_print(line.from), size.on_print(line.to)))
+      expect_same_lines(sheet, group(file, nib).lines())
+    }
   }
 }
 
@@ -230,7 +204,7 @@ test "an edge stops at a crystal that's narrower than the pen, and starts again 
 
   stamp = Settings { width: 30.0, height: 30.0, margin: 5.0, pen: 1.0 }
   file = (make(crystals, Quat.identity(), Light {}, :ruled, stamp) else panic("it's small")).svg()
-  size = measured(file, Scene(crystals, Quat.identity()))
+  size = measured(file, Scene(crystals, Quat.identity()).corners())
   edge = size.on_print(vec3(left, 0.0, 0.0))
   on_edge = group(file, "outline")
     .lines()
@@ -260,7 +234,7 @@ fn Ruling.gap(self) -> F64? {
 
 // Rays find the face that each line is on. The longest lines come first, and set the direction.
 fn rulings(file: Str, seen: Scene) -> List<Ruling> {
-  size = measured(file, seen)
+  size = measured(file, seen.corners())
   var found = List<Ruling>()
   for (from, to) in group(file, "hatching").lines().sorted_by(((a, b)) => -(b - a).length()) {
     if (to - from).length() < 0.5 { break }

@@ -329,7 +329,7 @@ test "a lopsided crystal that has to sink to meet its host leans further to show
 // Whether two solids have a seam at which rays hit one on the left and the other on the right.
 fn show_a_seam(host: Solid, grown: Solid) -> Bool {
   pair = from_the_front([host, grown])
-  pair.front_faces(1).flat_map(face => edges.seams(pair, 1, face)).any(seam => {
+  edges.all_seams(pair, 1).any(seam => {
     (point, aside) = (seam.at(0.5), (seam.to - seam.from).xy().perpendicular().normalize_or_zero())
     bodies = [-1e-6, 1e-6].filter_map(step => hit(pair, point.xy() + aside * step)?.body)
     is_in_view(pair, point) and bodies.has(0) and bodies.has(1)
