@@ -15,6 +15,10 @@ import time
 CHROMIUM = (os.environ.get("CHROME_PATH") or os.environ.get("CHROME") or shutil.which("chromium")
             or shutil.which("chromium-browser") or "google-chrome")
 
+# A cluster to store. Its crystal lies level, with its center in the middle of the sheet.
+ONE_QUARTZ = {"crystals": [{"habit": {"mineral": "quartz", "thickness": 30}, "length": 600,
+                            "root": {"x": -300, "y": 0, "z": 0}, "bearing": 0}]}
+
 
 def first(selector):
     """A script for an element."""
@@ -83,10 +87,13 @@ class Tab:
             time.sleep(0.05)
         return value
 
+    def resize(self, width, height, pixel_ratio=1):
+        self.call("Emulation.setDeviceMetricsOverride", width=width, height=height,
+                  deviceScaleFactor=pixel_ratio, mobile=False)
+
     def visit(self, address, **stored):
         """Opens the page at 1280 by 900, in a browser that has kept only what's given."""
-        self.call("Emulation.setDeviceMetricsOverride", width=1280, height=900,
-                  deviceScaleFactor=1, mobile=False)
+        self.resize(1280, 900)
         self.call("Page.navigate", url=f"{address}/icon.svg")
         self.run("localStorage.clear();"
                  f"for (const [key, value] of Object.entries({json.dumps(stored)}))"
@@ -107,10 +114,13 @@ class Tab:
             self.wait_for(f"!!{named(name)}")
             Pointer(self, "mouse").drag([self.place_on(named(name))])
 
-    def read(self, script):
-        """Reads the page once it has dealt with all the input so far."""
+    def settle(self):
+        """Waits until the page has dealt with all the input so far, and has drawn a frame."""
         self.call("Runtime.evaluate", awaitPromise=True,
                   expression="new Promise(done => requestAnimationFrame(() => setTimeout(done)))")
+
+    def read(self, script):
+        self.settle()
         return self.run(script)
 
     def texts(self, selector):
@@ -124,8 +134,10 @@ class Tab:
 class Pointer:
     """A mouse, a pen or a finger. Like a real one, it can go on while the page is busy."""
 
-    def __init__(self, tab, kind, waits=True):
-        self.kind, self.send = kind, tab.call if waits else tab.post
+    BUTTON_BITS = {"left": 1, "right": 2, "middle": 4}
+
+    def __init__(self, tab, kind, button="left", waits=True):
+        self.kind, self.button, self.send = kind, button, tab.call if waits else tab.post
 
     def down(self, place):
         self.act("touchStart", "mousePressed", place)
@@ -135,6 +147,11 @@ class Pointer:
 
     def up(self):
         self.act("touchEnd", "mouseReleased", self.place)
+
+    def hover(self, place):
+        """Moves with no button held, whether or not the page has heard a release."""
+        self.send("Input.dispatchMouseEvent", type="mouseMoved", x=place[0], y=place[1],
+                  pointerType=self.kind)
 
     def cancel(self):
         self.send("Input.dispatchTouchEvent", type="touchCancel", touchPoints=[])
@@ -153,8 +170,9 @@ class Pointer:
             self.send("Input.dispatchTouchEvent", type=touch_type,
                       touchPoints=[{"x": x, "y": y}] if is_down else [])
         else:
-            self.send("Input.dispatchMouseEvent", type=mouse_type, x=x, y=y, button="left",
-                      buttons=int(is_down), clickCount=1, pointerType=self.kind)
+            self.send("Input.dispatchMouseEvent", type=mouse_type, x=x, y=y, button=self.button,
+                      buttons=self.BUTTON_BITS[self.button] if is_down else 0, clickCount=1,
+                      pointerType=self.kind)
 
 
 @contextlib.contextmanager

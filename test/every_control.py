@@ -7,7 +7,7 @@ import unittest
 
 sys.dont_write_bytecode = True
 import chromium
-from chromium import Pointer, first, named
+from chromium import ONE_QUARTZ, Pointer, first, named
 
 CONTROLS = "button, input, label, .ball, .paper, .print"
 
@@ -30,12 +30,9 @@ OVERLAPS = [
     "touch slide press cancel release",
 ]
 
-CLUSTER = {"crystals": [{"habit": {"mineral": "quartz", "thickness": 30}, "length": 600,
-                         "root": {"x": -200, "y": 0, "z": 0}, "bearing": 0}]}
-
 
 def select_a_crystal():
-    tab.visit(address, cluster=CLUSTER)
+    tab.visit(address, cluster=ONE_QUARTZ)
     tab.run("window.taps = 0;"
             "addEventListener('click', event => taps += event.pointerType == 'touch')")
     Pointer(tab, "mouse").drag([tab.place_on(first(".paper"), across=0.5)])

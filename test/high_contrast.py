@@ -54,8 +54,7 @@ def visit_in(scheme):
         {"name": "forced-colors", "value": "active"},
         {"name": "prefers-color-scheme", "value": scheme}])
     tab.visit(address, choices={"is_tinted": False})
-    tab.call("Emulation.setDeviceMetricsOverride", width=1280, height=900, deviceScaleFactor=2,
-             mobile=False)
+    tab.resize(1280, 900, pixel_ratio=2)
 
 
 class HighContrast(unittest.TestCase):

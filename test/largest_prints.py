@@ -50,20 +50,16 @@ def specks():
 class LargestPrints(unittest.TestCase):
     def print_of(self, crystals, style, pen, overshoot=0):
         """Returns the number of strokes and dots, or none if the print is refused."""
-        stored = {"cluster": {"crystals": crystals},
-                  "choices": {"style": style, "lamp": {"direction": 305, "height": 5},
-                              "overshoot": overshoot},
-                  "print": {"width": 420, "height": 420, "margin": 0, "pen": pen, "is_tinted": True}}
-        tab.call("Page.navigate", url=f"{address}/icon.svg")
-        tab.run(f"for (const [key, value] of Object.entries({json.dumps(stored)}))"
-                "localStorage[key] = JSON.stringify(value)")
-        tab.call("Page.navigate", url=address)
+        tab.visit(address, cluster={"crystals": crystals},
+                  choices={"style": style, "lamp": {"direction": 305, "height": 5},
+                           "overshoot": overshoot},
+                  print={"width": 420, "height": 420, "margin": 0, "pen": pen, "is_tinted": True})
         tab.wait_for(f"document.querySelectorAll('.drawing .inks g').length == {len(crystals)}")
-        tab.run("document.querySelector('header .primary').click()")
+        tab.click("Save")
         tab.wait_for("!!document.querySelector('[role=menuitem]')")
         tab.call("Page.captureScreenshot")
         start = time.monotonic()
-        tab.run("document.querySelector('[role=menuitem]:last-child').click()")
+        tab.click("For print")
         words = tab.wait_for("document.querySelector('dialog .alert, dialog footer p')?.innerText")
         tab.call("Page.captureScreenshot")  # This waits for the preview to be painted.
         seconds = time.monotonic() - start
@@ -86,7 +82,7 @@ class LargestPrints(unittest.TestCase):
         self.assertTrue(195_000 < count <= 200_000, count)
         with tempfile.TemporaryDirectory() as folder:
             tab.call("Page.setDownloadBehavior", behavior="allow", downloadPath=folder)
-            tab.run("document.querySelector('dialog .primary').click()")
+            tab.click("Save print")
             file = os.path.join(folder, "crystal-cluster-print.svg")
             while not os.path.exists(file):
                 time.sleep(0.05)
@@ -94,8 +90,7 @@ class LargestPrints(unittest.TestCase):
             inks = [path.get("d") for group in groups if group.get("id") != "tints" for path in group]
             self.assertEqual("".join(inks).count("M"), count)
 
-            tab.run("localStorage.clear()")
-            tab.call("Page.navigate", url=address)
+            tab.visit(address)
             tab.wait_for("document.querySelectorAll('.drawing .inks g').length == 23")
             field = tab.call("Runtime.evaluate", expression="document.querySelector('[type=file]')")
             tab.call("DOM.setFileInputFiles", files=[file], objectId=field["result"]["objectId"])

@@ -6,12 +6,10 @@ import unittest
 
 sys.dont_write_bytecode = True
 import chromium
-from chromium import Pointer, first, named
+from chromium import ONE_QUARTZ, Pointer, first, named
 
 BALL = first(".ball")
 OUTLINE = first(".drawing .outline") + ".outerHTML"
-CLUSTER = {"crystals": [{"habit": {"mineral": "quartz", "thickness": 30}, "length": 600,
-                         "root": {"x": -200, "y": 0, "z": 0}, "bearing": 0}]}
 
 
 def caption():
@@ -67,7 +65,7 @@ class RestingHand(unittest.TestCase):
     def test_what_a_finger_had_changed_outlasts_the_stroke(self):
         for control, tool, field in [(named("Size"), "Draw", "length"),
                                      (first(".paper"), "Move", "root")]:
-            tab.visit(address, cluster=CLUSTER)
+            tab.visit(address, cluster=ONE_QUARTZ)
             Pointer(tab, "mouse").drag([(640, 440)])
             tab.click(tool)
             pen, finger = Pointer(tab, "pen"), Pointer(tab, "finger")
@@ -77,15 +75,14 @@ class RestingHand(unittest.TestCase):
             pen.drag([(450, 150), (750, 150)])
             finger.up()
             self.assertNotEqual(tab.stored("cluster")["crystals"][0][field],
-                                CLUSTER["crystals"][0][field])
+                                ONE_QUARTZ["crystals"][0][field])
             self.assertEqual(tab.read(OUTLINE), changed)
 
     def test_a_hand_doesnt_scroll_the_paper_from_under_the_pen(self):
         for overlap in ["press touch", "touch press", "touch slide slide press"]:
             with self.subTest(overlap):
-                tab.visit(address, cluster=CLUSTER)
-                tab.call("Emulation.setDeviceMetricsOverride", width=700, height=1000,
-                         deviceScaleFactor=1, mobile=False)
+                tab.visit(address, cluster=ONE_QUARTZ)
+                tab.resize(700, 1000)
                 pen, finger = Pointer(tab, "pen"), Pointer(tab, "finger")
                 steps = {"press": lambda: pen.down((200, 400)),
                          "touch": lambda: finger.down((350, 930)),
@@ -94,7 +91,7 @@ class RestingHand(unittest.TestCase):
                     if step == "press":
                         before = tab.box(".paper")
                     steps[step]()
-                    tab.read("0")
+                    tab.settle()  # Scrolling, and the lock on it, each take a frame to show.
                 self.assertEqual(tab.box(".paper"), before)
                 self.assertEqual(tab.run("scrollY") > 0, "slide" in overlap)
 
@@ -109,9 +106,8 @@ class RestingHand(unittest.TestCase):
                 self.assertEqual(overflow, "visible")
 
     def test_a_hand_stops_scrolling_the_controls(self):
-        tab.visit(address, cluster=CLUSTER)
-        tab.call("Emulation.setDeviceMetricsOverride", width=1280, height=400,
-                 deviceScaleFactor=1, mobile=False)
+        tab.visit(address, cluster=ONE_QUARTZ)
+        tab.resize(1280, 400)
         pen, finger, scrolled = Pointer(tab, "pen"), Pointer(tab, "finger"), []
         finger.down((1100, 370))
         for y in [340, 310, 280, 250]:
@@ -119,14 +115,15 @@ class RestingHand(unittest.TestCase):
             scrolled.append(tab.read("document.querySelector('.settings').scrollTop"))
             if y == 310:
                 pen.down((450, 150))
-                tab.read("0")
+                tab.settle()  # The lock has to be drawn before it can stop the next slide.
         pen.up()
         finger.up()
         self.assertTrue(0 < scrolled[1] == scrolled[3], scrolled)
 
     def test_the_sheet_lets_go_of_a_finger_even_if_what_it_landed_on_has_gone(self):
-        tab.visit(address, cluster=CLUSTER)
+        tab.visit(address, cluster=ONE_QUARTZ)
         finger = Pointer(tab, "finger")
+        self.assertTrue(tab.run("document.elementFromPoint(640, 440).matches('.tints path')"))
         finger.down((640, 440))
         tab.run(f"{named('Tint')}.click()")
         self.assertEqual(tab.texts(".drawing .tints"), [])
@@ -136,13 +133,13 @@ class RestingHand(unittest.TestCase):
         self.assertEqual(caption(), "Quartz, 2 crystals")
 
     def test_fingers_work_again_when_the_page_never_hears_the_mouse_let_go(self):
-        for button, buttons in [("right", 2), ("left", 1)]:
+        for button in ["right", "left"]:
             tab.visit(address)
             x, y = tab.place_on(first("h1"))
-            tab.call("Input.dispatchMouseEvent", type="mousePressed", x=x, y=y, button=button,
-                     buttons=buttons, clickCount=1)
+            mouse = Pointer(tab, "mouse", button)
+            mouse.down((x, y))
             if button == "left":
-                tab.call("Input.dispatchMouseEvent", type="mouseMoved", x=x + 9, y=y)
+                mouse.hover((x + 9, y))
             Pointer(tab, "finger").drag([tab.place_on(named("Pyrite"))])
             tab.wait_for(f"{named('Pyrite')}.ariaPressed == 'true'")
 
@@ -151,10 +148,9 @@ class RestingHand(unittest.TestCase):
         finger = Pointer(tab, "finger")
         finger.down(tab.place_on(BALL))
         moved = tab.texts(".lamp output")
-        x, y = tab.place_on(BALL, across=0.2)
         Pointer(tab, "pen").drag([(450, 150), (750, 150)])
         finger.up()
-        tab.call("Input.dispatchMouseEvent", type="mouseMoved", x=x, y=y, pointerType="pen")
+        Pointer(tab, "pen").hover(tab.place_on(BALL, across=0.2))
         self.assertEqual(tab.texts(".lamp output"), moved)
 
     def test_a_pen_takes_over_the_control_that_a_finger_is_on(self):
@@ -162,7 +158,7 @@ class RestingHand(unittest.TestCase):
                                   (named("Overshoot"), ".shading > .slider output")]:
             found = []
             for has_finger in [False, True]:
-                tab.visit(address, cluster=CLUSTER)
+                tab.visit(address, cluster=ONE_QUARTZ)
                 pen, finger = Pointer(tab, "pen"), Pointer(tab, "finger")
                 if has_finger:
                     finger.down(tab.place_on(control, across=0.9))
