@@ -78,6 +78,34 @@ class RestingHand(unittest.TestCase):
                                 ONE_QUARTZ["crystals"][0][field])
             self.assertEqual(tab.read(OUTLINE), changed)
 
+    def test_a_crystal_stays_where_a_finger_had_moved_it_which_is_one_step_to_undo(self):
+        tab.visit(address)
+        tab.click("Blank sheet")
+        Pointer(tab, "mouse").drag([(450, 450), (750, 450)])
+        tab.click("Move")
+        drawn = tab.stored("cluster")["crystals"]
+        pen, finger = Pointer(tab, "pen"), Pointer(tab, "finger")
+        finger.down((600, 450))  # This also ends the crystal's growing.
+        tab.settle()
+        top = tab.box(".drawing")["y"]
+        finger.move((600, 550))
+        pen.down(tab.place_on(first("h1")))
+        finger.move((600, 650))
+        pen.up()
+        finger.move((600, 700))
+        finger.up()
+        tab.settle()
+        self.assertAlmostEqual(tab.box(".drawing")["y"] - top, 100, delta=0.1)
+        tab.click("Undo")
+        tab.settle()
+        self.assertEqual(tab.stored("cluster")["crystals"], drawn)
+
+    def test_a_pen_takes_the_sheet_over_from_a_mouse_that_is_still_down(self):
+        tab.visit(address, cluster=ONE_QUARTZ)
+        Pointer(tab, "mouse").down((450, 700))
+        Pointer(tab, "pen").drag([(450, 150), (600, 150), (750, 150)])
+        self.assertEqual(caption(), "Quartz, 2 crystals")
+
     def test_a_hand_doesnt_scroll_the_paper_from_under_the_pen(self):
         for overlap in ["press touch", "touch press", "touch slide slide press"]:
             with self.subTest(overlap):

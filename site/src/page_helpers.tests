@@ -1,6 +1,7 @@
 // What the page tests do to the sheet, and how they read it back.
 import json
 import test_tabs { BrowserTab, css, open_tab, wait }
+import ./sketching/camera { sheet_size }
 
 pub const sheet = css("svg.paper")
 
@@ -27,6 +28,22 @@ pub fn drag(tab: BrowserTab, points: [(F64, F64)]) {
   hold(tab, points)
   tab.pointer_up()
   wait(600ms)
+}
+
+// A first visit in a window of a known size, for a test whose places are in pixels.
+pub fn desktop_tab() -> BrowserTab {
+  tab = open_tab("/")
+  tab.set_frame_rate(2)
+  tab.resize(1280, 900)
+  tab
+}
+
+// Converts places from the window's pixels to the sheet's units.
+pub fn in_window(tab: BrowserTab, places: [(F64, F64)]) -> List<(F64, F64)> {
+  box = tab.bounding_box(sheet)
+  units = sheet_size / min(box.width, box.height)
+  (middle_x, middle_y) = (box.x + box.width / 2.0, box.y + box.height / 2.0)
+  places.map(((x, y)) => ((x - middle_x) * units, (y - middle_y) * units))
 }
 
 // A blank sheet on which each of these strokes has been drawn.

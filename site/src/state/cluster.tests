@@ -2,8 +2,8 @@ import json
 import random
 import test_tabs { BrowserTab, css, open_blank_tab, open_tab }
 import ../page_helpers {
-  blank_tab, caption, drag, earlier_captions, extent, hold, ink, open_in, resize_next, saved_as,
-  store_cluster, tab_with, topazes, upright,
+  blank_tab, caption, desktop_tab, drag, earlier_captions, extent, hold, in_window, ink, open_in,
+  resize_next, saved_as, store_cluster, stored_crystal, tab_with, topazes, upright,
 }
 
 with test_tabs
@@ -356,4 +356,32 @@ test "a drag that can't move its crystal leaves a specimen untouched" {
   expect tab.is_visible("Remove") and tab.is_disabled("Undo")
   tab.click("Blank sheet")
   expect tab.is_disabled("Earlier sheets")
+}
+
+test "Undo covers the last 200 steps, and keeps the selection" {
+  set_time_limit(240s)
+  tab = desktop_tab()
+  tab.click("Blank sheet")
+  drag(tab, in_window(tab, [(450.0, 450.0), (750.0, 450.0)]))
+  tab.press("n")
+  size = tab.value("Size").to_int() else panic("it's a number")
+  for _ in 0..205 { tab.press_in("Size", "right") }
+  expect tab.value("Size") == "{size + 205}"
+  for _ in 0..200 { tab.click("Undo") }
+  expect tab.is_disabled("Undo") and tab.value("Size") == "{size + 5}"
+}
+
+test "a kept sheet is work unless it's marked as untouched, and its earlier sheets stay" {
+  quartz = stored_crystal("quartz", 30, 300, 0, 0)
+  camera = `{"yaw":0,"pitch":12,"zoom":1,"shift":{"x":0,"y":0}}`
+  earlier = "\{\"crystals\":[{topazes(2).join(",")}],\"camera\":{camera}}"
+  (mark, is_work) =
+    each((`"is_worked_on":true,`, true), ("", true), (`"is_worked_on":false,`, false))
+  tab = open_blank_tab()
+  tab.store(:local, "cluster", "\{\"crystals\":[{quartz}],{mark}\"earlier\":[{earlier}]}")
+  tab.visit("/")
+  expect caption(tab) == "Quartz, 1 crystal"
+  tab.click("Blank sheet")
+  set_aside_now = if is_work { "Quartz, 1 crystal; " } else { "" }
+  expect earlier_captions(tab).join("; ") == "{set_aside_now}Topaz, 2 crystals"
 }

@@ -85,6 +85,34 @@ test "the first specimen's files are as they were before overshoot, and open wit
   expect tab.value("Overshoot") == "0" and saved_as(tab, kind) == file
 }
 
+fn ruled_with_overshoot() -> BrowserTab {
+  tab = open_tab("/")
+  tab.click("Ruled")
+  tab.type("Overshoot", "12")
+  tab
+}
+
+test "the first specimen's files keep their bytes when it's ruled, with the longest overshoot" {
+  set_time_limit(120s)
+  (kind, size, checksum) = each(
+    (SaveKind.line_art, 143404, "729ad16a"),
+    (SaveKind.tinted_plate, 173256, "6a00f2fa"),
+    (SaveKind.print, 112764, "1e5f3cd4"),
+  )
+  file = saved_as(ruled_with_overshoot(), kind)
+  expect file.size == size and file.ends_with("<!-- crc32 {checksum} -->\n</svg>\n")
+}
+
+test "opening a tinted plate leaves the Tint switch and the chosen mineral as they were" {
+  set_time_limit(120s)
+  file = saved_as(ruled_with_overshoot(), :tinted_plate)
+  other = open_tab("/", browser: "other")
+  for control in ["Tint", "Garnet"] { other.click(control) }
+  open_in(other, file)
+  expect other.texts(css("[aria-pressed=true]")) == ["Garnet", "Draw", "Ruled"]
+  expect other.value("Overshoot") == "12" and not other.is_checked("Tint")
+}
+
 test "a file brings back its overshoot, and one that's been changed to 13 is refused" {
   set_time_limit(120s)
   kind = SaveKind.all[each(0..SaveKind.all.size)]

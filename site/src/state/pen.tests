@@ -1,9 +1,9 @@
 import json
 import random
-import test_tabs { BrowserTab, css, open_blank_tab, open_tab, wait }
+import test_tabs { BrowserTab, css, open_blank_tab, wait }
 import ../page_helpers {
-  blank_tab, caption, drag, extent, hold, ink, points_of, sheet, store_cluster, stored_crystal,
-  tab_with, topazes,
+  blank_tab, caption, desktop_tab, drag, extent, hold, in_window, ink, points_of, sheet,
+  store_cluster, stored_crystal, tab_with, topazes,
 }
 
 with test_tabs
@@ -75,25 +75,15 @@ fn newest_has_ink(tab: BrowserTab) -> Bool {
   tab.count(css(".drawing .inks g:last-child path")) > 0
 }
 
-// The places are in the window's pixels.
-fn drag_in_window(tab: BrowserTab, places: [(F64, F64)]) {
-  box = tab.bounding_box(sheet)
-  units = sheet_size / min(box.width, box.height)
-  (middle_x, middle_y) = (box.x + box.width / 2.0, box.y + box.height / 2.0)
-  drag(tab, places.map(((x, y)) => ((x - middle_x) * units, (y - middle_y) * units)))
-}
-
 test "a crystal that grows out of sight is selected and explained, and one step takes it away" {
   set_time_limit(120s)
   (overshoot, way_back) = each(("0", "Undo"), ("12", "Remove"))
-  tab = open_tab("/")
-  tab.set_frame_rate(2)
-  tab.resize(1280, 900)
+  tab = desktop_tab()
   tab.click("Bare")
   var hidden_count = 0
   for _ in 0..4 {
     tab.type("Overshoot", overshoot)
-    drag_in_window(tab, [(475.0, 387.0), (552.0, 391.0)])
+    drag(tab, in_window(tab, [(475.0, 387.0), (552.0, 391.0)]))
     expect caption(tab) == "Quartz with pyrite on rock, 18 crystals"
     is_hidden = not newest_has_ink(tab)
     expect notices(tab) == (is_hidden, is_hidden)
@@ -104,7 +94,7 @@ test "a crystal that grows out of sight is selected and explained, and one step 
     wait(6s)
   }
 
-  drag_in_window(tab, [(450.0, 150.0), (750.0, 150.0)])
+  drag(tab, in_window(tab, [(450.0, 150.0), (750.0, 150.0)]))
   expect notices(tab) == (false, false) and hidden_count > 0
 }
 
@@ -147,4 +137,27 @@ test "a stroke that a full sheet refuses selects nothing, though its last crysta
   store_cluster(tab, far_and_near + topazes(78, z: -700))
   drag(tab, [(-300.0, 200.0), (0.0, 200.0)])
   expect caption(tab) == "Topaz with pyrite, 80 crystals" and notices(tab) == (false, false)
+}
+
+test "a stroke that starts off the paper is explained, and changes nothing" {
+  tab = desktop_tab()
+  for _ in 0..11 { tab.press("-") }
+  drag(tab, in_window(tab, [(600.0, 80.0), (600.0, 180.0)]))
+  expect tab.is_visible("That's off the edge of the paper. Draw nearer the middle.")
+  expect caption(tab) == "Quartz with pyrite on rock, 17 crystals" and tab.is_disabled("Undo")
+}
+
+test "an arrow key in the middle of a stroke turns the cluster, and drops the stroke quietly" {
+  tab = desktop_tab()
+  places = in_window(tab, [(450.0, 150.0), (600.0, 150.0), (750.0, 150.0)])
+  hold(tab, places[..2])
+  tab.press("right")
+  tab.point_at(sheet, places[2].0, places[2].1)
+  tab.pointer_up()
+  wait(1s)
+  expect json.parse(tab.stored(:local, "camera") else "").at("yaw").float() == 10.0
+  expect caption(tab) == "Quartz with pyrite on rock, 17 crystals" and tab.is_disabled("Undo")
+  for words in ["too short", "off the edge", "hidden by"] {
+    expect not tab.screen().contains(words)
+  }
 }

@@ -1,5 +1,7 @@
 import test_tabs { BrowserTab, css, wait }
-import ../page_helpers { blank_tab, caption, drag, extent, hold, ink, sheet, tab_with }
+import ../page_helpers {
+  blank_tab, caption, desktop_tab, drag, extent, hold, in_window, ink, sheet, tab_with,
+}
 
 with test_tabs
 
@@ -92,4 +94,16 @@ test "the first specimen spins" {
   tab.click("Spin")
   wait(300ms)
   expect ink(tab, 7, "outline") != before
+}
+
+test "Move slides the drawing from bare paper, which is neither a step nor work" {
+  tab = desktop_tab()
+  tab.click("Move")
+  before = tab.bounding_box(css(".drawing"))
+  drag(tab, in_window(tab, [(300.0, 150.0), (400.0, 200.0)]))
+  after = tab.bounding_box(css(".drawing"))
+  expect (after.x - before.x).is_near(100.0, 0.1) and (after.y - before.y).is_near(50.0, 0.1)
+  expect tab.is_disabled("Undo")
+  tab.click("Blank sheet")
+  expect tab.is_disabled("Earlier sheets")
 }
