@@ -6,9 +6,20 @@ import ./figure { Figure, Ink, Nib, Tint }
 
 const margin = 24.0
 
+// record.stet finds its way about a file by these pieces of `document`'s text. Files that people
+// have already saved have them too, so they can't change, even by a space.
+pub const svg_start = "<svg xmlns=\"http://www.w3.org/2000/svg\" width=\""
+pub const before_title = "stroke-linecap=\"round\">\n<title>"
+pub const title_end = "</title>\n"
+pub const svg_end = "</svg>\n"
+
+// The sheet's drawing, cropped to a frame and a margin round it.
 pub fn write(title: Str, figures: [Figure], frame: Frame, is_tinted: Bool) -> Text {
-  corner = frame.corner.map(low => (low - margin).round())
-  size = frame.size.map(side => (side + 2.0 * margin).round())
+  box = Frame {
+    corner: frame.corner.map(low => (low - margin).round()),
+    size: frame.size.map(side => (side + 2.0 * margin).round()),
+  }
+
   var layers = List<Html>()
   if is_tinted {
     layers.push(tint_layer(figures.flat_map(drawn => drawn.tints), figure.tint_bleed))
@@ -16,10 +27,22 @@ pub fn write(title: Str, figures: [Figure], frame: Frame, is_tinted: Bool) -> Te
 
   inks = figures.flat_map(drawn => drawn.inks)
   layers.append(Nib.all.filter_map(nib => ink_layer(inks, nib, nib.width)))
+  document(title, box, :screen, layers)
+}
+
+pub type Medium = screen | paper
+
+// Every kind of file is written here. Its text has to keep the four pieces above.
+pub fn document(title: Str, box: Frame, medium: Medium, layers: [Html]) -> Text {
+  Frame { corner, size } = box
+  unit = if medium == :paper { "mm" } else { "" }
+
+  // Round joins keep a stroke's corners within half its width of the line, and so off the margin.
+  joins: Str? = if medium == :paper { "round" } else { none }
   file: Html = """
-    <svg xmlns="http://www.w3.org/2000/svg" width="{size.x}" height="{size.y}"
+    <svg xmlns="http://www.w3.org/2000/svg" width="{size.x}{unit}" height="{size.y}{unit}"
       viewBox="{corner.x} {corner.y} {size.x} {size.y}"
-      fill="none" stroke="black" stroke-linecap="round">
+      fill="none" stroke="black" stroke-linejoin="{joins}" stroke-linecap="round">
     <title>{title}</title>
     {layers}</svg>
 

@@ -1,6 +1,7 @@
 // A drawing at its true size: the sheet's own lines, shaded afresh for a pen, as an SVG file whose
 // unit is a millimeter.
 import markup
+import vectors { vec2 }
 import extra/space { Quat }
 import ../drawing/caption
 import ../drawing/edges
@@ -25,14 +26,14 @@ const dash = 0.001
 // A browser is slow to draw either one huge path or a great many small ones.
 const strokes_a_path = 200
 
-// `count` is of both strokes and dots, and `ink` is their length.
+// `count` is of both strokes and dots, and `ink_length` is their length.
 pub data Print {
   title: Text,
   settings: Settings,
   tints: List<Tint>,
   inks: List<Ink>,
   count: Size,
-  ink: F64,
+  ink_length: F64,
 } where count <= most_strokes
 
 // It's none if it would have too many strokes and dots. It's exported to run as Wasm.
@@ -61,7 +62,7 @@ export fn make(
     if groups[Int(Nib.hatching)].size + groups[Int(Nib.stipple)].size > most_strokes { return none }
   }
 
-  var inks = List<Ink>(), count = 0, ink = 0.0
+  var inks = List<Ink>(), count = 0, ink_length = 0.0
   for nib in Nib.all {
     route = strokes.ordered(strokes_of(nib, groups[Int(nib)]), 8.0 * settings.pen)
     for batch in route.chunks(strokes_a_path) {
@@ -69,11 +70,11 @@ export fn make(
     }
 
     count += route.size
-    ink += route.sum(length)
+    ink_length += route.sum(length)
   }
 
   if count > most_strokes { return none }
-  Print { title: caption.of(crystals), settings, tints, inks, count, ink }
+  Print { title: caption.of(crystals), settings, tints, inks, count, ink_length }
 }
 
 // Nothing can hide an end that's beyond every corner, so the ink reaches the sides of both frames.
@@ -135,19 +136,11 @@ fn tint(body: Body, patch: Patch, placed: Layout) -> Tint {
 
 pub fn Print.width_of(self, nib: Nib) -> F64 { (nib.pens * @settings.pen).round_to(6) }
 
-// Round joins keep a stroke's corners within half its width of the line, and so off the margin.
 pub fn Print.svg(self) -> Text {
   Settings { width, height, pen, .. } = @settings
   var layers = List<Html>()
   if @settings.is_tinted { layers.push(svg_file.tint_layer(@tints, pen)) }
   layers.append(Nib.all.filter_map(nib => svg_file.ink_layer(@inks, nib, @width_of(nib))))
-  file: Html = """
-    <svg xmlns="http://www.w3.org/2000/svg" width="{width}mm" height="{height}mm"
-      viewBox="0 0 {width} {height}"
-      fill="none" stroke="black" stroke-linejoin="round" stroke-linecap="round">
-    <title>{@title}</title>
-    {layers}</svg>
-
-    """
-  file.text()
+  whole_paper = Frame { corner: vec2(0.0, 0.0), size: vec2(width, height) }
+  svg_file.document(@title, whole_paper, :paper, layers)
 }

@@ -68,7 +68,7 @@ test "the count and the length of ink are the file's, and the lifted pen travels
   drawn = printed(first_specimen, :ruled, settings: Settings { is_tinted: each(false, true) })
   groups = nibs.map(nib => group(drawn.svg(), nib))
   expect drawn.count == groups.sum(each => each.strokes.size)
-  expect drawn.ink.is_near(groups.sum(each => each.ink()), 0.001)
+  expect drawn.ink_length.is_near(groups.sum(each => each.ink()), 0.001)
   expect groups[0].travel() < groups[0].ink() / 3.0
 }
 

@@ -5,6 +5,7 @@ import json { Json }
 import ../drawing/hatching { Style }
 import ../drawing/light { Light }
 import ../drawing/overshoot { Overshoot }
+import ../drawing/svg_file { before_title, svg_end, svg_start, title_end }
 import ../minerals/crystal { Crystal }
 import ../printing/paper { Settings }
 import ../sketching/camera { Camera }
@@ -44,14 +45,8 @@ pub table reason(refusal: Refusal) -> Str {
   :changed       => "It has been changed or damaged since it was saved."
 }
 
-const title_end = "</title>\n"
 const record_start = "<metadata id=\"crystal-cluster-pen\">"
 const record_end = "</metadata>\n"
-const svg_end = "</svg>\n"
-
-// Every save has begun with the first of these, and had the second just before its title.
-const svg_start = "<svg xmlns=\"http://www.w3.org/2000/svg\" width=\""
-const pen_and_title = "stroke-linecap=\"round\">\n<title>"
 
 // A saved file's record starts within this many bytes.
 pub const head_size = 1024
@@ -73,7 +68,7 @@ fn ending(body: [u8]) -> Text { "<!-- crc32 {Int(crc.crc32(0, body)).hex(8)} -->
 pub fn check_head(head: [u8]) {
   if head.is_empty() { fail Refusal.empty }
   if head.contains(record_start) { return }
-  if head.starts_with(svg_start) and head.contains(pen_and_title) { fail Refusal.older }
+  if head.starts_with(svg_start) and head.contains(before_title) { fail Refusal.older }
   fail Refusal.foreign
 }
 

@@ -2,7 +2,6 @@ import ../drawing/awkward { Pose }
 import ../drawing/caption
 import ../drawing/figure
 import ../drawing/scene { Scene }
-import ../drawing/svg_file
 import ../geometry/shapes
 import ../minerals/habit
 import ../minerals/catalog { Mineral }

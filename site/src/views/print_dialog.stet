@@ -5,6 +5,7 @@ import ../printing/paper { Entries, Format }
 import ../printing/print { Print }
 import ../state/picture
 import ../state/printer { Outcome }
+import ./figures { TintPath }
 
 pub view PrintDialog() {
   var entries = printer.settings.entries()
@@ -72,7 +73,7 @@ pub view PrintDialog() {
 }
 
 fn tally(made: Print) -> Text {
-  tenths = (made.ink * 10.0).round().to_int_clamped()
+  tenths = (made.ink_length * 10.0).round().to_int_clamped()
   "{made.count.with_commas()} strokes and dots, {(tenths / 10).with_commas()}.{tenths % 10} mm of ink"
 }
 
@@ -88,10 +89,7 @@ view Preview(made: Print) {
     >
       <rect width={width} height={height}/>
       <g stroke-width={made.settings.pen}>
-        for index, tint in made.tints key index {
-          (red, green, blue) = tint.color
-          <path d={tint.data} fill="rgb({red},{green},{blue})" stroke="rgb({red},{green},{blue})"/>
-        }
+        for index, tint in made.tints key index { <TintPath tint={tint}/> }
       </g>
       <g fill="none" stroke="black">
         for index, ink in made.inks key index {
