@@ -6,23 +6,28 @@ import ../geometry/surface { Edge }
 import ./overshoot { Overshoot, lengthened }
 import ./scene { Body, Face, Scene, is_drawn, piece }
 
-// The edges between a body's front and its back.
-pub fn outline(seen: Scene, index: Int, overshoot: Overshoot = 0) -> List<Line> {
-  visible_edges(seen, index, 1, overshoot)
+// An edge of the outline is between a body's front and its back, and a crease is between two of its
+// front faces.
+table Kind | faces_in_front: Int {
+  outline  | 1
+  crease   | 2
 }
 
-// The edges between two of a body's front faces.
-pub fn creases(seen: Scene, index: Int, overshoot: Overshoot = 0) -> List<Line> {
-  visible_edges(seen, index, 2, overshoot)
+pub fn outline(seen: Scene, index: Int, overshoot: Overshoot) -> List<Line> {
+  visible_edges(seen, index, :outline, overshoot)
+}
+
+pub fn creases(seen: Scene, index: Int, overshoot: Overshoot) -> List<Line> {
+  visible_edges(seen, index, :crease, overshoot)
 }
 
 // Where the outline's edges end, and where the creases do, whether they're hidden or not.
 pub fn outline_ends(body: Body, overshoot: Overshoot) -> List<Vec> {
-  ends_of(whole_edges(body, 1, overshoot))
+  ends_of(whole_edges(body, :outline, overshoot))
 }
 
 pub fn crease_ends(body: Body, overshoot: Overshoot) -> List<Vec> {
-  ends_of(whole_edges(body, 2, overshoot))
+  ends_of(whole_edges(body, :crease, overshoot))
 }
 
 fn faces_shown(body: Body, edge: Edge) -> Int {
@@ -45,7 +50,7 @@ spec fn is_complete(drawn: [Line], line: Line, seen: Scene, index: Int) -> Bool 
   }
 }
 
-fn visible_edges(seen: Scene, index: Int, faces_in_front: Int, overshoot: Overshoot) -> List<Line> {
+fn visible_edges(seen: Scene, index: Int, kind: Kind, overshoot: Overshoot) -> List<Line> {
   require 0 <= index < seen.bodies.size
   spec shape = seen.bodies[index].solid()
   claim every drawn in result {
@@ -55,29 +60,29 @@ fn visible_edges(seen: Scene, index: Int, faces_in_front: Int, overshoot: Oversh
   }
 
   claim every edge in shape.surface.edges {
-    if faces_shown(seen.bodies[index], edge) == faces_in_front {
+    if faces_shown(seen.bodies[index], edge) == kind.faces_in_front {
       is_complete(result, lengthened(shape.line(edge), overshoot), seen, index)
     }
   }
 
-  visible_lines(seen, index, whole_edges(seen.bodies[index], faces_in_front, overshoot))
+  visible_lines(seen, index, whole_edges(seen.bodies[index], kind, overshoot))
 }
 
-fn whole_edges(body: Body, faces_in_front: Int, overshoot: Overshoot) -> List<Line> {
+fn whole_edges(body: Body, kind: Kind, overshoot: Overshoot) -> List<Line> {
   spec shape = body.solid()
   claim every line in result {
     any edge in shape.surface.edges { identical(line, lengthened(shape.line(edge), overshoot)) }
   }
 
   claim every edge in shape.surface.edges {
-    if faces_shown(body, edge) == faces_in_front {
+    if faces_shown(body, edge) == kind.faces_in_front {
       any line in result { identical(line, lengthened(shape.line(edge), overshoot)) }
     }
   }
 
   var lines = List<Line>()
   for edge in body.solid().surface.edges {
-    if faces_shown(body, edge) == faces_in_front {
+    if faces_shown(body, edge) == kind.faces_in_front {
       lines.push(lengthened(body.solid().line(edge), overshoot))
     }
   }

@@ -20,7 +20,7 @@ pub fn all_seams(seen: Scene, index: Int) -> List<Line> {
 fn all_lines(seen: Scene) -> List<Line> {
   var lines = List<Line>()
   for index in 0..seen.bodies.size {
-    lines += outline(seen, index) + creases(seen, index) + all_seams(seen, index)
+    lines += outline(seen, index, 0) + creases(seen, index, 0) + all_seams(seen, index)
   }
 
   lines
@@ -88,7 +88,7 @@ test "a small cube that's sunk in a large one's face has a square seam" {
 test "cubes that only overlap on paper have no seam" {
   seen = from_the_front([block(Vec.zero(), 10.0), block(vec3(10.0, 10.0, 40.0), 4.0)])
   expect all_seams(seen, 1).is_empty()
-  expect (total(outline(seen, 0)), total(outline(seen, 1))) == (72.0, 32.0)
+  expect (total(outline(seen, 0, 0)), total(outline(seen, 1, 0))) == (72.0, 32.0)
 }
 
 test "a cube that's wholly inside another isn't drawn" {
@@ -105,7 +105,7 @@ test "two crystals in exactly the same place are drawn once" {
 fn expect_same_when_finished(crystals: [Crystal], turn: Quat<F64>) {
   seen = Scene(crystals, turn)
   for index, drawn in figure.draw(crystals, turn, Light {}, :bare) {
-    expected = creases(seen, index) + all_seams(seen, index) + outline(seen, index)
+    expected = creases(seen, index, 0) + all_seams(seen, index) + outline(seen, index, 0)
     expect drawn.inks.map(ink => ink.data).join("") == path_data.of_lines(expected)
   }
 }
