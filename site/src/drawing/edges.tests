@@ -12,6 +12,7 @@ import ./hatching { Style }
 import ./light { Light }
 import ./path_data
 import ./ray_casting { face_at, from_the_front, is_in_view, scatter, tangle }
+import ./recipe { Recipe }
 
 pub fn all_seams(seen: Scene, index: Int) -> List<Line> {
   seen.front_faces(index).flat_map(face => seams(seen, index, face))
@@ -104,7 +105,7 @@ test "two crystals in exactly the same place are drawn once" {
 
 fn expect_same_when_finished(crystals: [Crystal], turn: Quat<F64>) {
   seen = Scene(crystals, turn)
-  for index, drawn in figure.draw(crystals, turn, Light {}, :bare) {
+  for index, drawn in figure.draw(Recipe.plain(crystals, turn, Light {})) {
     expected = creases(seen, index, 0) + all_seams(seen, index) + outline(seen, index, 0)
     expect drawn.inks.map(ink => ink.data).join("") == path_data.of_lines(expected)
   }
@@ -226,8 +227,9 @@ test "so they do in an awkward cluster" (pose: Pose, seed: Int, overshoot: Overs
 test "overshoot changes a drawing's creases and outline, and nothing else" {
   (seen, style) = (tangle(each(0..4)), each(Style.feathered, Style.stippled))
   crystals = seen.bodies.map(body => body.crystal)
-  plain = figure.draw(crystals, Quat.identity(), Light {}, style)
-  for index, drawn in figure.draw(crystals, Quat.identity(), Light {}, style, 12) {
+  recipe = Recipe { crystals, turn: Quat.identity(), light: Light {}, style, overshoot: 0 }
+  plain = figure.draw(recipe)
+  for index, drawn in figure.draw(Recipe { ..recipe, overshoot: 12 }) {
     expect drawn.tints == plain[index].tints
     expect drawn.inks.filter(ink => ink.nib is not :creases | :outline)
       == plain[index].inks.filter(ink => ink.nib is not :creases | :outline)

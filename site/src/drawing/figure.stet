@@ -1,12 +1,9 @@
 // The finished drawing: for each crystal, the paths that the page shows and a saved file holds.
-import extra/space { Quat }
 import ../geometry/shapes { Line }
-import ../minerals/crystal { Crystal }
-import ./light { Light }
 import ./edges
 import ./hatching { Patch, Style }
-import ./overshoot { Overshoot }
 import ./path_data { of_dots, of_lines, of_polygons }
+import ./recipe { Recipe }
 import ./scene { Scene }
 import ./wash
 
@@ -28,20 +25,14 @@ pub data Tint { key face: Int, color: wash.Color, data: Text }
 pub data Figure { tints: List<Tint>, inks: List<Ink> }
 
 // This is most of the page's work, so it's exported to run as Wasm.
-export fn draw(
-  crystals: [Crystal],
-  turn: Quat<F64>,
-  light: Light,
-  style: Style,
-  overshoot: Overshoot = 0,
-) -> List<Figure> {
-  seen = Scene(crystals, turn, light)
-  List.filled_by(seen.bodies.size, index => draw_body(seen, index, style, overshoot))
+export fn draw(recipe: Recipe) -> List<Figure> {
+  seen = recipe.scene()
+  List.filled_by(seen.bodies.size, index => draw_body(recipe, seen, index))
 }
 
-fn draw_body(seen: Scene, index: Int, style: Style, overshoot: Overshoot) -> Figure {
+fn draw_body(recipe: Recipe, seen: Scene, index: Int) -> Figure {
   patches = hatching.patches(seen, index)
-  inks = trace_body(seen, index, patches, style, overshoot).map(traced => Ink {
+  inks = trace_body(recipe, seen, index, patches).map(traced => Ink {
     nib: traced.nib,
     data: if traced.nib == :stipple { of_dots(traced.lines) } else { of_lines(traced.lines) },
   })
@@ -61,23 +52,17 @@ fn draw_body(seen: Scene, index: Int, style: Style, overshoot: Overshoot) -> Fig
 pub data Tracing { nib: Nib, lines: List<Line> }
 
 // All of a body's lines that show, for the sheet or for a print.
-pub fn trace_body(
-  seen: Scene,
-  index: Int,
-  patches: [Patch],
-  chosen: Style,
-  overshoot: Overshoot,
-) -> List<Tracing> {
+pub fn trace_body(recipe: Recipe, seen: Scene, index: Int, patches: [Patch]) -> List<Tracing> {
   // Dots make rock look rough beside the crystals.
-  is_rough = seen.bodies[index].crystal.habit.mineral == :rock and chosen != :bare
-  style: Style = if is_rough { :stippled } else { chosen }
+  is_rough = seen.bodies[index].crystal.habit.mineral == :rock and recipe.style != :bare
+  style: Style = if is_rough { :stippled } else { recipe.style }
   [
     Tracing {
       nib: if style == :stippled { :stipple } else { :hatching },
       lines: patches.flat_map(patch => patch.tone(style) + patch.shade(style)),
     },
-    Tracing { nib: :creases, lines: edges.creases(seen, index, overshoot) },
+    Tracing { nib: :creases, lines: edges.creases(seen, index, recipe.overshoot) },
     Tracing { nib: :seams, lines: patches.flat_map(patch => edges.seams(seen, index, patch.face)) },
-    Tracing { nib: :outline, lines: edges.outline(seen, index, overshoot) },
+    Tracing { nib: :outline, lines: edges.outline(seen, index, recipe.overshoot) },
   ]
 }

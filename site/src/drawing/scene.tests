@@ -5,6 +5,7 @@ import ../minerals/habit { Habit }
 import ./figure
 import ./awkward { Pose, posed, spots_on }
 import ./ray_casting { hit, scatter, tangle }
+import ./recipe { Recipe }
 
 fn expect_right_touches(seen: Scene, spots: [Spot]) {
   for spot in spots {
@@ -61,6 +62,6 @@ test "the limits leave room for any crystal, in any corner of the paper and from
     twist,
   })
 
-  expect figure.draw(cluster, Camera { yaw, pitch }.turn(), Light {}, :bare)[1].inks
+  expect figure.draw(Recipe.plain(cluster, Camera { yaw, pitch }.turn(), Light {}))[1].inks
     .any(ink => ink.nib == :outline)
 }

@@ -2,18 +2,16 @@
 // unit is a millimeter.
 import markup
 import vectors { vec2 }
-import extra/space { Quat }
 import ../drawing/caption
 import ../drawing/edges
 import ../drawing/figure { Ink, Nib, Tint, Tracing }
-import ../drawing/hatching { Patch, Style }
-import ../drawing/light { Light }
+import ../drawing/hatching { Patch }
 import ../drawing/overshoot { Overshoot }
+import ../drawing/recipe { Recipe }
 import ../drawing/scene { Body, Scene }
 import ../drawing/svg_file
 import ../drawing/wash
 import ../geometry/shapes { Frame, Vec }
-import ../minerals/crystal { Crystal }
 import ./layout { Layout }
 import ./paper { Settings }
 import ./strokes { Point, Segment, Stroke }
@@ -37,16 +35,9 @@ pub data Print {
 } where count <= most_strokes
 
 // It's none if it would have too many strokes and dots. It's exported to run as Wasm.
-export fn make(
-  crystals: [Crystal],
-  turn: Quat<F64>,
-  light: Light,
-  style: Style,
-  settings: Settings,
-  overshoot: Overshoot = 0,
-) -> Print? {
-  seen = Scene(crystals, turn, light)
-  placed = lay_out(seen, overshoot, settings)
+export fn make(recipe: Recipe, settings: Settings) -> Print? {
+  seen = recipe.scene()
+  placed = lay_out(seen, recipe.overshoot, settings)
   var tints = List<Tint>(), groups = Nib.all.map(_ => List<Segment>())
   for index, body in seen.bodies {
     patches = hatching.patches(seen, index).map(patch => patch.for_pen(settings.pen / placed.scale))
@@ -54,7 +45,7 @@ export fn make(
       tints.append(patches.map(patch => tint(body, patch, placed)))
     }
 
-    for traced in figure.trace_body(seen, index, patches, style, overshoot) {
+    for traced in figure.trace_body(recipe, seen, index, patches) {
       groups[Int(traced.nib)].append(segments(traced, placed))
     }
 
@@ -74,7 +65,7 @@ export fn make(
   }
 
   if count > most_strokes { return none }
-  Print { title: caption.of(crystals), settings, tints, inks, count, ink_length }
+  Print { title: caption.of(recipe.crystals), settings, tints, inks, count, ink_length }
 }
 
 // Nothing can hide an end that's beyond every corner, so the ink reaches the sides of both frames.

@@ -1,9 +1,12 @@
 import vectors { vec2, vec3 }
+import extra/space { Quat }
 import ../drawing/awkward { Pose }
-import ../drawing/edges
+import ../drawing/hatching { Style }
+import ../drawing/light { Light }
 import ../drawing/ray_casting
 import ../geometry/shapes { Line, Spot }
 import ../minerals/catalog { Mineral }
+import ../minerals/crystal { Crystal }
 import ../minerals/habit
 import ../minerals/specimen
 import ../sketching/camera { Camera }
@@ -11,8 +14,16 @@ import ./ruler { group, ink_box, nibs, paper_size }
 
 const first_specimen = specimen.grow(:quartz, 1)
 
+fn in_first_view(crystals: [Crystal], style: Style) -> Recipe {
+  Recipe { crystals, turn: Camera {}.turn(), light: Light {}, style, overshoot: 0 }
+}
+
 fn printed(crystals: [Crystal], style: Style, settings: Settings = Settings {}) -> Print {
-  make(crystals, Camera {}.turn(), Light {}, style, settings) else panic("it isn't too fine")
+  make(in_first_view(crystals, style), settings) else panic("it isn't too fine")
+}
+
+fn file_of(recipe: Recipe, settings: Settings) -> Text {
+  (make(recipe, settings) else panic("it isn't too fine")).svg()
 }
 
 test "the first specimen fills the width of A4, is centered down it, and has the pen's widths" {
@@ -44,8 +55,8 @@ test "ink reaches the margins and never crosses them, on any paper" (
 
   // A fine pen on a large paper would only be slow, and has tests of its own.
   settings = Settings { ..paper, pen: max(paper.pen, min(paper.width, paper.height) / 420.0) }
-  drawn = make(crystals, turn, Light {}, style, settings, overshoot) else panic("it isn't too fine")
-  expect_centered_and_filling(drawn.svg(), settings)
+  recipe = Recipe { crystals, turn, light: Light {}, style, overshoot }
+  expect_centered_and_filling(file_of(recipe, settings), settings)
 }
 
 fn expect_centered_and_filling(file: Str, settings: Settings) {
@@ -59,8 +70,8 @@ test "so it does with the longest overshoot on the smallest crystal, whichever l
   speck = Crystal { ..specimen.grow(each(Mineral.all), 2)[7], length: 16.0 }
   settings = Settings { margin: each(0.0, 15.0), pen: 1.0 }
   for yaw in [0.0, 50.0, 100.0, 150.0] {
-    drawn = make([speck], Camera { yaw }.turn(), Light {}, :bare, settings, 12)
-    expect_centered_and_filling((drawn else panic("it's bare")).svg(), settings)
+    recipe = Recipe { ..Recipe.plain([speck], Camera { yaw }.turn(), Light {}), overshoot: 12 }
+    expect_centered_and_filling(file_of(recipe, settings), settings)
   }
 }
 
@@ -104,15 +115,14 @@ test "so does any mineral, however it lies" {
 test "a print's tints are the sheet's" {
   file = printed(first_specimen, :bare, settings: Settings { is_tinted: true }).svg()
   colors = file.split_text(`fill="rgb(`).list()[1..].map(rest => Text(rest.cut(')').0))
-  tints =
-    figure.draw(first_specimen, Camera {}.turn(), Light {}, :bare).flat_map(drawn => drawn.tints)
+  tints = figure.draw(in_first_view(first_specimen, :bare)).flat_map(drawn => drawn.tints)
   expect colors == tints.map(each => "{each.color.0},{each.color.1},{each.color.2}")
 }
 
 test "a print is refused once it has more than 200,000 strokes and dots" {
   set_time_limit(120s)
   fine = Settings { width: 420.0, height: 420.0, margin: 0.0, pen: 0.1 }
-  expect make([pyrite(300.0)], Camera {}.turn(), Light {}, :stippled, fine) is none
+  expect make(in_first_view([pyrite(300.0)], :stippled), fine) is none
 }
 
 // Millimeters to a unit, and where the origin is on the paper, as measured from the file's ink.
@@ -165,7 +175,7 @@ test "at any scale, a print has just the sheet's edges and seams, with overshoot
   numbers = List.filled_by(crystals.size, index => index)
   seams = numbers.flat_map(n => edges.all_seams(seen, n))
   for overshoot in [0, chosen] {
-    file = (make(crystals, turn, Light {}, :bare, paper, overshoot) else panic("it's bare")).svg()
+    file = file_of(Recipe { ..Recipe.plain(crystals, turn, Light {}), overshoot }, paper)
     creases = numbers.flat_map(n => edges.creases(seen, n, overshoot))
     outline = numbers.flat_map(n => edges.outline(seen, n, overshoot))
     ends = (creases + outline).flat_map(line => [line.from, line.to])
@@ -203,7 +213,7 @@ test "an edge stops at a crystal that's narrower than the pen, and starts again 
   }
 
   stamp = Settings { width: 30.0, height: 30.0, margin: 5.0, pen: 1.0 }
-  file = (make(crystals, Quat.identity(), Light {}, :ruled, stamp) else panic("it's small")).svg()
+  file = file_of(Recipe { ..in_first_view(crystals, :ruled), turn: Quat.identity() }, stamp)
   size = measured(file, Scene(crystals, Quat.identity()).corners())
   edge = size.on_print(vec3(left, 0.0, 0.0))
   on_edge = group(file, "outline")

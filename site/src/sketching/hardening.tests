@@ -2,6 +2,7 @@ import random { Rng }
 import vectors { vec2, vec3 }
 import ../drawing/figure
 import ../drawing/ray_casting { from_the_front, hit, is_in_view, scatter, tangle }
+import ../drawing/recipe { Recipe }
 import ../geometry/blocks { block }
 import ../geometry/shapes { Spot, Vec, on_paper }
 import ../geometry/solid { Solid }
@@ -122,7 +123,7 @@ fn are_intergrown(seen: Scene, one: Int, other: Int) -> Bool {
 }
 
 fn has_seam(seen: Scene, index: Int) -> Bool {
-  figures = figure.draw(seen.bodies.map(body => body.crystal), first_view, Light {}, :bare)
+  figures = figure.draw(Recipe.plain(seen.bodies.map(body => body.crystal), first_view, Light {}))
   figures[index].inks.any(ink => ink.nib == :seams)
 }
 

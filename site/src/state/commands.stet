@@ -76,14 +76,7 @@ pub fn run(command: Command) {
       cluster.bring_back(sheet, viewpoint.current)
       viewpoint.go_to(sheet.camera)
     }
-    :open(drawn) => {
-      cluster.open(drawn.crystals, viewpoint.current)
-      viewpoint.go_to(drawn.camera)
-      choices.move_lamp(drawn.light)
-      choices.choose_style(drawn.style)
-      choices.set_overshoot(drawn.overshoot else 0)
-      if drawn.paper is some(settings) { printer.remember(settings) }
-    }
+    :open(drawn) => open(drawn)
     :let_go => {
       cluster.select(none)
       viewpoint.set_spinning(false)
@@ -120,6 +113,16 @@ fn read_record(file: File) -> Record {
   head = await Files.read_bytes(Files.slice(file, 0, record.head_size)) else fail Refusal.unreadable
   record.check_head(head)
   record.read(await Files.read_bytes(file) else fail Refusal.unreadable)
+}
+
+fn open(drawn: Record) {
+  recipe = drawn.recipe()
+  cluster.open(recipe.crystals, viewpoint.current)
+  viewpoint.go_to(drawn.camera)
+  choices.move_lamp(recipe.light)
+  choices.choose_style(recipe.style)
+  choices.set_overshoot(recipe.overshoot)
+  if drawn.paper is some(settings) { printer.remember(settings) }
 }
 
 fn start_over(take crystals: List<Crystal>) {

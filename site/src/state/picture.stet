@@ -2,9 +2,11 @@
 import widgets/toasts
 import ../drawing/caption
 import ../drawing/figure
+import ../drawing/recipe { Recipe }
 import ../drawing/scene { Scene }
 import ../drawing/svg_file
 import ../geometry/shapes
+import ../minerals/crystal { Crystal }
 import ./choices
 import ./cluster
 import ./record { Record }
@@ -15,29 +17,31 @@ pub const nothing_to_save = "There's nothing to save yet."
 // What the pointer can touch.
 pub live seen = Scene(cluster.crystals, viewpoint.turn)
 
-pub live figures =
-  figure.draw(cluster.shown, viewpoint.turn, choices.lamp, choices.style, choices.overshoot)
+// The recipe has only the camera's turn, so zooming and sliding don't draw these again.
+pub live figures = figure.draw(recipe_for(cluster.shown))
 
-// A crystal that's still growing is saved at its full size.
+fn recipe_for(take crystals: List<Crystal>) -> Recipe {
+  Recipe {
+    crystals,
+    turn: viewpoint.turn,
+    light: choices.lamp,
+    style: choices.style,
+    overshoot: choices.overshoot,
+  }
+}
+
+// A crystal that's still growing is recorded, and so saved, at its full size.
+pub fn current_record() -> Record? {
+  if cluster.crystals.is_empty() { return none }
+  Record(recipe_for(cluster.crystals), viewpoint.current)
+}
+
 pub fn save(is_tinted: Bool) {
   drawn = current_record() else return toasts.show(nothing_to_save)
   frame = shapes.frame(@seen.corners()) else panic("a crystal has corners")
-  finished =
-    figure.draw(cluster.crystals, viewpoint.turn, choices.lamp, choices.style, choices.overshoot)
-  text = svg_file.write(caption.of(cluster.crystals), finished, frame, is_tinted)
+  text = svg_file.write(caption.of(drawn.crystals), figure.draw(drawn.recipe()), frame, is_tinted)
   name = if is_tinted { "crystal-cluster-tinted.svg" } else { "crystal-cluster.svg" }
   download(name, text, drawn)
-}
-
-pub fn current_record() -> Record? {
-  if cluster.crystals.is_empty() { return none }
-  Record {
-    crystals: cluster.crystals,
-    camera: viewpoint.current,
-    light: choices.lamp,
-    style: choices.style,
-    overshoot: if choices.overshoot == 0 { none } else { choices.overshoot },
-  }
 }
 
 pub fn download(name: Str, svg: Str, drawn: Record) {

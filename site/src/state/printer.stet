@@ -19,19 +19,10 @@ pub type Outcome = made(Print, Record) | refused(Text)
 
 // A fine print takes a second or two, so it's made in a worker, and the page goes on answering.
 pub fn prepare(drawn: Record, chosen: Settings) -> Outcome {
-  overshoot = drawn.overshoot else 0
-  answer = await worker.run(
-    () => print.make(
-      drawn.crystals,
-      drawn.camera.turn(),
-      drawn.light,
-      drawn.style,
-      chosen,
-      overshoot,
-    )
-  )
+  recipe = drawn.recipe()
+  answer = await worker.run(() => print.make(recipe, chosen))
   match take answer {
-    some(some(made)) => :made(made, Record { ..drawn, paper: chosen })
+    some(some(made)) => :made(made, drawn.on_paper(chosen))
     some(none) =>
       :refused("That's more than {most_strokes.with_commas()} strokes and dots. Use a wider pen.")
     none => :refused("Part of the page didn't load. Check the connection, and try again.")

@@ -5,6 +5,7 @@ import json { Json }
 import ../drawing/hatching { Style }
 import ../drawing/light { Light }
 import ../drawing/overshoot { Overshoot }
+import ../drawing/recipe { Recipe }
 import ../drawing/svg_file { before_title, svg_end, svg_start, title_end }
 import ../minerals/crystal { Crystal }
 import ../printing/paper { Settings }
@@ -12,17 +13,41 @@ import ../sketching/camera { Camera }
 import ./portfolio { most_crystals }
 
 // Only a print has `paper`. An overshoot of 0 is left out, as it is in files from before there was
-// any.
-pub data Record {
-  crystals: List<Crystal>,
-  camera: Camera,
+// any, so other modules read it through `recipe`.
+pub type Record {
+  pub readonly crystals: List<Crystal>,
+  pub readonly camera: Camera,
   light: Light,
   style: Style,
-  paper: Settings? = none,
+  pub readonly paper: Settings? = none,
   overshoot: Overshoot? = none,
 } where 1 <= crystals.size <= most_crystals and camera.shift.length().is_finite()
 
 pub Record is Json { is_saved = true }
+
+// It keeps the camera that the recipe's turn came from, and so the zoom and the slide too.
+pub fn Record.new(recipe: Recipe, camera: Camera) -> Record {
+  Recipe { crystals, light, style, overshoot, .. } = recipe
+  Record {
+    crystals,
+    camera,
+    light,
+    style,
+    overshoot: if overshoot == 0 { none } else { overshoot },
+  }
+}
+
+pub fn Record.recipe(self) -> Recipe {
+  Recipe {
+    crystals: @crystals,
+    turn: @camera.turn(),
+    light: @light,
+    style: @style,
+    overshoot: @overshoot else 0,
+  }
+}
+
+pub fn Record.on_paper(self, paper: Settings) -> Record { Record { ..self, paper } }
 
 pub type Refusal =
   | empty

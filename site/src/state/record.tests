@@ -1,16 +1,15 @@
 import ../drawing/awkward { Pose }
 import ../drawing/caption
 import ../drawing/figure
-import ../drawing/scene { Scene }
 import ../geometry/shapes
 import ../minerals/habit
 import ../minerals/catalog { Mineral }
 import ../geometry/shapes { Vec }
 
 fn line_art(record: Record) -> Text {
-  turn = record.camera.turn()
-  frame = shapes.frame(Scene(record.crystals, turn).corners()) else panic("it has crystals")
-  figures = figure.draw(record.crystals, turn, record.light, :bare, record.overshoot else 0)
+  recipe = Recipe { ..record.recipe(), style: :bare }
+  frame = shapes.frame(recipe.scene().corners()) else panic("it has crystals")
+  figures = figure.draw(recipe)
   svg_file.write(caption.of(record.crystals), figures, frame, false)
 }
 

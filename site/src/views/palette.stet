@@ -3,6 +3,7 @@ import vectors { vec3 }
 import extra/space { Quat }
 import ../drawing/figure { Figure }
 import ../drawing/light { Light }
+import ../drawing/recipe { Recipe }
 import ../minerals/catalog { Mineral }
 import ../minerals/crystal { Crystal }
 import ../minerals/habit
@@ -46,7 +47,7 @@ fn sample(mineral: Mineral) -> List<Figure> {
   }
 
   centered = Crystal { ..posed, root: posed.center() * -1.0 }
-  figure.draw([centered], Quat.identity(), Light {}, :bare)
+  figure.draw(Recipe.plain([centered], Quat.identity(), Light {}))
 }
 
 pub view StrokeKey() {

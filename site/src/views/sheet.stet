@@ -2,6 +2,7 @@
 import ../drawing/caption
 import ../drawing/figure
 import ../drawing/path_data
+import ../drawing/recipe { Recipe }
 import ../state/choices
 import ../state/cluster
 import ../state/pen
@@ -61,7 +62,7 @@ view Pencil() {
   if pen.preview is some(ghost) {
     <g class="preview">
       <Figures
-        figures={figure.draw([ghost], viewpoint.turn, choices.lamp, :bare)}
+        figures={figure.draw(Recipe.plain([ghost], viewpoint.turn, choices.lamp))}
         is_tinted={choices.is_tinted}
       />
     </g>
