@@ -12,6 +12,9 @@ pub const longest = 1200.0
 // How far from the middle of the paper a crystal may be rooted, along each axis.
 pub const farthest = 4000.0
 
+// How many crystals and rocks a sheet holds. With many more, the cluster would be slow to turn.
+pub const most_crystals = 80
+
 pub type Length = F64 where shortest <= it <= longest
 pub type Degrees = F64 where -360.0 <= it <= 360.0
 

@@ -3,17 +3,20 @@ import json { Json }
 import storage
 import extra/undo
 import widgets/toasts
-import ../minerals/crystal { Crystal }
+import ../minerals/crystal { Crystal, most_crystals }
 import ../minerals/specimen
 import ../sketching/camera { Camera }
-import ./portfolio { Sheet, most_crystals }
+import ./portfolio { EarlierSheet }
 
 const growing_time = 380.0
 
 // The earlier sheets share a slot with this one, so that a browser which has no room to set a
 // drawing aside doesn't overwrite it either.
-data Saved is Json { crystals: List<Crystal>, is_worked_on: Bool = true, earlier: List<Sheet> = [] }
-  where crystals.size <= most_crystals
+data Saved is Json {
+  crystals: List<Crystal>,
+  is_worked_on: Bool = true,
+  earlier: List<EarlierSheet> = [],
+} where crystals.size <= most_crystals
 
 live saved = storage.slot(
   "cluster",
@@ -118,7 +121,7 @@ pub fn start_over(take fresh: List<Crystal>, left_at: Camera) {
 }
 
 // It moves up the earlier sheets first, so that the one it replaces can't push it out.
-pub fn bring_back(sheet: Sheet, left_at: Camera) {
+pub fn bring_back(sheet: EarlierSheet, left_at: Camera) {
   set_aside(sheet)
   replace_all(work(sheet.crystals), left_at)
 }
@@ -132,14 +135,14 @@ pub fn open(take opened: List<Crystal>, left_at: Camera) {
 // Undo won't outlast this tab, so any work is set aside too.
 fn replace_all(take fresh: Version, left_at: Camera) {
   if @version.is_worked_on and not @crystals.is_empty() {
-    set_aside(Sheet { crystals: @crystals, camera: left_at })
+    set_aside(EarlierSheet { crystals: @crystals, camera: left_at })
   }
 
   select(none)
   change_to(fresh)
 }
 
-fn set_aside(sheet: Sheet) {
+fn set_aside(sheet: EarlierSheet) {
   @saved.set(Saved { ..@saved.value, earlier: portfolio.with_added(@earlier_sheets, sheet) })
 }
 

@@ -8,7 +8,7 @@ import ./choices
 import ./cluster
 import ./pen { Tool }
 import ./picture
-import ./portfolio { Sheet }
+import ./portfolio { EarlierSheet }
 import ./printer
 import ./record { Record, Refusal }
 import ./viewpoint
@@ -18,7 +18,7 @@ pub type Command =
   | redo
   | clear
   | grow
-  | bring_back(Sheet)
+  | bring_back(EarlierSheet)
   | open(Record)
   | let_go
   | select_next

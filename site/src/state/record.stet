@@ -7,10 +7,9 @@ import ../drawing/light { Light }
 import ../drawing/overshoot { Overshoot }
 import ../drawing/recipe { Recipe }
 import ../drawing/svg_file { before_title, svg_end, svg_start, title_end }
-import ../minerals/crystal { Crystal }
+import ../minerals/crystal { Crystal, most_crystals }
 import ../printing/paper { Settings }
 import ../sketching/camera { Camera }
-import ./portfolio { most_crystals }
 
 // Only a print has `paper`. An overshoot of 0 is left out, as it is in files from before there was
 // any, so other modules read it through `recipe`.
