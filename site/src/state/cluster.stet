@@ -1,4 +1,5 @@
 // The crystals on the sheet, which the browser keeps from one visit to the next.
+import format { Flat }
 import json { Json }
 import storage
 import extra/undo
@@ -10,30 +11,31 @@ import ./portfolio { EarlierSheet }
 
 const growing_time = 380.0
 
-// The earlier sheets share a slot with this one, so that a browser which has no room to set a
-// drawing aside doesn't overwrite it either.
-data Saved is Json {
-  crystals: List<Crystal>,
-  is_worked_on: Bool = true,
-  earlier: List<EarlierSheet> = [],
-} where crystals.size <= most_crystals
-
-live saved = storage.slot(
-  "cluster",
-  Saved { crystals: specimen.grow(:quartz, 1), is_worked_on: false },
-  on.outside_change: follow_other_tab(),
-)
-
-// What Undo and Redo bring back. A specimen isn't worth keeping until it's worked on, or a few
-// surprises would push out every drawing.
-data Version { crystals: List<Crystal>, is_worked_on: Bool }
+// What's on the sheet, and what Undo and Redo bring back. A specimen isn't worth keeping until it's
+// worked on, or a few surprises would push out every drawing.
+data Version is Json { crystals: List<Crystal>, is_worked_on: Bool = true }
+  where crystals.size <= most_crystals
 
 fn work(take drawn: List<Crystal>) -> Version { Version { crystals: drawn, is_worked_on: true } }
 
-var history = undo.History<Version>.new(200)
-live version = Version { crystals: @crystals, is_worked_on: @saved.value.is_worked_on }
+fn untouched(take fresh: List<Crystal>) -> Version {
+  Version { crystals: fresh, is_worked_on: false }
+}
 
-pub live crystals = @saved.value.crystals
+// The earlier sheets share a slot with this one, so that a browser which has no room to set a
+// drawing aside doesn't overwrite it either.
+data Saved is Json { version: Flat<Version>, earlier: List<EarlierSheet> = [] }
+
+live saved = storage.slot(
+  "cluster",
+  Saved { version: Flat(untouched(specimen.grow(:quartz, 1))) },
+  on.outside_change: follow_other_tab(),
+)
+
+var history = undo.History<Version>.new(200)
+live version = @saved.value.version.value
+
+pub live crystals = @version.crystals
 pub live earlier_sheets = @saved.value.earlier
 pub live can_undo = @history.can_undo()
 pub live can_redo = @history.can_redo()
@@ -67,7 +69,7 @@ pub fn add(newest: Crystal) -> Bool {
     return false
   }
 
-  change_to(work(@crystals + [newest]))
+  change_to(work(@crystals + [newest]), :editing)
   if not Window.matches_media("(prefers-reduced-motion: reduce)") { grow_newest() }
   true
 }
@@ -101,11 +103,12 @@ pub fn adjust(make_change: fn(edit Crystal)) {
   @draft = adjusted
 }
 
-// A held key's repeats join the step that its press began, or they would soon use up the history.
 pub fn keep_adjustment(is_repeat: Bool = false) {
   if @draft is none { return }
+
+  // A drag that changed nothing isn't work.
   if @shown == @crystals { return drop_adjustment() }
-  if is_repeat { keep(work(@shown)) } else { change_to(work(@shown)) }
+  change_to(work(@shown), if is_repeat { :key_repeat } else { :editing })
 }
 
 pub fn drop_adjustment() { @draft = none }
@@ -113,42 +116,51 @@ pub fn drop_adjustment() { @draft = none }
 pub fn remove_selected() {
   var others = @crystals
   _ = others.remove(@selection else return)
-  change_to(work(others))
+  change_to(work(others), :editing)
 }
 
 pub fn start_over(take fresh: List<Crystal>, left_at: Camera) {
-  replace_all(Version { crystals: fresh, is_worked_on: false }, left_at)
+  replace_all(untouched(fresh), :replacing, left_at)
 }
 
 // It moves up the earlier sheets first, so that the one it replaces can't push it out.
 pub fn bring_back(sheet: EarlierSheet, left_at: Camera) {
   set_aside(sheet)
-  replace_all(work(sheet.crystals), left_at)
+  replace_all(work(sheet.crystals), :replacing, left_at)
 }
 
-// This is a step even if the crystals are the same, or the next Undo would take one of them away.
 pub fn open(take opened: List<Crystal>, left_at: Camera) {
-  if opened == @crystals { @history.record(@version) }
-  replace_all(work(opened), left_at)
+  replace_all(work(opened), :opening, left_at)
 }
 
 // Undo won't outlast this tab, so any work is set aside too.
-fn replace_all(take fresh: Version, left_at: Camera) {
+fn replace_all(take fresh: Version, cause: Cause, left_at: Camera) {
   if @version.is_worked_on and not @crystals.is_empty() {
     set_aside(EarlierSheet { crystals: @crystals, camera: left_at })
   }
 
   select(none)
-  change_to(fresh)
+  change_to(fresh, cause)
 }
 
 fn set_aside(sheet: EarlierSheet) {
   @saved.set(Saved { ..@saved.value, earlier: portfolio.with_added(@earlier_sheets, sheet) })
 }
 
-// Makes one step that can be undone.
-fn change_to(take changed: Version) {
-  if changed.crystals != @crystals { @history.record(@version) }
+type Cause = editing | key_repeat | replacing | opening
+
+// Whether a change is a step to undo.
+table is_step(cause: Cause, are_crystals_changed: Bool) -> Bool {
+  // A held key's repeats join the step that its press began, or they would soon use up the history.
+  :key_repeat            | _ => false
+
+  // Otherwise, after opening the same crystals, the next Undo would take one of them away.
+  :opening               | _ => true
+  :editing or :replacing | _ => are_crystals_changed
+}
+
+fn change_to(take changed: Version, cause: Cause) {
+  if is_step(cause, changed.crystals != @crystals) { @history.record(@version) }
   keep(changed)
 }
 
@@ -164,11 +176,7 @@ pub fn step_forward() {
 
 fn keep(take changed: Version) {
   select(if changed.crystals.size == @crystals.size { @selection } else { none })
-  @saved.set(Saved {
-    crystals: changed.crystals,
-    is_worked_on: changed.is_worked_on,
-    earlier: @earlier_sheets,
-  })
+  @saved.set(Saved { version: Flat(changed), earlier: @earlier_sheets })
 }
 
 // The history goes, or Undo would erase what the other tab has drawn.
