@@ -3,7 +3,6 @@ import format { Flat }
 import json { Json }
 import storage
 import extra/undo
-import widgets/toasts
 import ../minerals/crystal { Crystal, most_crystals }
 import ../minerals/specimen
 import ../sketching/camera { Camera }
@@ -36,6 +35,7 @@ var history = undo.History<Version>.new(200)
 live version = @saved.value.version.value
 
 pub live crystals = @version.crystals
+pub live is_full = @crystals.size >= most_crystals
 pub live earlier_sheets = @saved.value.earlier
 pub live can_undo = @history.can_undo()
 pub live can_redo = @history.can_redo()
@@ -62,16 +62,10 @@ fn under_way(take all: List<Crystal>) -> List<Crystal> {
   all
 }
 
-// Returns false if there's no room for it.
-pub fn add(newest: Crystal) -> Bool {
-  if @crystals.size >= most_crystals {
-    toasts.show("A sheet holds {most_crystals} crystals and rocks. Remove one to draw another.")
-    return false
-  }
-
+// The caller checks `is_full` first.
+pub fn add(newest: Crystal) {
   change_to(work(@crystals + [newest]), :editing)
   if not Window.matches_media("(prefers-reduced-motion: reduce)") { grow_newest() }
-  true
 }
 
 action grow_newest() {

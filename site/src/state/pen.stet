@@ -2,14 +2,8 @@
 import browser
 import vectors { vec2 }
 import extra/gestures
-import widgets/toasts
-import ../drawing/hatching
 import ../geometry/shapes { Spot }
-import ../minerals/crystal { Crystal }
-import ../minerals/habit
-import ../sketching/hardening { Luck }
-import ../sketching/stroke
-import ./choices
+import ../pointer/pencil
 import ./cluster
 import ./picture
 import ./viewpoint
@@ -23,7 +17,7 @@ pub table Tool | title: Str | hint: Str {
   move         | "Move"     | "Drag a crystal through its neighbors, or drag the paper to slide it."
 }
 
-type Gesture = idle | drawing(Luck) | turning | moving | panning
+type Gesture = idle | drawing | turning | moving | panning
 
 pub var tool = Tool.draw
 var pointers = gestures.Pointers.new()
@@ -31,18 +25,6 @@ var gesture = Gesture.idle
 
 // The presses that make up the gesture: one pen or mouse, or else any number of fingers.
 var presses: List<PointerEvent> = []
-
-// The stroke that's being drawn. It stays after the pen is lifted, to fade as its crystal grows.
-pub var trail: List<Spot> = []
-
-pub live is_drawing = @gesture is :drawing(_)
-
-// The crystal that the stroke would become if the pen were lifted now.
-pub live preview = if @gesture is :drawing(luck) { hardened(luck) } else { none }
-
-fn hardened(luck: Luck) -> Crystal? {
-  hardening.harden(try stroke.read(@trail), choices.mineral, luck, picture.seen, viewpoint.turn)
-}
 
 fn units_a_pixel(event: PointerEvent) -> F64 {
   sheet_size / max(min(event.width, event.height), 1.0)
@@ -57,14 +39,6 @@ fn in_drawing(event: PointerEvent) -> Spot {
 }
 
 pub fn take_up(chosen: Tool) { @tool = chosen }
-
-fn try_luck() -> Luck {
-  Luck {
-    slope: 0.2 + F64(Random.below(30)) / 100.0,
-    twist: F64(Random.below(360)),
-    variation: Random.below(habit.variations),
-  }
-}
 
 pub fn press(event: PointerEvent) {
   if not event.touch {
@@ -84,8 +58,8 @@ fn begin(event: PointerEvent) -> Gesture {
   if event.shift or event.button != 0 { return :turning }
   match @tool {
     :draw => {
-      @trail = [in_drawing(event)]
-      :drawing(try_luck())
+      pencil.begin(in_drawing(event))
+      :drawing
     }
     :turn => :turning
     :move => {
@@ -98,10 +72,10 @@ fn begin(event: PointerEvent) -> Gesture {
 fn select_under(event: PointerEvent) { cluster.select(picture.seen.touch(in_drawing(event))?.body) }
 
 pub fn move(event: PointerEvent) {
-  if @is_drawing { return extend_stroke(event) }
+  if @gesture == :drawing { return extend_stroke(event) }
   motion = @pointers.move(event) else return
   match @gesture {
-    :idle | :drawing(_) => {}
+    :idle | :drawing => {}
     :turning => viewpoint.turn_by(motion.dx * degrees_a_pixel, motion.dy * degrees_a_pixel)
     :moving => carry(vec2(motion.dx, motion.dy) * units_a_pixel(event))
     :panning => pan_and_zoom(motion, event)
@@ -117,7 +91,7 @@ fn extend_stroke(event: PointerEvent) {
 
     // Otherwise a stroke that came back to its start could be taken for a click.
     _ = @pointers.move(passed)
-    @trail.push(in_drawing(passed))
+    pencil.extend([in_drawing(passed)])
   }
 }
 
@@ -153,35 +127,16 @@ fn end_press(event: PointerEvent) -> Bool {
 }
 
 pub fn lift(event: PointerEvent) {
-  if @is_drawing { extend_stroke(event) }
+  if @gesture == :drawing { extend_stroke(event) }
   if not end_press(event) { return }
   if @pointers.lift(event) {
     abandon()
     return select_under(event)
   }
 
-  if @is_drawing { finish_stroke() }
+  if @gesture == :drawing { pencil.finish() }
   if @gesture == :moving { cluster.keep_adjustment() }
   @gesture = :idle
-}
-
-fn finish_stroke() {
-  if @preview is some(newest) {
-    if cluster.add(newest) { point_out_if_hidden(cluster.crystals.size - 1) }
-  } else if stroke.read(@trail) is none {
-    toasts.show("That stroke was too short to harden. Try a longer one.")
-  } else {
-    toasts.show("That's off the edge of the paper. Draw nearer the middle.")
-  }
-}
-
-// It can't be clicked, and its stroke would seem to have done nothing.
-fn point_out_if_hidden(index: Size) {
-  if not hatching.is_wholly_hidden(picture.seen, index) { return }
-  cluster.select(index)
-  toasts.show(
-    "That crystal is hidden by the others. It's selected, so you can resize or remove it."
-  )
 }
 
 pub fn cancel(event: PointerEvent) {
@@ -193,6 +148,6 @@ pub fn cancel(event: PointerEvent) {
 // Drops whatever the pointer is in the middle of.
 pub fn abandon() {
   @gesture = :idle
-  @trail = []
+  pencil.abandon()
   cluster.drop_adjustment()
 }

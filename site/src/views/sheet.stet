@@ -3,6 +3,7 @@ import ../drawing/caption
 import ../drawing/figure
 import ../drawing/path_data
 import ../drawing/recipe { Recipe }
+import ../pointer/pencil
 import ../state/choices
 import ../state/cluster
 import ../state/pen
@@ -35,7 +36,7 @@ pub view Sheet() {
       </g>
     </svg>
     <Tools/>
-    if cluster.crystals.is_empty() and not pen.is_drawing {
+    if cluster.crystals.is_empty() and not pencil.is_drawing {
       <p class="invitation">"Make a quick stroke," <br/> "and it hardens into a crystal."</p>
     }
     <figcaption>
@@ -59,7 +60,7 @@ view Highlight() {
 
 // The stroke that's being made, and the ghost of its crystal.
 view Pencil() {
-  if pen.preview is some(ghost) {
+  if pencil.preview is some(ghost) {
     <g class="preview">
       <Figures
         figures={figure.draw(Recipe.plain([ghost], viewpoint.turn, choices.lamp))}
@@ -67,7 +68,7 @@ view Pencil() {
       />
     </g>
   }
-  if pen.trail.size > 1 {
-    <path class="trail" class.spent={not pen.is_drawing} d={path_data.through(pen.trail)}/>
+  if pencil.trail.size > 1 {
+    <path class="trail" class.spent={not pencil.is_drawing} d={path_data.through(pencil.trail)}/>
   }
 }
