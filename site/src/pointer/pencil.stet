@@ -35,7 +35,7 @@ pub fn begin(start: Spot) {
   }
 }
 
-pub fn extend(places: [Spot]) { @trail.extend(places) }
+pub fn extend(place: Spot) { @trail.push(place) }
 
 pub fn finish() {
   match @preview {

@@ -4,9 +4,9 @@ import widgets/shortcuts { Keys }
 import widgets/toasts
 import ../minerals/crystal { Crystal }
 import ../minerals/specimen
+import ../pointer/gesture { Tool }
 import ./choices
 import ./cluster
-import ./pen { Tool }
 import ./picture
 import ./portfolio { EarlierSheet }
 import ./printer
@@ -66,7 +66,7 @@ fn shortcut(id: Command, label: Str, keys: Keys) -> shortcuts.Command<Command> {
 
 pub fn run(command: Command) {
   // A key may come in the middle of a drag, which couldn't go on once the sheet had changed.
-  pen.abandon()
+  gesture.abandon()
   match command {
     :undo => cluster.step_back()
     :redo => cluster.step_forward()
@@ -83,7 +83,7 @@ pub fn run(command: Command) {
     }
     :select_next => cluster.select_next()
     :remove => cluster.remove_selected()
-    :take_up(tool) => pen.take_up(tool)
+    :take_up(tool) => gesture.take_up(tool)
     :turn(yaw, pitch) => viewpoint.turn_by(yaw, pitch)
     :zoom(factor) => viewpoint.zoom_by(factor, vec2(0.0, 0.0))
     :spin => viewpoint.set_spinning(not viewpoint.is_spinning)

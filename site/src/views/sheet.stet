@@ -3,10 +3,10 @@ import ../drawing/caption
 import ../drawing/figure
 import ../drawing/path_data
 import ../drawing/recipe { Recipe }
+import ../pointer/gesture
 import ../pointer/pencil
 import ../state/choices
 import ../state/cluster
-import ../state/pen
 import ../state/viewpoint
 import ../sketching/camera { sheet_size }
 import ./tools { Tools }
@@ -18,15 +18,15 @@ pub view Sheet() {
 
   <figure class="sheet">
     <svg
-      class="paper tool-{pen.tool.name}"
+      class="paper tool-{gesture.tool.name}"
       viewBox="{-sheet_size / 2.0} {-sheet_size / 2.0} {sheet_size} {sheet_size}"
       role="img"
       aria-label="The sheet"
-      on.pointerdown={pen.press(event)}
-      on.pointermove={pen.move(event)}
-      on.pointerup={pen.lift(event)}
-      on.pointercancel={pen.cancel(event)}
-      on.wheel={pen.scroll(event)}
+      on.pointerdown={gesture.press(event)}
+      on.pointermove={gesture.move(event)}
+      on.pointerup={gesture.lift(event)}
+      on.pointercancel={gesture.cancel(event)}
+      on.wheel={gesture.scroll(event)}
       on.contextmenu={event.prevent_default()}
     >
       <g class="lens" transform="translate({@shift.x} {@shift.y}) scale({viewpoint.current.zoom})">
@@ -41,7 +41,7 @@ pub view Sheet() {
     }
     <figcaption>
       <strong>{caption.of(cluster.crystals)}</strong>
-      <small>{pen.tool.hint}</small>
+      <small>{gesture.tool.hint}</small>
     </figcaption>
   </figure>
 }

@@ -1,7 +1,7 @@
 // The buttons along the top of the sheet.
 import icons { Icon }
+import ../pointer/gesture { Tool }
 import ../state/commands { run }
-import ../state/pen { Tool }
 import ../state/viewpoint
 
 pub view Tools() {
@@ -26,7 +26,7 @@ pub view Tools() {
 }
 
 view ToolButton(tool: Tool, children: view()) {
-  <button aria-pressed={pen.tool == tool} on.click={run(:take_up(tool))}>
+  <button aria-pressed={gesture.tool == tool} on.click={run(:take_up(tool))}>
     children() {tool.title}
   </button>
 }

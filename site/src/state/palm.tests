@@ -21,8 +21,8 @@ type Ending = early | canceled | late
 
 // What's on the sheet, how it's zoomed and slid, and how far right the newest crystal reaches.
 fn outcome(tab: BrowserTab) -> (Text, Text?, F64) {
-  newest = tab.count(css(".drawing .inks g"))
-  (caption(tab), tab.attribute(css(".lens"), "transform"), extent(tab, newest).right)
+  last = tab.count(css(".drawing .inks g"))
+  (caption(tab), tab.attribute(css(".lens"), "transform"), extent(tab, last).right)
 }
 
 test "with any tool, a drag does the same whenever and however a touch comes and goes" {
