@@ -41,9 +41,6 @@ body { background: var(--desk) }
 .side.minerals { grid-area: minerals }
 .side.settings { grid-area: settings }
 
-/* This stops a hand that was scrolling when the pen came down. */
-html:has(.held-still), .held-still .side { overflow: hidden }
-
 .studio .segmented { background: #e4dccb }
 .keys dl { margin-top: 0.5rem }
 .sheets button { height: auto; max-width: calc(100vw - 2rem); white-space: normal }

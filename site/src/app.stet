@@ -3,8 +3,8 @@ import site
 import widgets/shortcuts
 import widgets/toasts
 import widgets/tooltips
+import ./pointer/scroll_lock { LockableMain }
 import ./state/commands
-import ./state/palm
 import ./state/printer
 import ./views/bar { Bar }
 import ./views/card { Card }
@@ -18,10 +18,8 @@ const config = site.Config { wasm: ["site/src/drawing/figure", "site/src/printin
 view Page() {
   var keys = shortcuts.Listener()
 
-  <main
+  <LockableMain
     class="studio light"
-    class.held-still={palm.held_width is not none}
-    style.width={if palm.held_width is some(width) { "{width}px" } else { none }}
     on.keydown={
       if @keys.press(event, commands.keyed + commands.aliases) is some(command) {
         commands.run(command)
@@ -35,5 +33,5 @@ view Page() {
     if printer.is_open { <PrintDialog/> }
     <toasts.ToastList/>
     <tooltips.Tooltips/>
-  </main>
+  </LockableMain>
 }

@@ -3,7 +3,6 @@
 // `on.release` says whether the change is the repeat of a held key. `on.interrupt` gives the
 // reading from before a touch that was broken off, as when the browser takes it over to scroll the
 // page.
-import ../state/palm
 
 pub view Slider(
   label: Str,
@@ -33,8 +32,7 @@ pub view Slider(
         @before_press = reading
         @is_repeating = false
       }
-      // What a hand did before the pen came down stands.
-      on.pointercancel={if not (event.touch and palm.is_pen_down) { on.interrupt(@before_press) }}
+      on.pointercancel={on.interrupt(@before_press)}
       on.keydown={
         @is_repeating = event.repeat
 

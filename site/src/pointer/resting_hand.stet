@@ -1,28 +1,24 @@
-// A touch beside a pen or a mouse is the hand that holds it. Its events are stopped at the window,
-// so that no control hears them, and the browser doesn't act on them either.
+// A touch beside a stylus or a mouse is the hand that holds it. Its events are stopped at the
+// window, so that no control has to know of this rule, and the browser doesn't act on them either.
 import browser
-import ./cluster
+import ../state/cluster
+import ./scroll_lock
 
 // The kinds of pointer that are down, other than fingers.
-var pens = Set<Text>()
+var kinds_down = Set<Text>()
 
-pub live is_pen_down = not @pens.is_empty()
+pub live is_stylus_or_mouse_down = not @kinds_down.is_empty()
 
 // The fingers that still count, by their pointers' ids, with the elements that each landed in.
 var fingers = Map<Int, List<EventTarget>>()
 
 // The browser works its sliders, taps and scrolling from touch events, which have other ids, and
-// which some pens send too. These are the ones that count.
+// which some styluses send too. These are the ones that count.
 var touches = Set<Int>()
 
 // What came down last. The first touch event follows straight on, and so is known by this.
-type Press = pen | finger | palm
+type Press = stylus_or_mouse | finger | palm
 var newest = Press.finger
-
-// Once a finger is scrolling, only hiding the overflow stops it. That takes the scroll bar
-// away too, so the page is held at the width that it had.
-var scrolling_width: Int? = none
-pub live held_width = if @is_pen_down { @scrolling_width } else { none }
 
 task listen {
   window.on_pointerdown(event => press(event), capture: true)
@@ -37,7 +33,7 @@ task listen {
   window.on_contextmenu(event => screen_tap(event), capture: true)
 
   // The browser's menu keeps the release from the page.
-  window.on_contextmenu(event => if not event.default_prevented { @pens.clear() })
+  window.on_contextmenu(event => if not event.default_prevented { @kinds_down.clear() })
   await until false
 }
 
@@ -47,10 +43,17 @@ fn is_touch(event: browser.PointerEvent) -> Bool {
 }
 
 fn press(event: browser.PointerEvent) {
-  @newest = if not is_touch(event) { :pen } else if @is_pen_down { :palm } else { :finger }
+  @newest = if not is_touch(event) {
+    :stylus_or_mouse
+  } else if @is_stylus_or_mouse_down {
+    :palm
+  } else {
+    :finger
+  }
+
   match @newest {
-    :pen => {
-      @pens.add(event.pointer_type)
+    :stylus_or_mouse => {
+      @kinds_down.add(event.pointer_type)
       rest_fingers()
     }
     :finger => @fingers[event.pointer_id] = event.composed_path()
@@ -62,14 +65,18 @@ fn press(event: browser.PointerEvent) {
 fn rest_fingers() {
   if not @fingers.is_empty() { cluster.keep_adjustment() }
   for id, elements in @fingers {
-    // A line of the drawing may have gone since the finger landed on it.
-    if elements.first_where(each => each.as<Node>()?.is_connected == true) is some(held) {
-      call_off(id, held)
-    }
+    if elements.first_where(each => should_be_told(each)) is some(held) { call_off(id, held) }
   }
 
   @fingers.clear()
   @touches.clear()
+}
+
+// A line of the drawing may have gone since the finger landed on it. A slider is worked by touch
+// events, so it stops by itself, and telling it would take back what the finger had done.
+fn should_be_told(held: EventTarget) -> Bool {
+  element = held.as<Element>() else return false
+  element.is_connected and not element.matches("input[type=range]")
 }
 
 // An event is the only way to tell a ready-made part, such as the print's preview.
@@ -86,23 +93,22 @@ fn follow(event: browser.PointerEvent) {
     if not @fingers.has(event.pointer_id) { ignore(event) }
   } else if event.buttons == 0 {
     // It may have been let go where the page couldn't hear.
-    _ = @pens.swap_remove(event.pointer_type)
+    _ = @kinds_down.swap_remove(event.pointer_type)
   }
 }
 
 fn lift(event: browser.PointerEvent) {
   follow(event)
   _ = @fingers.swap_remove(event.pointer_id)
-  _ = @pens.swap_remove(event.pointer_type)
+  _ = @kinds_down.swap_remove(event.pointer_type)
 }
 
 fn cancel(event: browser.PointerEvent) {
   // The page's own come from `call_off`, and have to get through.
   if not event.is_trusted { return }
-  if @fingers.has(event.pointer_id) and document.scrolling_element is some(root) {
-    @scrolling_width = root.client_width
-  }
 
+  // The browser cancels a finger when it takes it over to scroll.
+  if @fingers.has(event.pointer_id) { scroll_lock.note_scrolling() }
   lift(event)
 }
 
@@ -121,7 +127,7 @@ fn screen_touches(event: TouchEvent) {
 fn end_touches(event: TouchEvent) {
   screen_touches(event)
   for touch in event.changed_touches { _ = @touches.swap_remove(touch.identifier) }
-  if event.touches.is_empty() { @scrolling_width = none }
+  if event.touches.is_empty() { scroll_lock.note_no_touches() }
 }
 
 // A tap comes after its touch has ended, and a long press may too.

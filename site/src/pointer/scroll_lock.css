@@ -1,0 +1,1 @@
+:global(html:has(.held-still)), .held-still :global(.side) { overflow: hidden }
