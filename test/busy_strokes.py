@@ -96,7 +96,7 @@ class BusyStrokes(unittest.TestCase):
 
     def test_any_stroke_counts_every_place_and_gives_one_crystal_however_busy_the_page(self):
         chance = random.Random(1)
-        for kind in ["mouse", "pen", "finger"] * 4:
+        for kind in ["mouse", "stylus", "finger"] * 4:
             places = scribble(chance)
             stall_at = chance.randrange(len(places) - 2)
             with self.subTest(kind=kind, places=places, stall_at=stall_at):
@@ -105,14 +105,14 @@ class BusyStrokes(unittest.TestCase):
                 self.assertEqual(crystal, at_ease)
                 self.assertEqual(in_window(trail), set(places))
 
-    def test_a_browser_that_tells_less_still_draws_up_to_where_the_pen_is_lifted(self):
+    def test_a_browser_that_tells_less_still_draws_up_to_where_the_stylus_is_lifted(self):
         tab.visit(address)
         tab.run("delete PointerEvent.prototype.getCoalescedEvents")
-        pen = Pointer(tab, "pen")
-        pen.down((450, 150))
-        pen.move((600, 190))
-        pen.place = (750, 150)
-        pen.up()
+        stylus = Pointer(tab, "stylus")
+        stylus.down((450, 150))
+        stylus.move((600, 190))
+        stylus.place = (750, 150)
+        stylus.up()
         self.assertAlmostEqual(length_on_paper(newest_of(24)), 353, delta=1)
         self.assertEqual(in_window(pencil_trail()), {(450, 150), (600, 190), (750, 150)})
 

@@ -132,12 +132,13 @@ class Tab:
 
 
 class Pointer:
-    """A mouse, a pen or a finger. Like a real one, it can go on while the page is busy."""
+    """A mouse, a stylus or a finger. Like a real one, it can go on while the page is busy."""
 
     BUTTON_BITS = {"left": 1, "right": 2, "middle": 4}
 
     def __init__(self, tab, kind, button="left", waits=True):
-        self.kind, self.button, self.send = kind, button, tab.call if waits else tab.post
+        self.kind = "pen" if kind == "stylus" else kind  # That's the browser's name for one.
+        self.button, self.send = button, tab.call if waits else tab.post
 
     def down(self, place):
         self.act("touchStart", "mousePressed", place)

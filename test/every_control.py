@@ -1,5 +1,5 @@
 #!/usr/bin/env python3
-"""Touches each control of the built page beside a pen, in each way that the two can overlap."""
+"""Touches each control of the built page beside a stylus, in each way that the two can overlap."""
 import itertools
 import sys
 import time
@@ -11,7 +11,7 @@ from chromium import ONE_QUARTZ, Pointer, first, named
 
 CONTROLS = "button, input, label, .ball, .paper, .print"
 
-# All that a control could change. The pencil's trail is left out, since a pen drops a finger's.
+# All that a control could change. The pencil's trail is left out, since a stylus drops a finger's.
 SHOWN = """[
   window.taps, document.querySelector('.drawing').innerHTML,
   document.querySelector('.lens').getAttribute('transform'),
@@ -21,7 +21,7 @@ SHOWN = """[
   [...document.querySelectorAll('input')].map(each => [each.value, each.checked]),
 ]"""
 
-# How a touch can overlap a press of the pen, which goes from "press" to "release".
+# How a touch can overlap a press of the stylus, which goes from "press" to "release".
 OVERLAPS = [
     "press touch lift release",
     "press touch release slide lift",
@@ -41,10 +41,10 @@ def select_a_crystal():
 
 class EveryControl(unittest.TestCase):
     def expect_ignored(self, place, idle_place):
-        """From when a pen is pressed where it does nothing, a touch at a place changes nothing."""
-        for overlap, kind in zip(OVERLAPS, itertools.cycle(["pen", "mouse"])):
-            pen, finger = Pointer(tab, kind), Pointer(tab, "finger")
-            steps = {"press": lambda: pen.down(idle_place), "release": pen.up,
+        """Once a stylus is pressed where it does nothing, a touch at a place changes nothing."""
+        for overlap, kind in zip(OVERLAPS, itertools.cycle(["stylus", "mouse"])):
+            stylus, finger = Pointer(tab, kind), Pointer(tab, "finger")
+            steps = {"press": lambda: stylus.down(idle_place), "release": stylus.up,
                      "touch": lambda: finger.down(place), "lift": finger.up,
                      "slide": lambda: finger.move((finger.place[0] - 25, place[1])),
                      "cancel": finger.cancel}
@@ -62,17 +62,17 @@ class EveryControl(unittest.TestCase):
         for place in places:
             self.expect_ignored(place, tab.place_on(first(idle)))
 
-    def test_no_touch_beside_a_pen_works_any_control(self):
+    def test_no_touch_beside_a_stylus_works_any_control(self):
         select_a_crystal()
         self.expect_all_ignored("main", idle="h1")
 
-    def test_no_touch_beside_a_pen_works_the_sheet_with_any_tool(self):
+    def test_no_touch_beside_a_stylus_works_the_sheet_with_any_tool(self):
         for tool in ["Draw", "Turn", "Move"]:
             select_a_crystal()
             tab.click(tool)
             self.expect_ignored((640, 440), tab.place_on(first("h1")))
 
-    def test_no_touch_beside_a_pen_works_the_print_or_closes_it(self):
+    def test_no_touch_beside_a_stylus_works_the_print_or_closes_it(self):
         select_a_crystal()
         tab.click("Save", "For print")
         tab.wait_for("!!document.querySelector('.print')")
@@ -81,23 +81,23 @@ class EveryControl(unittest.TestCase):
         self.expect_all_ignored("dialog", idle="dialog h2")
         self.expect_ignored((100, 100), tab.place_on(first("dialog h2")))
 
-    def test_a_touch_doesnt_close_the_menu_that_the_pen_is_in(self):
+    def test_a_touch_doesnt_close_the_menu_that_the_stylus_is_in(self):
         select_a_crystal()
         tab.click("Save")
         tab.wait_for(f"!!{named('For print')}")
-        pen = Pointer(tab, "pen")
-        pen.down(tab.place_on(named("For print")))
+        stylus = Pointer(tab, "stylus")
+        stylus.down(tab.place_on(named("For print")))
         Pointer(tab, "finger").drag([(640, 700)])
-        pen.up()
+        stylus.up()
         tab.wait_for("!!document.querySelector('dialog')")
 
-    def test_a_finger_on_a_menu_that_the_pen_closes_taps_nothing_under_it(self):
+    def test_a_finger_on_a_menu_that_the_stylus_closes_taps_nothing_under_it(self):
         select_a_crystal()
         tab.click("Save")
         tab.wait_for(f"!!{named('For print')}")
         finger = Pointer(tab, "finger")
         finger.down(tab.place_on(named("Tinted plate (SVG)"), across=0.5))
-        Pointer(tab, "pen").drag([tab.place_on(first("h1"), across=0.1)])
+        Pointer(tab, "stylus").drag([tab.place_on(first("h1"), across=0.1)])
         tab.wait_for(f"!{named('For print')}")
         finger.up()
         self.assertEqual(tab.read("taps"), 0)

@@ -1,5 +1,5 @@
 #!/usr/bin/env python3
-"""Rests a hand on the built page beside a pen, which a page test has no step for."""
+"""Rests a hand on the built page beside a stylus, which a page test has no step for."""
 import itertools
 import sys
 import unittest
@@ -19,17 +19,18 @@ def caption():
 class RestingHand(unittest.TestCase):
     def test_a_touch_in_the_middle_of_a_stroke_works_no_control(self):
         controls = [BALL] + [named(name) for name in ["Overshoot", "Pyrite", "Turn", "Blank sheet"]]
-        for kind, is_late, control in itertools.product(["pen", "mouse"], [False, True], controls):
+        kinds = ["stylus", "mouse"]
+        for kind, is_late, control in itertools.product(kinds, [False, True], controls):
             with self.subTest(kind=kind, is_late=is_late, control=control):
                 tab.visit(address)
-                pen, finger = Pointer(tab, kind), Pointer(tab, "finger")
-                pen.down((450, 150))
-                pen.move((550, 160))
+                stylus, finger = Pointer(tab, kind), Pointer(tab, "finger")
+                stylus.down((450, 150))
+                stylus.move((550, 160))
                 finger.down(tab.place_on(control))
                 if not is_late:
                     finger.up()
-                pen.move((750, 150))
-                pen.up()
+                stylus.move((750, 150))
+                stylus.up()
                 if is_late:
                     finger.up()
                 self.assertEqual(tab.texts(".shading output"), ["305°", "38°", "0"])
@@ -42,24 +43,24 @@ class RestingHand(unittest.TestCase):
 
     def test_a_finger_that_was_on_the_light_leaves_it_where_it_was(self):
         tab.visit(address)
-        pen, finger = Pointer(tab, "pen"), Pointer(tab, "finger")
+        stylus, finger = Pointer(tab, "stylus"), Pointer(tab, "finger")
         finger.down(tab.place_on(BALL))
         moved = tab.texts(".lamp output")
         self.assertNotEqual(moved, ["305°", "38°"])
-        pen.down((450, 150))
+        stylus.down((450, 150))
         finger.move(tab.place_on(BALL, across=0.2))
-        pen.move((750, 150))
-        pen.up()
+        stylus.move((750, 150))
+        stylus.up()
         finger.up()
         self.assertEqual(tab.texts(".lamp output"), moved)
         self.assertEqual(caption(), "Quartz with pyrite on rock, 18 crystals")
 
-    def test_a_finger_draws_nothing_while_the_pen_is_on_the_light(self):
+    def test_a_finger_draws_nothing_while_the_stylus_is_on_the_light(self):
         tab.visit(address)
-        pen = Pointer(tab, "pen")
-        pen.down(tab.place_on(BALL))
+        stylus = Pointer(tab, "stylus")
+        stylus.down(tab.place_on(BALL))
         Pointer(tab, "finger").drag([(450, 150), (600, 150), (750, 150)])
-        pen.up()
+        stylus.up()
         self.assertEqual(caption(), "Quartz with pyrite on rock, 17 crystals")
 
     def test_what_a_finger_had_changed_outlasts_the_stroke(self):
@@ -68,11 +69,11 @@ class RestingHand(unittest.TestCase):
             tab.visit(address, cluster=ONE_QUARTZ)
             Pointer(tab, "mouse").drag([(640, 440)])
             tab.click(tool)
-            pen, finger = Pointer(tab, "pen"), Pointer(tab, "finger")
+            stylus, finger = Pointer(tab, "stylus"), Pointer(tab, "finger")
             finger.down(tab.place_on(control, across=0.5))
             finger.move(tab.place_on(control, across=0.8))
             changed = tab.read(OUTLINE)
-            pen.drag([(450, 150), (750, 150)])
+            stylus.drag([(450, 150), (750, 150)])
             finger.up()
             self.assertNotEqual(tab.stored("cluster")["crystals"][0][field],
                                 ONE_QUARTZ["crystals"][0][field])
@@ -84,14 +85,14 @@ class RestingHand(unittest.TestCase):
         Pointer(tab, "mouse").drag([(450, 450), (750, 450)])
         tab.click("Move")
         drawn = tab.stored("cluster")["crystals"]
-        pen, finger = Pointer(tab, "pen"), Pointer(tab, "finger")
+        stylus, finger = Pointer(tab, "stylus"), Pointer(tab, "finger")
         finger.down((600, 450))  # This also ends the crystal's growing.
         tab.settle()
         top = tab.box(".drawing")["y"]
         finger.move((600, 550))
-        pen.down(tab.place_on(first("h1")))
+        stylus.down(tab.place_on(first("h1")))
         finger.move((600, 650))
-        pen.up()
+        stylus.up()
         finger.move((600, 700))
         finger.up()
         tab.settle()
@@ -100,19 +101,19 @@ class RestingHand(unittest.TestCase):
         tab.settle()
         self.assertEqual(tab.stored("cluster")["crystals"], drawn)
 
-    def test_a_pen_takes_the_sheet_over_from_a_mouse_that_is_still_down(self):
+    def test_a_stylus_takes_the_sheet_over_from_a_mouse_that_is_still_down(self):
         tab.visit(address, cluster=ONE_QUARTZ)
         Pointer(tab, "mouse").down((450, 700))
-        Pointer(tab, "pen").drag([(450, 150), (600, 150), (750, 150)])
+        Pointer(tab, "stylus").drag([(450, 150), (600, 150), (750, 150)])
         self.assertEqual(caption(), "Quartz, 2 crystals")
 
-    def test_a_hand_doesnt_scroll_the_paper_from_under_the_pen(self):
+    def test_a_hand_doesnt_scroll_the_paper_from_under_the_stylus(self):
         for overlap in ["press touch", "touch press", "touch slide slide press"]:
             with self.subTest(overlap):
                 tab.visit(address, cluster=ONE_QUARTZ)
                 tab.resize(700, 1000)
-                pen, finger = Pointer(tab, "pen"), Pointer(tab, "finger")
-                steps = {"press": lambda: pen.down((200, 400)),
+                stylus, finger = Pointer(tab, "stylus"), Pointer(tab, "finger")
+                steps = {"press": lambda: stylus.down((200, 400)),
                          "touch": lambda: finger.down((350, 930)),
                          "slide": lambda: finger.move((350, finger.place[1] - 30))}
                 for step in f"{overlap} slide slide slide".split():
@@ -125,8 +126,8 @@ class RestingHand(unittest.TestCase):
 
                 # A busy page may not stop the scrolling at once, and still the stroke is level.
                 tab.run("scrollBy(0, 40)")
-                pen.move((500, 400))
-                pen.up()
+                stylus.move((500, 400))
+                stylus.up()
                 finger.up()
                 trail = tab.read("document.querySelector('.trail').getAttribute('d')")
                 self.assertEqual(len({place.split()[1] for place in trail.split("L")}), 1, trail)
@@ -136,15 +137,15 @@ class RestingHand(unittest.TestCase):
     def test_a_hand_stops_scrolling_the_controls(self):
         tab.visit(address, cluster=ONE_QUARTZ)
         tab.resize(1280, 400)
-        pen, finger, scrolled = Pointer(tab, "pen"), Pointer(tab, "finger"), []
+        stylus, finger, scrolled = Pointer(tab, "stylus"), Pointer(tab, "finger"), []
         finger.down((1100, 370))
         for y in [340, 310, 280, 250]:
             finger.move((1100, y))
             scrolled.append(tab.read("document.querySelector('.settings').scrollTop"))
             if y == 310:
-                pen.down((450, 150))
+                stylus.down((450, 150))
                 tab.settle()  # The lock has to be drawn before it can stop the next slide.
-        pen.up()
+        stylus.up()
         finger.up()
         self.assertTrue(0 < scrolled[1] == scrolled[3], scrolled)
 
@@ -155,7 +156,7 @@ class RestingHand(unittest.TestCase):
         finger.down((640, 440))
         tab.run(f"{named('Tint')}.click()")
         self.assertEqual(tab.texts(".drawing .tints"), [])
-        Pointer(tab, "pen").drag([tab.place_on(BALL)])
+        Pointer(tab, "stylus").drag([tab.place_on(BALL)])
         finger.up()
         finger.drag([(450, 150), (600, 150), (750, 150)])
         self.assertEqual(caption(), "Quartz, 2 crystals")
@@ -171,30 +172,30 @@ class RestingHand(unittest.TestCase):
             Pointer(tab, "finger").drag([tab.place_on(named("Pyrite"))])
             tab.wait_for(f"{named('Pyrite')}.ariaPressed == 'true'")
 
-    def test_the_light_doesnt_follow_a_pen_that_only_hovers_after_a_finger_held_it(self):
+    def test_the_light_doesnt_follow_a_stylus_that_only_hovers_after_a_finger_held_it(self):
         tab.visit(address)
         finger = Pointer(tab, "finger")
         finger.down(tab.place_on(BALL))
         moved = tab.texts(".lamp output")
-        Pointer(tab, "pen").drag([(450, 150), (750, 150)])
+        Pointer(tab, "stylus").drag([(450, 150), (750, 150)])
         finger.up()
-        Pointer(tab, "pen").hover(tab.place_on(BALL, across=0.2))
+        Pointer(tab, "stylus").hover(tab.place_on(BALL, across=0.2))
         self.assertEqual(tab.texts(".lamp output"), moved)
 
-    def test_a_pen_takes_over_the_control_that_a_finger_is_on(self):
+    def test_a_stylus_takes_over_the_control_that_a_finger_is_on(self):
         for control, readings in [(BALL, ".lamp output"),
                                   (named("Overshoot"), ".shading > .slider output")]:
             found = []
             for has_finger in [False, True]:
                 tab.visit(address, cluster=ONE_QUARTZ)
-                pen, finger = Pointer(tab, "pen"), Pointer(tab, "finger")
+                stylus, finger = Pointer(tab, "stylus"), Pointer(tab, "finger")
                 if has_finger:
                     finger.down(tab.place_on(control, across=0.9))
-                pen.down(tab.place_on(control, across=0.6))
+                stylus.down(tab.place_on(control, across=0.6))
                 if has_finger:
                     finger.up()
-                pen.move(tab.place_on(control, across=0.3))
-                pen.up()
+                stylus.move(tab.place_on(control, across=0.3))
+                stylus.up()
                 found.append(tab.texts(readings))
             self.assertEqual(*found)
 

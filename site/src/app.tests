@@ -28,7 +28,7 @@ test "a wobble of 60 makes a crystal about that much thicker" {
   expect 92.0 < extent(tab, 1).width() < 122.0
 }
 
-test "a ghost shows while the pen is down, and then the crystal grows from its root" {
+test "a ghost shows while the pointer is down, and then the crystal grows from its root" {
   tab = blank_tab()
   hold(tab, upright)
   expect tab.count(css(".preview")) == 1 and caption(tab) == "A blank sheet"
@@ -73,7 +73,7 @@ test "a stroke that's too short is explained, and a click draws nothing" {
   expect tab.is_visible(message) and caption(tab) == "A blank sheet"
 }
 
-test "Escape drops a stroke, even if the pen goes on moving" {
+test "Escape drops a stroke, even if the pointer goes on moving" {
   tab = blank_tab()
   hold(tab, upright)
   tab.press("escape")

@@ -1,4 +1,4 @@
-// The minerals that the pen can draw. The cells, and the letters for the forms, are the handbooks'.
+// The minerals that can be drawn. The cells, and the letters for the forms, are the handbooks'.
 import json { Json }
 import vectors { vec3 }
 import ./lattice { Cell, MillerIndices, Symmetry }

@@ -15,8 +15,8 @@ test "a palm that lands in the middle of a stroke doesn't spoil it" {
   expect caption(tab) == "Quartz, 1 crystal" and extent(tab, 1).right.is_near(200.0, 2.0)
 }
 
-// How a touch ends: while the pen is still down, because the system sees that it's a palm, or after
-// the pen has been lifted.
+// How a touch ends: while the stylus is still down, because the system sees that it's a palm, or
+// after the stylus has been lifted.
 type Ending = early | canceled | late
 
 // What's on the sheet, how it's zoomed and slid, and how far right the newest crystal reaches.

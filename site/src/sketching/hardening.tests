@@ -83,7 +83,7 @@ fn straight(from_x: F64, from_y: F64, to_x: F64, to_y: F64) -> Stroke {
   Stroke { from: vec2(from_x, from_y), to: vec2(to_x, to_y), wobble: 0.0 }
 }
 
-// Any luck that the pen can have.
+// Any luck that a stroke can have.
 fn any_luck(edit chance: Rng) -> Luck {
   Luck {
     slope: 0.2 + 0.3 * chance.float(),

@@ -1,4 +1,4 @@
-// How the illustrator has set up the pen and the lamp, which the browser keeps.
+// The mineral, the shading and the lamp that the illustrator has chosen, which the browser keeps.
 import json { Json }
 import storage
 import ../drawing/hatching { Style }

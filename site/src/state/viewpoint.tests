@@ -56,7 +56,7 @@ test "a blank sheet starts with the first view" {
   expect extent(tab, 1).width().is_near(400.0, 3.0)
 }
 
-test "the cluster spins until the pen touches the sheet" {
+test "the cluster spins until the pointer touches the sheet" {
   tab = tab_with([off_center])
   before = ink(tab, 1, "outline")
   tab.click("Spin")

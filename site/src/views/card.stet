@@ -1,5 +1,5 @@
 // A label for the selected crystal, with the controls that change it. While none is selected, it
-// describes the mineral that's in the pen.
+// describes the mineral that's chosen for the next stroke.
 import icons { Icon }
 import extra/data_table
 import ../drawing/diagram

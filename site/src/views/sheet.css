@@ -24,7 +24,7 @@
   pointer-events: none;
 }
 
-/* The caption's height is fixed, so that the paper doesn't shift under the pen as its words change. */
+/* The caption's height is fixed, so that the paper doesn't shift under a stroke as its words change. */
 figcaption { display: grid; align-content: center; height: 4.6rem; padding: 0 1rem; text-align: center }
 figcaption small { color: var(--muted-foreground); line-height: 1.25 }
 
