@@ -1,6 +1,6 @@
 import test_tabs { css, open_tab, wait }
 import ./page_helpers {
-  blank_tab, caption, drag, extent, hold, ink, level, points_of, sheet, upright,
+  blank_tab, caption, drag, extent, hold, ink, level, points_of, saved_as, sheet, tab_with, upright,
 }
 
 with test_tabs
@@ -11,6 +11,20 @@ test "the page opens on a specimen, and a blank sheet says what to do" {
   expect tab.count(css(".invitation")) == 0
   tab.click("Blank sheet")
   expect tab.count(css(".invitation")) == 1 and tab.count(css(".drawing path")) == 0
+}
+
+test "README.md's first drawing goes as it says" {
+  tab = tab_with([upright])
+  expect caption(tab) == "Quartz, 1 crystal"
+  drag(tab, [(-100.0, 100.0), (100.0, -100.0)])
+  tab.click("Beryl")
+  drag(tab, level)
+  expect caption(tab) == "Quartz with beryl, 3 crystals"
+  before = ink(tab, 3, "outline")
+  tab.press("left")
+  file = saved_as(tab, :line_art)
+  expect ink(tab, 3, "outline") != before and tab.downloads()[0].name == "crystal-cluster.svg"
+  expect file.contains("<title>Quartz with beryl, 3 crystals</title>")
 }
 
 test "a stroke hardens into a crystal from its start to its end" {
